@@ -1,0 +1,81 @@
+// Finds where a key goes in or comes out. This part is the same for both kinds of tree.
+import ./balance { avl_from_below, is_avl, is_red_black, red_black_from_below }
+import ./cursor { Cursor, keys_after, keys_before }
+import ./tree { Tree, keys_of }
+
+pub spec fn is_ascending(keys: [Int]) -> Bool {
+  every later in 0..keys.size {
+    every earlier in 0..later { keys[earlier] < keys[later] }
+  }
+}
+
+// Goes to the node that holds `key`, or else to the empty place where it belongs.
+pub fn find(tree: Tree, key: Int) -> Cursor {
+  proved require is_ascending(keys_of(tree))
+  claim result.whole() == tree
+  claim result.subtree is :empty or result.subtree.top() == key
+  claim every other in keys_before(result.trail) { other < key }
+  claim every other in keys_after(result.trail) { other > key }
+
+  var cursor = Cursor { subtree: tree }
+  while cursor.subtree.top() is some(top) and top != key {
+    invariant cursor.whole() == tree
+    invariant every other in keys_before(cursor.trail) { other < key }
+    invariant every other in keys_after(cursor.trail) { other > key }
+
+    cursor.descend(if key < top { :left } else { :right })
+  }
+
+  cursor
+}
+
+// What takes the place of a node that has at most one child.
+pub fn heir(tree: Tree) -> Tree {
+  tree.child(if tree.child(:left) is :empty { :right } else { :left })
+}
+
+// Goes to the node to unlink in order to remove the key at `found`. A node with two children can't
+// be unlinked, so it takes over the next larger key, and that key's old node goes instead.
+pub fn node_to_unlink(found: Cursor) -> Cursor {
+  require found.subtree is not :empty
+  claim result.subtree is :node(:empty, _, _, _) | :node(_, _, _, :empty)
+  claim is_avl(result.whole()) == is_avl(found.whole())
+  claim is_red_black(result.whole()) == is_red_black(found.whole())
+  claim keys_of(result.trail.around(heir(result.subtree)))
+    == keys_before(found.trail)
+      + keys_of(found.subtree.child(:left))
+      + keys_of(found.subtree.child(:right))
+      + keys_after(found.trail)
+
+  :node(left, _, color, right) = found.subtree else never
+  if left is :empty or right is :empty { return found }
+
+  successor = smallest(right)
+  var cursor = Cursor { subtree: :node(left, successor, color, right), trail: found.trail }
+  proof avl_from_below(found.trail, found.subtree)
+  proof avl_from_below(found.trail, cursor.subtree)
+  proof red_black_from_below(found.trail, found.subtree)
+  proof red_black_from_below(found.trail, cursor.subtree)
+  cursor.descend(:right)
+  leftmost(cursor)
+}
+
+fn smallest(tree: Tree) -> Int {
+  require tree is not :empty
+  claim keys_of(tree).first() == result
+
+  :node(left, key, _, _) = tree else never
+  if left is :empty { key } else { smallest(left) }
+}
+
+fn leftmost(start: Cursor) -> Cursor {
+  require start.subtree is not :empty
+  claim result.whole() == start.whole()
+  claim result.subtree is :node(:empty, _, _, _)
+  claim keys_before(result.trail) == keys_before(start.trail)
+
+  if start.subtree.child(:left) is :empty { return start }
+  var cursor = start
+  cursor.descend(:left)
+  leftmost(cursor)
+}

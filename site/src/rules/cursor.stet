@@ -11,11 +11,11 @@ pub fn joined(side: Side, take child: Tree, key: Int, color: Color, take sibling
 }
 
 // The whole tree that has `subtree` at the end of this trail.
-pub fn Trail.around(self, subtree: Tree) -> Tree {
+pub fn Trail.around(self, take subtree: Tree) -> Tree {
   claim keys_of(result) == keys_before(self) + keys_of(subtree) + keys_after(self)
 
   :under(side, key, color, sibling, above) = self else return subtree
-  above.around(joined(side, subtree, key, color, sibling))
+  above.around(joined(side, subtree, key, color, copy sibling))
 }
 
 pub spec fn keys_before(trail: Trail) -> [Int] {

@@ -60,6 +60,12 @@ pub fn Tree.child(self, side: Side) -> Tree {
   if side == :left { left } else { right }
 }
 
+// The subtree that's reached by taking these turns.
+pub fn Tree.below(self, way: [Side]) -> Tree {
+  side = way.first() else return self
+  @child(side).below(way[1..])
+}
+
 pub fn Tree.with_child(self, side: Side, child: Tree) -> Tree {
   :node(left, key, color, right) = self else return :empty
   if side == :left { :node(child, key, color, right) } else { :node(left, key, color, child) }

@@ -41,6 +41,8 @@ pub fn Trace.climb(edit self) -> Side? { @cursor.climb() }
 
 pub fn Trace.repair(edit self, case: Case) {
   proved require fits(case, @cursor)
+  claim @edited == old @edited and @cursor.trail == old @cursor.trail
+  claim @cursor.subtree == case.applied_to(old @cursor.subtree)
 
   site = copy @cursor
   @cursor.subtree = case.applied_to(site.subtree)

@@ -102,3 +102,28 @@ pub fn Case.way_to_riser(self) -> List<Side>? {
     :red_root | :red_uncle(_) | :red_heir(_) | :black_nephews(_) => none
   }
 }
+
+// The quiz's answer is right: that node exists, and its parent ends up as its child.
+pub proof fn riser_rises(case: Case, site: Cursor) {
+  require fits(case, site)
+
+  spec after = case.applied_to(site.subtree)
+  claim match case.way_to_riser() {
+    none => is_only_repainted(site.subtree, after)
+    some([side]) => has_risen(site.subtree, side, after)
+    some([first, side]) => has_risen(site.subtree.child(first), side, after.child(first))
+    else => false
+  }
+}
+
+spec fn has_risen(before: Tree, side: Side, after: Tree) -> Bool {
+  before.child(side) is not :empty
+    and after.top() == before.child(side).top()
+    and after.child(side.other()).top() == before.top()
+}
+
+spec fn is_only_repainted(before: Tree, after: Tree) -> Bool {
+  after.top() == before.top() and every side: Side {
+    after.child(side).painted(:black) == before.child(side).painted(:black)
+  }
+}

@@ -1,0 +1,49 @@
+// Puts a tree on a grid. Each key has a column of its own, so a rotation only moves nodes up and
+// down, and anyone can see that it keeps their order.
+import ../rules/tree { Tree, keys_of }
+
+pub data Spot { key: Int, depth: Int, parent: Int?, is_red: Bool, height: Int, is_unbalanced: Bool }
+
+// A spot's position in the list is its column.
+pub fn spots(tree: Tree, depth: Int = 0, parent: Int? = none) -> List<Spot> {
+  claim result.map(spot => spot.key) == keys_of(tree)
+
+  :node(left, key, _, right) = tree else return []
+  is_unbalanced = (left.height() - right.height()).abs() > 1
+  spot = Spot { key, depth, parent, is_red: tree.is_red(), height: tree.height(), is_unbalanced }
+  spots(left, depth + 1, key) + [spot] + spots(right, depth + 1, key)
+}
+
+pub data Point { x: F64, y: F64 }
+
+pub fn mix(from: F64, to: F64, progress: F64) -> F64 { from + (to - from) * progress }
+
+pub fn Point.toward(self, other: Point, progress: F64) -> Point {
+  Point { x: mix(@x, other.x, progress), y: mix(@y, other.y, progress) }
+}
+
+// The room that a tree is drawn in. `levels` of it fit between `top` and `bottom`.
+pub data Frame { width: F64, top: F64, bottom: F64, levels: F64 }
+
+const side_margin = 16.0
+const widest_column = 58.0
+const largest_radius = 19.0
+
+pub fn Frame.column_width(self, key_count: Int) -> F64 {
+  min(widest_column, (@width - 2.0 * side_margin) / F64(max(key_count, 1)))
+}
+
+pub fn Frame.level_height(self) -> F64 { (@bottom - @top) / max(@levels - 1.0, 1.0) }
+
+// Nodes on one level are at least two columns apart, so at this size none of them overlap.
+pub fn Frame.radius(self, key_count: Int) -> F64 {
+  min(largest_radius, min(@column_width(key_count) * 0.9, @level_height() * 0.45))
+}
+
+pub fn Frame.point(self, column: Int, key_count: Int, depth: Int) -> Point {
+  from_middle = F64(column) - F64(key_count - 1) / 2.0
+  Point {
+    x: @width / 2.0 + from_middle * @column_width(key_count),
+    y: @top + F64(depth) * @level_height(),
+  }
+}

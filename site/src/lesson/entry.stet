@@ -1,0 +1,69 @@
+// Turns what the learner typed into operations.
+import ../rules/pair { Operation, Verb }
+
+// These limits keep the drawings readable. The trees themselves have none.
+pub const largest_key = 999
+pub const most_keys = 31
+
+pub type Key = Int where 0 <= it <= largest_key
+
+// `notice` says why anything was left out, and is empty if nothing was.
+pub data Plan { operations: List<Operation> = [], notice: Text = "" }
+
+// Reads keys such as "5, 3 8" or "1-7". `held` is the keys that the trees will have by then.
+pub fn plan(verb: Verb, typed: Str, held: [Int]) -> Plan {
+  var keys = Set<Int>()
+  for word in typed.replace(",", " ").split(' ') {
+    if word.is_blank() { continue }
+    run = read_run(word.trim()) else return Plan {
+      notice: "“{word}” isn't a key. Use whole numbers from 0 to {largest_key}.",
+    }
+
+    for key in run { keys.add(key) }
+  }
+
+  if keys.size == 0 { return Plan { notice: "Type a key first, such as 42." } }
+  plan_for_keys(verb, keys, held)
+}
+
+fn read_run(word: Str) -> List<Int>? {
+  (start, end) = word.cut('-')
+  first = try read_key(start)
+  last = try read_key(end else start)
+  step = if first <= last { 1 } else { -1 }
+  List.filled_by((last - first).abs() + 1, i => first + i * step)
+}
+
+pub fn read_key(word: Str) -> Int? { Int(try Key.of(try word.parse_digits(10))) }
+
+fn plan_for_keys(verb: Verb, keys: Set<Int>, held: [Int]) -> Plan {
+  var operations = List<Operation>(), needless = List<Int>(), crowded_out = List<Int>()
+  for key in keys {
+    if held.has(key) == (verb == :add) {
+      needless.push(key)
+    } else if verb == :add and held.size + operations.size >= most_keys {
+      crowded_out.push(key)
+    } else {
+      operations.push(Operation { verb, key })
+    }
+  }
+
+  var notices = List<Text>()
+  if not needless.is_empty() {
+    notices.push("{subject(needless)} {if verb == :add { "already" } else { "not" }} in the trees.")
+  }
+
+  if not crowded_out.is_empty() {
+    notices.push("{subject(crowded_out)} left out, since there's only room for {most_keys} keys.")
+  }
+
+  Plan { operations, notice: notices.join(" ") }
+}
+
+fn subject(keys: [Int]) -> Text {
+  match keys {
+    [only] => "{only} is"
+    [first, second] => "{first} and {second} are"
+    else => "{keys.size} of those keys are"
+  }
+}

@@ -1,0 +1,36 @@
+// Helpers that read the page back.
+import test_tabs { BrowserTab, css }
+
+data Drawn { key: Int, x: F64, y: F64, label: Text }
+
+pub fn node(tree: Str, key: Int) -> Text { css("#{tree} .node[data-key=\"{key}\"]") }
+
+pub fn position(tab: BrowserTab, tree: Str, key: Int) -> (F64, F64) {
+  transform = tab.attribute(node(tree, key), "transform") else panic("a node has a place")
+  numbers = transform.replace("translate(", "").replace(")", "").split(' ').list()
+  (numbers[0].to_float() else panic("x"), numbers[1].to_float() else panic("y"))
+}
+
+// Works the tree out from where its nodes are drawn, and writes it as rules/sketch.tests does.
+pub fn shape(tab: BrowserTab, tree: Str) -> Text {
+  nodes = tab.texts(css("#{tree} .node .key")).map(text => {
+    key = text.to_int() else panic("a key is a number")
+    (x, y) = position(tab, tree, key)
+    is_red = tab.count(css("#{tree} .node[data-key=\"{key}\"] .red[opacity=\"1\"]")) == 1
+    Drawn { key, x, y, label: if is_red { "{key}*" } else { "{key}" } }
+  })
+
+  sketch(nodes.sorted_by(drawn => drawn.x))
+}
+
+fn sketch(nodes: [Drawn]) -> Text {
+  top = nodes.min_by(drawn => drawn.y) else return "."
+  if nodes.size == 1 { return top.label }
+  (left, right) = (nodes.filter(it => it.x < top.x), nodes.filter(it => it.x > top.x))
+  "({sketch(left)} {top.label} {sketch(right)})"
+}
+
+pub fn enter(tab: BrowserTab, button: Str, keys: Str) {
+  tab.type("Keys", keys)
+  tab.click(button)
+}

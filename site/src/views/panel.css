@@ -1,0 +1,16 @@
+.panel {
+  display: grid;
+  grid-row: span 3;
+  grid-template-rows: subgrid;
+  gap: 0;
+  min-width: 0;
+  overflow: hidden;
+  background: var(--sheet);
+  border: 1px solid var(--border);
+  border-radius: 14px;
+}
+
+header { display: grid; grid-template-columns: 1fr auto; align-items: baseline; align-content: start; padding: 0.8rem 1.1rem 0; }
+.figures, .rule { margin: 0; color: var(--muted-foreground); font-size: 0.85rem; }
+.figures { font-variant-numeric: tabular-nums; }
+.rule { grid-column: 1 / -1; }

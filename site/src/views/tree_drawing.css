@@ -1,0 +1,20 @@
+.tree { display: block; width: 100%; user-select: none; }
+text { text-anchor: middle; dominant-baseline: central; font-variant-numeric: tabular-nums; }
+.bare { fill: var(--muted-foreground); font-size: 15px; }
+
+.ruler line { stroke: var(--border); }
+.ruler .plumb { stroke: var(--branch); stroke-dasharray: 1 5; stroke-linecap: round; }
+.ruler text { fill: var(--muted-foreground); font-size: 11.5px; }
+
+.edge { stroke: var(--branch); stroke-width: 2.2; stroke-linecap: round; }
+
+.avl .disc { fill: var(--avl-node); }
+.red_black .disc { fill: var(--black-node); stroke: var(--black-node-rim); stroke-width: 1.5; }
+.red { fill: var(--red-node); stroke: var(--red-node); stroke-width: 2; }
+.key { fill: white; font-size: 17px; font-weight: 650; }
+.key.long { font-size: 15px; letter-spacing: -0.03em; }
+
+.height circle { fill: var(--sheet); stroke: var(--avl-node); stroke-width: 1.5; }
+.height text { fill: var(--foreground); font-size: 12.5px; font-weight: 600; }
+.unbalanced circle { fill: var(--marker); stroke: var(--marker); }
+.unbalanced text { fill: #241a00; }

@@ -1,0 +1,95 @@
+// Draws a tree, over a ruler that lists its keys from left to right.
+import ../drawing/layout { Frame }
+import ../drawing/picture { Node, Picture }
+import ../rules/pair { Species }
+
+const ruler_gap = 44.0
+const ruler_height = 34.0
+
+pub view TreeDrawing(species: Species, picture: Picture, frame: Frame) {
+  <svg
+    class="tree {species.name}"
+    viewBox="0 0 {frame.width} {frame.bottom + ruler_gap + ruler_height}"
+    role="group"
+    aria-label="Nodes, from left to right"
+  >
+    <Ruler picture={picture} frame={frame}/>
+    for i, edge in picture.edges key i {
+      <line
+        class="edge"
+        x1={edge.from.x}
+        y1={edge.from.y}
+        x2={edge.to.x}
+        y2={edge.to.y}
+        opacity={edge.presence}
+      />
+    }
+    for node in picture.nodes key node.spot.key {
+      <Disc species={species} node={node} radius={picture.radius}/>
+    }
+    if picture.nodes.is_empty() {
+      <text class="bare" x={frame.width / 2.0} y={(frame.top + frame.bottom) / 2.0}>
+        "Empty. Add a key to plant it."
+      </text>
+    }
+  </svg>
+}
+
+view Ruler(picture: Picture, frame: Frame) {
+  live y = frame.bottom + ruler_gap
+  live is_crowded = frame.column_width(picture.nodes.size) < 26.0
+
+  <g class="ruler" aria-hidden="true">
+    <line x1="0" y1={@y} x2={frame.width} y2={@y}/>
+    for column, node in picture.nodes key node.spot.key {
+      drop = if not @is_crowded { 17.0 } else if column % 2 == 0 { 10.0 } else { 24.0 }
+      <g opacity={node.presence}>
+        <line class="plumb" x1={node.at.x} y1={node.at.y} x2={node.at.x} y2={@y}/>
+        <text x={node.at.x} y={@y + drop}>"{node.spot.key}"</text>
+      </g>
+    }
+  </g>
+}
+
+// A node is drawn with a radius of 20, and scaled to fit.
+view Disc(species: Species, node: Node, radius: F64) {
+  <g
+    class="node"
+    data-key="{node.spot.key}"
+    transform="translate({node.at.x} {node.at.y}) scale({radius / 20.0})"
+    opacity={node.presence}
+    role="img"
+    aria-label={description(species, node)}
+  >
+    <circle class="disc" r="20"/>
+    if species == :red_black { <circle class="red" r="20" opacity={node.redness}/> }
+    <text class="key" class.long={node.spot.key > 99}>"{node.spot.key}"</text>
+    if species == :avl {
+      // The badge goes on the side that the edge to the parent doesn't.
+      is_left_child = node.spot.parent is some(parent) and node.spot.key < parent
+      <g
+        class="height"
+        class.unbalanced={node.spot.is_unbalanced}
+        transform="translate({if is_left_child { -19 } else { 19 }} -16)"
+      >
+        <circle r="10"/>
+        <text>"{node.spot.height}"</text>
+      </g>
+    }
+  </g>
+}
+
+fn description(species: Species, node: Node) -> Text {
+  spot = node.spot
+  detail = match species {
+    :avl => "height {spot.height}"
+    :red_black => if spot.is_red { "red" } else { "black" }
+  }
+
+  place = match spot.parent {
+    none => "root"
+    some(parent) => "{if spot.key < parent { "left" } else { "right" }} child of {parent}"
+  }
+
+  "{spot.key}, {detail}, {place}"
+}

@@ -1,0 +1,32 @@
+// One operation, and how far the learner has got through each tree's repairs for it.
+import ../rules/pair { Both, Operation }
+import ../rules/trace { Repair, Trace }
+import ../rules/tree { Tree }
+
+// The learner predicts that a key rises, or that nothing does, or else just watches.
+pub type Answer = rises(Int) | nothing_rises | watch
+pub type Mark = right | wrong | watched
+
+pub fn mark(answer: Answer, repair: Repair) -> Mark {
+  match answer {
+    :rises(key) => if repair.riser() == key { :right } else { :wrong }
+    :nothing_rises => if repair.riser() is none { :right } else { :wrong }
+    :watch => :watched
+  }
+}
+
+// One tree's part in a round. There's an answer for each repair that has been shown.
+pub data Lane { start: Tree, trace: Trace, answers: List<Answer> = [] }
+
+pub fn Lane.is_finished(self) -> Bool { @answers.size >= @trace.repairs.size }
+
+// The repair that's waiting for a prediction.
+pub fn Lane.question(self) -> Repair? { @trace.repairs.get(@answers.size) }
+
+pub fn Lane.shown_repairs(self) -> [Repair] { @trace.repairs[..@answers.size] }
+
+pub data Round { operation: Operation, lanes: Both<Lane> }
+
+pub fn Round.is_finished(self) -> Bool {
+  @lanes.avl.is_finished() and @lanes.red_black.is_finished()
+}

@@ -1,0 +1,36 @@
+import ../rules/sketch { sketch }
+import ./round { mark }
+
+fn adding(keys: [Int]) -> Session {
+  var session = Session()
+  session.enqueue(keys.map(key => Operation { verb: :add, key }))
+  session
+}
+
+test "the next key waits until both trees have been answered" {
+  var session = adding([1, 2])
+  session.skip_to_end()
+  session.enqueue([Operation { verb: :add, key: 3 }, Operation { verb: :remove, key: 1 }])
+  expect session.start_next()
+  expect session.final_keys() == [2, 3]
+  expect sketch(session.tree(:avl)) == "(. 1 (. 2 3))"
+
+  expect session.answer(:avl, :rises(2)) == RepairId { round: 2, index: 0 }
+  expect session.answer(:avl, :rises(2)) is none
+  expect sketch(session.tree(:avl)) == "(1 2 3)"
+  expect sketch(session.tree(:red_black)) == "(. 1 (. 2* 3*))"
+  expect (session.rotations_shown(:avl), session.rotations_shown(:red_black)) == (1, 0)
+  expect not session.start_next()
+
+  expect session.answer(:red_black, :watch) is not none
+  expect session.start_next()
+}
+
+test "a repair that only paints is predicted by saying that nothing rises" {
+  var session = adding([1])
+  expect session.start_next()
+  repair = session.question(:red_black) else panic("a new root is red")
+  expect mark(:nothing_rises, repair) == :right
+  expect mark(:rises(1), repair) == :wrong
+  expect mark(:watch, repair) == :watched
+}

@@ -14,14 +14,20 @@
   --black-node-rim: light-dark(#24211f, #a39d93);
   --marker: #f2b01e;
   --trouble: light-dark(#a8440a, #f5b15c);
+  --correct: light-dark(#1a6e38, #6fd394);
 }
 
-body { background: var(--paper); }
+/* How a prediction turned out. */
+.right { --mark: var(--correct); }
+.wrong { --mark: var(--trouble); }
+.watched { --mark: var(--muted-foreground); }
+
+html, body { background: var(--paper); }
 
 .lab { display: grid; grid-template-columns: minmax(0, 1fr); gap: 0.8rem; max-width: 80rem; margin: 0 auto; padding: 1rem 1.5rem 3rem; }
-.lab h2 { margin: 0; font-size: 1.25rem; }
+.lab h2 { margin: 0; font: 700 1.35rem/1.3 var(--font-heading); }
 
-.masthead { display: flex; flex-wrap: wrap; align-items: center; justify-content: space-between; gap: 0.5rem 2rem; }
+.masthead, .toolbar { display: flex; flex-wrap: wrap; align-items: center; justify-content: space-between; gap: 0.5rem 2rem; }
 .masthead h1 { font-size: 1.75rem; line-height: 1.15; }
 
 .panels { display: grid; grid-template-columns: 1fr 1fr; gap: 1rem; }

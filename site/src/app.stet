@@ -1,6 +1,7 @@
 import ./rules/pair { Species }
 import ./views/key_form { KeyForm }
 import ./views/panel { Panel }
+import ./views/queue_strip { QueueStrip }
 
 view Page() {
   <main class="lab">
@@ -10,7 +11,7 @@ view Page() {
         <p>"The same keys go into two trees. Before each repair, predict which node will rise."</p>
       </hgroup>
     </header>
-    <KeyForm/>
+    <div class="toolbar"><KeyForm/><QueueStrip/></div>
     <div class="panels">
       for species in Species.all { <Panel species={species}/> }
     </div>

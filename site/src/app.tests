@@ -1,5 +1,5 @@
 import test_tabs { css, open_tab }
-import ./reading { enter, node, shape }
+import ./reading { enter, node, open_with, settle, shape }
 
 with test_tabs
 
@@ -8,6 +8,9 @@ test "both trees take the same keys, one showing heights and the other colors" {
   expect tab.texts(css(".bare")).size == 2
   enter(tab, "Add", "1-7")
   enter(tab, "Remove", "7")
+  tab.click("Skip to the end")
+  expect tab.texts(css(".figures"))
+    == ["height 3 · 4 rotations so far", "height 4 · 3 rotations so far"]
   expect shape(tab, "avl") == "((1 2 3) 4 (5 6 .))"
   expect tab.texts(css("#avl .height")) == ["1", "2", "1", "3", "1", "2"]
   expect shape(tab, "red_black") == "(1 2 (3 4* (5* 6 .)))"
@@ -21,4 +24,12 @@ test "a mistyped key is explained, and stays in the field to be mended" {
   expect tab.value("Keys") == "4o"
   enter(tab, "Add", "41")
   expect tab.value("Keys") == "" and not tab.screen().contains("isn't a key")
+}
+
+test "a click on a node of a finished tree makes it ready to remove" {
+  tab = open_with("2 1 3")
+  tab.click(node("avl", 2))
+  tab.click("Remove")
+  settle()
+  expect shape(tab, "avl") == "(1 3 .)" and shape(tab, "red_black") == "(1* 3 .)"
 }

@@ -1,5 +1,5 @@
-// Helpers that read the page back.
-import test_tabs { BrowserTab, css }
+// Helpers that work the page, and read it back.
+import test_tabs { BrowserTab, css, open_tab, wait }
 
 data Drawn { key: Int, x: F64, y: F64, label: Text }
 
@@ -33,4 +33,25 @@ fn sketch(nodes: [Drawn]) -> Text {
 pub fn enter(tab: BrowserTab, button: Str, keys: Str) {
   tab.type("Keys", keys)
   tab.click(button)
+}
+
+// Opens the page with these keys already in the trees.
+pub fn open_with(keys: Str) -> BrowserTab {
+  tab = open_tab("/")
+  tab.set_frame_rate(10)
+  enter(tab, "Add", keys)
+  tab.click("Skip to the end")
+  tab
+}
+
+// Waits for longer than any animation takes.
+pub fn settle() { wait(4s) }
+
+pub fn choose(tab: BrowserTab, tree: Str, button: Str) {
+  tab.click(css("#{tree} button", text: button))
+  settle()
+}
+
+pub fn card(tab: BrowserTab, tree: Str) -> List<Text> {
+  tab.texts(css("#{tree} h3, #{tree} .trouble, #{tree} .verdict"))
 }

@@ -23,6 +23,13 @@ pub fn Lane.is_finished(self) -> Bool { @answers.size >= @trace.repairs.size }
 // The repair that's waiting for a prediction.
 pub fn Lane.question(self) -> Repair? { @trace.repairs.get(@answers.size) }
 
+// The keys that are offered as answers: those within two levels of the trouble.
+pub fn Lane.candidates(self) -> List<Int> {
+  repair = @question() else return []
+  subtree = repair.site.subtree
+  subtree.keys().filter(key => subtree.search_path(key).size <= 3)
+}
+
 pub fn Lane.shown_repairs(self) -> [Repair] { @trace.repairs[..@answers.size] }
 
 pub data Round { operation: Operation, lanes: Both<Lane> }

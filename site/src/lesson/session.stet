@@ -17,6 +17,10 @@ pub fn Session.new() -> Session { Session { pair: Pair(), rounds: [], queue: [] 
 
 pub fn Session.is_asking(self) -> Bool { @rounds.last() is some(round) and not round.is_finished() }
 
+pub fn Session.lane(self, species: Species, round: Int) -> read Lane {
+  @rounds[round].lanes.get(species)
+}
+
 pub fn Session.question(self, species: Species) -> Repair? {
   (try @rounds.last()).lanes.get(species).question()
 }

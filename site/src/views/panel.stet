@@ -1,8 +1,10 @@
-// One tree, with its heading.
+// One tree, with its heading and its card.
 import ../drawing/layout { Frame }
 import ../drawing/picture { Picture }
+import ../drawing/shot { Shot }
 import ../lab
 import ../rules/pair { Species }
+import ./card { Card }
 import ./tree_drawing { TreeDrawing }
 
 pub table title(species: Species) -> Str {
@@ -16,19 +18,30 @@ table rule(species: Species) -> Str {
 }
 
 pub view Panel(species: Species) {
-  live tree = lab.pair.trees.get(species)
-  live frame = Frame { width: 600.0, top: 36.0, bottom: 262.0, levels: F64(max(@tree.height(), 4)) }
+  live playhead = lab.playheads.get(species)
+  live scene = @playhead.scene
+  live shot = Shot.of(lab.session, species, @scene)
+  live frame = Frame { width: 600.0, top: 36.0, bottom: 262.0, levels: F64(@shot.levels) }
+  live picture = Picture.between(@shot.before, @shot.after, @playhead.eased(), @frame)
+  live height = @picture.nodes.map(node => node.spot.height).max() else 0
+  live rotations = lab.session.rotations_shown(species)
+  live is_asking = @scene == :pause and lab.session.question(species) is not none
 
   <section class="panel" id={species.name} aria-label={title(species)}>
     <header>
       <h2>{title(species)}</h2>
-      <p class="figures">"height {@tree.height()}"</p>
+      <p class="figures">
+        "height {@height} · {@rotations.with_noun("rotation", "rotations")} so far"
+      </p>
       <p class="rule">{rule(species)}</p>
     </header>
     <TreeDrawing
       species={species}
-      picture={Picture.between(@tree, @tree, 0.0, @frame)}
+      picture={@picture}
       frame={@frame}
+      is_asking={@is_asking}
+      on.pick={lab.pick(species, value)}
     />
+    <Card species={species} scene={@scene}/>
   </section>
 }

@@ -8,6 +8,10 @@ text { text-anchor: middle; dominant-baseline: central; font-variant-numeric: ta
 
 .edge { stroke: var(--branch); stroke-width: 2.2; stroke-linecap: round; }
 
+.reach { fill: transparent; }
+.node { cursor: pointer; outline: none; }
+.asking .node:hover .reach { stroke: var(--foreground); stroke-width: 2; }
+
 .avl .disc { fill: var(--avl-node); }
 .red_black .disc { fill: var(--black-node); stroke: var(--black-node-rim); stroke-width: 1.5; }
 .red { fill: var(--red-node); stroke: var(--red-node); stroke-width: 2; }

@@ -6,8 +6,15 @@ import ../rules/pair { Species }
 const ruler_gap = 44.0
 const ruler_height = 34.0
 
-pub view TreeDrawing(species: Species, picture: Picture, frame: Frame) {
+pub view TreeDrawing(
+  species: Species,
+  picture: Picture,
+  frame: Frame,
+  is_asking: Bool,
+  on.pick: Int,
+) {
   <svg
+    class.asking={is_asking}
     class="tree {species.name}"
     viewBox="0 0 {frame.width} {frame.bottom + ruler_gap + ruler_height}"
     role="group"
@@ -25,7 +32,12 @@ pub view TreeDrawing(species: Species, picture: Picture, frame: Frame) {
       />
     }
     for node in picture.nodes key node.spot.key {
-      <Disc species={species} node={node} radius={picture.radius}/>
+      <Disc
+        species={species}
+        node={node}
+        radius={picture.radius}
+        on.click={on.pick(node.spot.key)}
+      />
     }
     if picture.nodes.is_empty() {
       <text class="bare" x={frame.width / 2.0} y={(frame.top + frame.bottom) / 2.0}>
@@ -51,16 +63,21 @@ view Ruler(picture: Picture, frame: Frame) {
   </g>
 }
 
-// A node is drawn with a radius of 20, and scaled to fit.
-view Disc(species: Species, node: Node, radius: F64) {
+// A node is drawn with a radius of 20, and scaled to fit. The Tab key skips it, since the card
+// below has a button for each likely answer.
+view Disc(species: Species, node: Node, radius: F64, on.click) {
   <g
     class="node"
     data-key="{node.spot.key}"
     transform="translate({node.at.x} {node.at.y}) scale({radius / 20.0})"
     opacity={node.presence}
-    role="img"
+    role="button"
+    tabindex="-1"
+    on.keydown.enter={on.click()}
     aria-label={description(species, node)}
+    on.click={on.click()}
   >
+    <circle class="reach" r="25"/>
     <circle class="disc" r="20"/>
     if species == :red_black { <circle class="red" r="20" opacity={node.redness}/> }
     <text class="key" class.long={node.spot.key > 99}>"{node.spot.key}"</text>

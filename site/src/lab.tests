@@ -1,0 +1,70 @@
+import test_tabs { css }
+import ./reading { card, choose, enter, node, open_with, settle, shape }
+
+with test_tabs
+
+test "a double rotation is asked twice, and each half is named for its own shape" {
+  tab = open_with("30 10")
+  enter(tab, "Add", "20")
+  settle()
+  expect shape(tab, "avl") == "((. 10 20) 30 .)"
+  expect card(tab, "avl") == [
+    "Which node will rise?",
+    "30 is out of balance: its left side has height 2, and its right side 0.",
+  ]
+  expect tab.texts(css("#avl .choice")) == ["10", "20", "30"]
+
+  tab.click(node("avl", 20))
+  settle()
+  expect card(tab, "avl") == ["Left-Right case", "Yes, 20 rises."]
+  expect shape(tab, "avl") == "((10 20 .) 30 .)"
+
+  choose(tab, "avl", "Next repair")
+  choose(tab, "avl", "10")
+  expect card(tab, "avl") == ["Left-Left case", "Not 10: 20 rises."]
+  expect shape(tab, "avl") == "(10 20 30)"
+  choose(tab, "avl", "Done")
+  expect card(tab, "avl") == ["Balanced after 2 repairs"]
+  expect shape(tab, "red_black") == "((. 10* 20*) 30 .)"
+}
+
+test "a red-black repair may only change colors" {
+  tab = open_with("20 10 30")
+  enter(tab, "Add", "5")
+  settle()
+  expect card(tab, "avl") == ["Balanced, with no repair"]
+  choose(tab, "red_black", "None, only colors change")
+  expect card(tab, "red_black") == ["Red uncle case", "Yes, nothing rises."]
+  expect shape(tab, "red_black") == "((5* 10 .) 20* 30)"
+  choose(tab, "red_black", "Next repair")
+  choose(tab, "red_black", "10")
+  expect card(tab, "red_black") == ["Red root case", "Not 10: nothing rises."]
+  expect shape(tab, "red_black") == "((5* 10 .) 20 30)"
+}
+
+test "a double click on a node doesn't answer the next question too" {
+  tab = open_with("30 10")
+  enter(tab, "Add", "20")
+  settle()
+  tab.double_click(node("avl", 20))
+  choose(tab, "avl", "Next repair")
+  expect card(tab, "avl")[0] == "Which node will rise?"
+}
+
+test "keys that are entered during a question wait their turn" {
+  tab = open_with("1 2")
+  enter(tab, "Add", "3-7")
+  enter(tab, "Remove", "7")
+  enter(tab, "Add", "6")
+  settle()
+  expect tab.is_visible("6 is already in the trees.")
+  expect tab.texts(css(".now, .waiting")) == ["Add 3", "then add 4, add 5, add 6, and 2 more"]
+
+  choose(tab, "avl", "Just show me")
+  expect card(tab, "avl") == ["Right-Right case", "Here, 2 rises."]
+  choose(tab, "red_black", "None, only colors change")
+  expect card(tab, "red_black") == ["Right-Right line case", "Colors aren't enough: 2 rises."]
+  expect tab.texts(css(".now")) == ["Add 3"]
+  choose(tab, "avl", "Next key")
+  expect tab.texts(css(".now")) == ["Add 4"]
+}

@@ -1,0 +1,66 @@
+// The words under a tree: its question, the repair that's on screen, or that all is well.
+import icons { Icon }
+import ../lab
+import ../lesson/playhead { Scene }
+import ../lesson/round { Lane }
+import ../lesson/wording
+import ../rules/pair { Species }
+import ./repair_card { RepairCard }
+
+pub view Card(species: Species, scene: Scene) {
+  // The card takes the focus when the button that had it goes.
+  <div
+    class="caption"
+    tabindex="-1"
+    aria-live="polite"
+    class.asking={scene == :pause and lab.session.question(species) is not none}
+  >
+    if scene is :repair(id) {
+      <RepairCard species={species} id={id}/>
+    } else if lab.session.rounds.last() is some(round) {
+      lane = round.lanes.get(species)
+      if lane.is_finished() {
+        <Finished lane={lane}/>
+      } else {
+        <Question species={species} lane={lane}/>
+      }
+    } else {
+      <h3>"No keys yet"</h3>
+      <p>"Type a few above. Adding 1-7 is a good way to start."</p>
+    }
+  </div>
+}
+
+view Question(species: Species, lane: Lane) {
+  <div class="headline">
+    <h3>"Which node will rise?"</h3>
+    <button class="link" on.click={lab.answer(species, :watch)}>"Just show me"</button>
+  </div>
+  <p class="trouble">{wording.trouble(lane, lane.answers.size)}</p>
+  <div class="controls" role="group" aria-label="Your prediction">
+    for key in lane.candidates() {
+      <button class="choice" on.click={lab.answer(species, :rises(key))}>"{key}"</button>
+    }
+    if species == :red_black {
+      <button class="choice" on.click={lab.answer(species, :nothing_rises)}>
+        "None, only colors change"
+      </button>
+    }
+  </div>
+}
+
+view Finished(lane: Lane) {
+  repairs = lane.trace.repairs.size
+
+  <h3 class="balanced">
+    <Icon name={icons.check}/>
+    if repairs == 0 {
+      "Balanced, with no repair"
+    } else {
+      "Balanced after {repairs.with_noun("repair", "repairs")}"
+    }
+  </h3>
+  if lab.session.is_asking() {
+    <p class="muted">"The other tree is waiting for your prediction."</p>
+  }
+}

@@ -11,6 +11,7 @@ pub var typed = ""
 pub var notice = ""
 
 live is_moving = Species.all.any(species => @playheads.get(species).heading != :still)
+live is_opening = Species.all.any(species => @playheads.get(species).scene.is_opening())
 live is_paused = Species.all.all(species => @playheads.get(species).scene == :pause)
 
 fn for_both(playhead: Playhead) -> Both<Playhead> { Both { avl: playhead, red_black: playhead } }
@@ -24,11 +25,17 @@ pub fn submit(verb: Verb) {
 
   @typed = ""
   @session.enqueue(plan.operations)
-  start_next()
+  if not @is_opening { start_next() }
 }
 
 pub fn start_next() {
-  if @session.start_next() { @playheads = for_both(Playhead {}) }
+  if not @session.start_next() { return }
+
+  round = @session.rounds[@session.rounds.size - 1]
+  for species in Species.all {
+    stops = round.lanes.get(species).start.search_path(round.operation.key).size
+    @playheads.get(species) = Playhead.playing(:search(stops))
+  }
 }
 
 pub fn answer(species: Species, given: Answer) {
@@ -57,8 +64,10 @@ task animate {
   loop {
     now = await Window.next_frame()
 
-    // A hidden tab gets no frames, so the gap is limited.
-    seconds = min(now - last_frame, 250.0) / 1000.0
+    // A hidden tab gets no frames, so the gap is limited. With reduced motion, a frame ends a
+    // scene.
+    is_reduced = Window.matches_media("(prefers-reduced-motion: reduce)")
+    seconds = if is_reduced { 60.0 } else { min(now - last_frame, 250.0) / 1000.0 }
     last_frame = now
     for species in Species.all { @playheads.get(species).advance(seconds) }
   }

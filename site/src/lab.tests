@@ -1,5 +1,5 @@
-import test_tabs { css }
-import ./reading { card, choose, enter, node, open_with, settle, shape }
+import test_tabs { BrowserTab, becomes_true, css, wait }
+import ./reading { card, choose, enter, node, open_with, position, settle, shape }
 
 with test_tabs
 
@@ -67,4 +67,36 @@ test "keys that are entered during a question wait their turn" {
   expect tab.texts(css(".now")) == ["Add 3"]
   choose(tab, "avl", "Next key")
   expect tab.texts(css(".now")) == ["Add 4"]
+}
+
+fn probe_is_on(tab: BrowserTab, key: Int) -> Bool {
+  probe = css("#avl .probe")
+  tab.count(probe) == 1 and tab.attribute(probe, "cx")?.to_float() == position(tab, "avl", key).0
+}
+
+test "the search walks down from the root, and nothing can be answered until the key is in" {
+  tab = open_with("1 2")
+  enter(tab, "Add", "3")
+  expect probe_is_on(tab, 1)
+  tab.click(node("avl", 2))
+  expect becomes_true(1s, () => probe_is_on(tab, 2))
+  expect shape(tab, "avl") == "(. 1 2)"
+  settle()
+  expect card(tab, "avl")[0] == "Which node will rise?"
+}
+
+test "keys that need no repair follow each other by themselves" {
+  tab = open_with("2")
+  enter(tab, "Add", "1")
+  enter(tab, "Add", "3")
+  settle()
+  expect shape(tab, "red_black") == "(1* 2 3*)"
+}
+
+test "with reduced motion, the question comes at once" {
+  tab = open_with("1 2")
+  tab.set_reduced_motion(true)
+  enter(tab, "Add", "3")
+  wait(500ms)
+  expect card(tab, "avl")[0] == "Which node will rise?"
 }

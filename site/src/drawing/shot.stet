@@ -3,20 +3,40 @@ import ../lesson/playhead { Scene }
 import ../lesson/session { Session }
 import ../rules/pair { Species }
 import ../rules/tree { Tree }
+import ./marks { Marks }
 
-pub data Shot { before: Tree, after: Tree, levels: Int }
+// The drawing is scaled to fit `levels_before` at first, and `levels` by the end.
+pub data Shot {
+  before: Tree,
+  after: Tree,
+  levels_before: Int,
+  levels: Int,
+  marks: Marks = Marks {},
+}
 
 pub fn Shot.of(session: Session, species: Species, scene: Scene) -> Shot {
+  round = if scene is :repair(id) { id.round } else { session.rounds.size - 1 }
+  levels = levels_for(session, round)
   match scene {
-    :pause => {
-      tree = session.tree(species)
-      Shot { before: tree, after: tree, levels: levels_for(session, session.rounds.size - 1) }
+    :search(_) => {
+      start = session.lane(species, round).start
+      marks = Marks { path: start.search_path(session.rounds[round].operation.key) }
+      Shot { ..between(start, start, levels), levels_before: levels_for(session, round - 1), marks }
     }
+    :change => {
+      lane = session.lane(species, round)
+      between(lane.start, lane.trace.edited, levels)
+    }
+    :pause => between(session.tree(species), session.tree(species), levels)
     :repair(id) => {
-      repair = session.lane(species, id.round).trace.repairs[id.index]
-      Shot { before: repair.before, after: repair.after, levels: levels_for(session, id.round) }
+      repair = session.lane(species, round).trace.repairs[id.index]
+      between(repair.before, repair.after, levels)
     }
   }
+}
+
+fn between(before: Tree, after: Tree, levels: Int) -> Shot {
+  Shot { before, after, levels_before: levels, levels }
 }
 
 const fewest_levels = 4

@@ -1,8 +1,9 @@
 // What one tree's panel is playing, and how far it has got.
 import ./session { RepairId }
 
+// An operation begins with a search past some nodes, and the change that adds or removes its key.
 // In a pause, the tree is either finished or waiting for a prediction.
-pub type Scene = pause | repair(RepairId)
+pub type Scene = search(stops: Int) | change | pause | repair(RepairId)
 pub type Heading = forward | still
 
 // `progress` goes from 0 at the start of the scene to 1 at its end.
@@ -10,13 +11,26 @@ pub data Playhead { scene: Scene = :pause, progress: F64 = 0.0, heading: Heading
 
 pub fn Playhead.playing(scene: Scene) -> Playhead { Playhead { scene, heading: :forward } }
 
-const repair_seconds = 1.3
+pub fn Scene.is_opening(self) -> Bool { self is :search(_) | :change }
+
+fn Scene.seconds(self) -> F64 {
+  match self {
+    :search(stops) => 0.1 + 0.22 * F64(stops)
+    :change => 0.6
+    :pause | :repair(_) => 1.3
+  }
+}
 
 pub fn Playhead.advance(edit self, seconds: F64) {
   if @heading == :still { return }
 
-  @progress = min(@progress + seconds / repair_seconds, 1.0)
-  if @progress == 1.0 { @heading = :still }
+  @progress = min(@progress + seconds / @scene.seconds(), 1.0)
+  if @progress < 1.0 { return }
+  match @scene {
+    :search(_) => self = Playhead.playing(:change)
+    :change => self = Playhead {}
+    :pause | :repair(_) => @heading = :still
+  }
 }
 
 // The progress, with a gentle start and stop.

@@ -2,11 +2,33 @@
 import ../rules/cases { Case }
 import ../rules/pair { Operation }
 import ../rules/trace { Repair }
-import ../rules/tree { Side }
+import ../rules/tree { Side, Tree }
 import ./round { Answer, Lane, mark }
 
 pub fn operation_name(operation: Operation) -> Text {
   "{if operation.verb == :add { "Add" } else { "Remove" }} {operation.key}"
+}
+
+// Says how the key goes in or comes out, before any repair.
+pub fn change(operation: Operation, start: Tree) -> Text {
+  key = operation.key
+  path = start.search_path(key)
+  way = path
+    .filter(passed => passed != key)
+    .map(passed => if key < passed { Side.left } else { :right })
+  match (operation.verb, start.below(way)) {
+    (:add, :empty) => {
+      parent = path.last() else return "{key} becomes the root."
+      "{key} joins as the {way[way.size - 1].name} child of {parent}."
+    }
+    (:add, _) => "{key} is already here."
+    (:remove, :empty) => "{key} isn't here."
+    (:remove, :node(left, _, _, right)) => match (left.top(), right.top()) {
+      (none, none) => "{key} has no children, so it just goes."
+      (some(only), none) | (none, some(only)) => "{key} goes, and its only child, {only}, moves up."
+      else => "{key} goes, and the next larger key, {right.keys()[0]}, takes its place."
+    }
+  }
 }
 
 table capitalized(side: Side) -> Str {

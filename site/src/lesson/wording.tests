@@ -69,3 +69,19 @@ expect story(:red_black, "20_10_40_30_-10") == [
   "Far red nephew: Paths down the left of 20 have one black node too few.",
   "The black sibling, 30, had a red child on the far side. It rises and takes 20's color. 20 and 40 end up black, one for each side.",
 ]
+
+fn last_change(done: Str) -> Text {
+  session = script.restore(done) else panic("a good script")
+  round = session.rounds[session.rounds.size - 1]
+  change(round.operation, round.lanes.avl.start)
+}
+
+test "each way of coming and going is described" {
+  expect last_change("5") == "5 becomes the root."
+  expect last_change("5_2_8_7") == "7 joins as the left child of 8."
+  expect last_change("5_2_8_7_-2") == "2 has no children, so it just goes."
+  expect last_change("5_2_8_7_-8") == "8 goes, and its only child, 7, moves up."
+  expect last_change("5_2_8_7_-5") == "5 goes, and the next larger key, 7, takes its place."
+  expect last_change("5_5") == "5 is already here."
+  expect last_change("5_-6") == "6 isn't here."
+}

@@ -19,10 +19,14 @@ pub view Card(species: Species, scene: Scene) {
       <RepairCard species={species} id={id}/>
     } else if lab.session.rounds.last() is some(round) {
       lane = round.lanes.get(species)
-      if lane.is_finished() {
-        <Finished lane={lane}/>
+      change = wording.change(round.operation, lane.start)
+      if scene.is_opening() {
+        <h3>"Searching for {round.operation.key}…"</h3>
+        <p>{change}</p>
+      } else if lane.is_finished() {
+        <Finished lane={lane} change={change}/>
       } else {
-        <Question species={species} lane={lane}/>
+        <Question species={species} lane={lane} change={change}/>
       }
     } else {
       <h3>"No keys yet"</h3>
@@ -31,12 +35,16 @@ pub view Card(species: Species, scene: Scene) {
   </div>
 }
 
-view Question(species: Species, lane: Lane) {
+view Question(species: Species, lane: Lane, change: Str) {
   <div class="headline">
     <h3>"Which node will rise?"</h3>
     <button class="link" on.click={lab.answer(species, :watch)}>"Just show me"</button>
   </div>
-  <p class="trouble">{wording.trouble(lane, lane.answers.size)}</p>
+  <p>
+    if lane.answers.is_empty() { "{change} " }
+    <span class="trouble">{wording.trouble(lane, lane.answers.size)}</span>
+  </p>
+  <p class="muted">"Click it in the tree, or choose here."</p>
   <div class="controls" role="group" aria-label="Your prediction">
     for key in lane.candidates() {
       <button class="choice" on.click={lab.answer(species, :rises(key))}>"{key}"</button>
@@ -49,7 +57,7 @@ view Question(species: Species, lane: Lane) {
   </div>
 }
 
-view Finished(lane: Lane) {
+view Finished(lane: Lane, change: Str) {
   repairs = lane.trace.repairs.size
 
   <h3 class="balanced">
@@ -60,6 +68,7 @@ view Finished(lane: Lane) {
       "Balanced after {repairs.with_noun("repair", "repairs")}"
     }
   </h3>
+  <p>{change}</p>
   if lab.session.is_asking() {
     <p class="muted">"The other tree is waiting for your prediction."</p>
   }

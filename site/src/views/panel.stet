@@ -1,5 +1,5 @@
 // One tree, with its heading and its card.
-import ../drawing/layout { Frame }
+import ../drawing/layout { Frame, mix }
 import ../drawing/picture { Picture }
 import ../drawing/shot { Shot }
 import ../lab
@@ -21,8 +21,10 @@ pub view Panel(species: Species) {
   live playhead = lab.playheads.get(species)
   live scene = @playhead.scene
   live shot = Shot.of(lab.session, species, @scene)
-  live frame = Frame { width: 600.0, top: 36.0, bottom: 262.0, levels: F64(@shot.levels) }
-  live picture = Picture.between(@shot.before, @shot.after, @playhead.eased(), @frame)
+  live progress = @playhead.eased()
+  live levels = mix(F64(@shot.levels_before), F64(@shot.levels), @progress)
+  live frame = Frame { width: 600.0, top: 36.0, bottom: 262.0, levels: @levels }
+  live picture = Picture.between(@shot.before, @shot.after, @progress, @frame)
   live height = @picture.nodes.map(node => node.spot.height).max() else 0
   live rotations = lab.session.rotations_shown(species)
   live is_asking = @scene == :pause and lab.session.question(species) is not none
@@ -39,6 +41,8 @@ pub view Panel(species: Species) {
       species={species}
       picture={@picture}
       frame={@frame}
+      marks={@shot.marks}
+      progress={@progress}
       is_asking={@is_asking}
       on.pick={lab.pick(species, value)}
     />

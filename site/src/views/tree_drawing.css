@@ -8,6 +8,8 @@ text { text-anchor: middle; dominant-baseline: central; font-variant-numeric: ta
 
 .edge { stroke: var(--branch); stroke-width: 2.2; stroke-linecap: round; }
 
+.probe { fill: none; stroke: var(--guide); stroke-width: 3.5; }
+
 .reach { fill: transparent; }
 .node { cursor: pointer; outline: none; }
 .asking .node:hover .reach { stroke: var(--foreground); stroke-width: 2; }

@@ -1,5 +1,6 @@
 // Draws a tree, over a ruler that lists its keys from left to right.
 import ../drawing/layout { Frame }
+import ../drawing/marks { Marks }
 import ../drawing/picture { Node, Picture }
 import ../rules/pair { Species }
 
@@ -10,6 +11,8 @@ pub view TreeDrawing(
   species: Species,
   picture: Picture,
   frame: Frame,
+  marks: Marks,
+  progress: F64,
   is_asking: Bool,
   on.pick: Int,
 ) {
@@ -38,6 +41,9 @@ pub view TreeDrawing(
         radius={picture.radius}
         on.click={on.pick(node.spot.key)}
       />
+    }
+    if marks.probe(picture, progress) is some(at) {
+      <circle class="probe" cx={at.x} cy={at.y} r={picture.radius + 5.0}/>
     }
     if picture.nodes.is_empty() {
       <text class="bare" x={frame.width / 2.0} y={(frame.top + frame.bottom) / 2.0}>

@@ -13,6 +13,7 @@
   --black-node: light-dark(#24211f, #080808);
   --black-node-rim: light-dark(#24211f, #a39d93);
   --guide: light-dark(#3672d9, #79a9f7);
+  --handed-over: light-dark(#b04fd6, #d48cf2);
   --marker: #f2b01e;
   --trouble: light-dark(#a8440a, #f5b15c);
   --correct: light-dark(#1a6e38, #6fd394);

@@ -23,6 +23,10 @@ pub fn Picture.between(before: Tree, after: Tree, progress: F64, frame: Frame) -
 
 pub fn Picture.node(self, key: Int) -> Node? { node_for(@nodes, key) }
 
+pub fn Picture.joins_two_reds(self, link: Link) -> Bool {
+  [link.parent, link.child].all(key => @node(key) is some(node) and node.spot.is_red)
+}
+
 fn node_for(nodes: [Node], key: Int) -> Node? { nodes.first_where(node => node.spot.key == key) }
 
 fn placed(tree: Tree, frame: Frame) -> List<Node> {
@@ -69,7 +73,8 @@ fn moved_edges(starts: [Link], ends: [Link], nodes: [Node], progress: F64) -> Li
   var fresh = ends.filter(link => not link.is_in(starts)), edges = List<Edge>()
   for start in starts {
     if start.is_in(ends) {
-      edges.push(edge(start, start, nodes, progress))
+      link = if progress < 0.5 or ends.has(start) { start } else { start.flipped() }
+      edges.push(edge(link, link, nodes, progress))
     } else if replacement(start, fresh) is some(position) {
       edges.push(edge(start, fresh.remove(position), nodes, progress))
     } else {

@@ -27,10 +27,14 @@ pub fn Shot.of(session: Session, species: Species, scene: Scene) -> Shot {
       lane = session.lane(species, round)
       between(lane.start, lane.trace.edited, levels)
     }
-    :pause => between(session.tree(species), session.tree(species), levels)
+    :pause => {
+      tree = session.tree(species)
+      marks = session.question(species).map(repair => Marks.for_question(repair)) else Marks {}
+      Shot { ..between(tree, tree, levels), marks }
+    }
     :repair(id) => {
       repair = session.lane(species, round).trace.repairs[id.index]
-      between(repair.before, repair.after, levels)
+      Shot { ..between(repair.before, repair.after, levels), marks: Marks.for_repair(repair) }
     }
   }
 }

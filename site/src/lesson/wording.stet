@@ -75,7 +75,7 @@ pub fn trouble(lane: Lane, index: Int) -> Text {
     }
     :red_root => "The root, {top}, is red."
     :red_uncle(side) | :triangle(side) | :line(side) => {
-      turn = if subtree.below([side, :left]).is_red() { Side.left } else { :right }
+      turn = subtree.child(side).red_side()
       "{key_at(repair, [side, turn])} is red, and so is its parent, {key_at(repair, [side])}."
     }
     :red_heir(side)

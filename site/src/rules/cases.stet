@@ -92,6 +92,15 @@ fn raised_trading_colors(top: Tree, side: Side) -> Tree {
   top.painted(top.child(side).color()).with_child_painted(side, top.color()).raised(side)
 }
 
+// The side that's one black node short, in the cases that follow a removal.
+pub fn Case.short_side(self) -> Side? {
+  match self {
+    :red_heir(side) | :red_sibling(side) | :black_nephews(side) => side
+    :near_nephew(side) | :far_nephew(side) => side
+    :straight(_) | :bent(_) | :red_root | :red_uncle(_) | :triangle(_) | :line(_) => none
+  }
+}
+
 // The way down from the top of the case's shape to the node that rises, or none if nothing does.
 pub fn Case.way_to_riser(self) -> List<Side>? {
   match self {

@@ -60,6 +60,11 @@ pub fn Tree.child(self, side: Side) -> Tree {
   if side == :left { left } else { right }
 }
 
+// The side of a node's one red child.
+pub fn Tree.red_side(self) -> Side {
+  if @child(:left).is_red() { :left } else { :right }
+}
+
 // The subtree that's reached by taking these turns.
 pub fn Tree.below(self, way: [Side]) -> Tree {
   side = way.first() else return self

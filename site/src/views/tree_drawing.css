@@ -7,8 +7,18 @@ text { text-anchor: middle; dominant-baseline: central; font-variant-numeric: ta
 .ruler text { fill: var(--muted-foreground); font-size: 11.5px; }
 
 .edge { stroke: var(--branch); stroke-width: 2.2; stroke-linecap: round; }
+.in-shape { stroke: var(--guide); stroke-width: 4.5; }
+.clash { stroke: var(--red-node); stroke-width: 6; }
 
-.probe { fill: none; stroke: var(--guide); stroke-width: 3.5; }
+.bundle { fill: none; stroke: var(--guide); stroke-linecap: round; opacity: 0.2; }
+.handed-over { stroke: var(--handed-over); opacity: 0.4; }
+
+.fault { fill: none; stroke: var(--marker); stroke-width: 4; }
+.shortage line { stroke: var(--marker); stroke-width: 3.5; }
+.shortage rect { fill: var(--marker); }
+.shortage text { fill: #241a00; font-size: 12px; font-weight: 700; }
+
+.probe, .riser { fill: none; stroke: var(--guide); stroke-width: 3.5; }
 
 .reach { fill: transparent; }
 .node { cursor: pointer; outline: none; }

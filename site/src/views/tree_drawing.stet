@@ -1,6 +1,6 @@
 // Draws a tree, over a ruler that lists its keys from left to right.
-import ../drawing/layout { Frame }
-import ../drawing/marks { Marks }
+import ../drawing/layout { Frame, Point }
+import ../drawing/marks { Marks, Shortage }
 import ../drawing/picture { Node, Picture }
 import ../rules/pair { Species }
 
@@ -24,9 +24,19 @@ pub view TreeDrawing(
     aria-label="Nodes, from left to right"
   >
     <Ruler picture={picture} frame={frame}/>
+    for i, bundle in marks.bundles key i {
+      <path
+        class="bundle"
+        class.handed-over={bundle.changes_parent}
+        d={bundle.skeleton(picture)}
+        stroke-width={picture.radius * 2.9}
+      />
+    }
     for i, edge in picture.edges key i {
       <line
         class="edge"
+        class.in-shape={marks.cast.has(edge.link.parent) and marks.cast.has(edge.link.child)}
+        class.clash={picture.joins_two_reds(edge.link)}
         x1={edge.from.x}
         y1={edge.from.y}
         x2={edge.to.x}
@@ -34,6 +44,11 @@ pub view TreeDrawing(
         opacity={edge.presence}
       />
     }
+    <g opacity={1.0 - progress}>
+      <Halo kind="fault" around={marks.unbalanced} picture={picture}/>
+      if marks.shortage is some(shortage) { <ShortageTag shortage={shortage} picture={picture}/> }
+    </g>
+    <Halo kind="riser" around={marks.riser} picture={picture}/>
     for node in picture.nodes key node.spot.key {
       <Disc
         species={species}
@@ -51,6 +66,34 @@ pub view TreeDrawing(
       </text>
     }
   </svg>
+}
+
+view Halo(kind: Literal, around: Int?, picture: Picture) {
+  node = picture.node(around else return) else return
+
+  <circle class={kind} cx={node.at.x} cy={node.at.y} r={picture.radius + 5.0}/>
+}
+
+// The tag sits on the edge to the short side, or on a stub if that side is empty.
+view ShortageTag(shortage: Shortage, picture: Picture) {
+  from = picture.node(shortage.parent)?.at else return
+  reach = picture.radius + 14.0
+  stub = Point {
+    x: from.x + if shortage.side == :left { -reach } else { reach },
+    y: from.y + reach,
+  }
+
+  at = if shortage.child is some(key) and picture.node(key) is some(child) {
+    from.toward(child.at, 0.5)
+  } else {
+    stub
+  }
+
+  <g class="shortage" aria-hidden="true">
+    <line x1={from.x} y1={from.y} x2={at.x} y2={at.y}/>
+    <rect x={at.x - 12.0} y={at.y - 9.0} width="24" height="18" rx="5"/>
+    <text x={at.x} y={at.y}>"−1"</text>
+  </g>
 }
 
 view Ruler(picture: Picture, frame: Frame) {

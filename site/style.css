@@ -33,6 +33,7 @@ html, body { background: var(--paper); }
 .masthead h1 { font-size: 1.75rem; line-height: 1.15; }
 
 .panels { display: grid; grid-template-columns: 1fr 1fr; gap: 1rem; }
+.chapter { display: grid; grid-template-columns: minmax(0, 1fr); gap: 0.7rem; margin-top: 1.4rem; }
 
 @media (max-width: 760px) {
   .lab { padding-inline: 0.6rem; }

@@ -1,4 +1,5 @@
 import ./rules/pair { Species }
+import ./views/history { History }
 import ./views/key_form { KeyForm }
 import ./views/panel { Panel }
 import ./views/queue_strip { QueueStrip }
@@ -15,5 +16,6 @@ view Page() {
     <div class="panels">
       for species in Species.all { <Panel species={species}/> }
     </div>
+    <History/>
   </main>
 }

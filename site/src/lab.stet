@@ -1,8 +1,8 @@
 // The page's state: the session, and what each panel is playing from it.
 import ./lesson/entry
-import ./lesson/playhead { Playhead }
+import ./lesson/playhead { Heading, Playhead }
 import ./lesson/round { Answer }
-import ./lesson/session { Session }
+import ./lesson/session { RepairId, Session }
 import ./rules/pair { Both, Species, Verb }
 
 pub var session = Session()
@@ -47,6 +47,15 @@ pub fn answer(species: Species, given: Answer) {
 pub fn pick(species: Species, key: Int) {
   if @playheads.get(species).scene != :pause { return }
   if @session.question(species) is none { @typed = "{key}" } else { answer(species, :rises(key)) }
+}
+
+pub fn play(species: Species, heading: Heading) { @playheads.get(species).play(heading) }
+
+pub fn scrub(species: Species, progress: F64) { @playheads.get(species).hold_at(progress) }
+
+pub fn replay(species: Species, id: RepairId) {
+  @playheads.get(species) = Playhead { scene: :repair(id) }
+  play(species, :backward)
 }
 
 // Leaves a repair, for the tree as it stands.

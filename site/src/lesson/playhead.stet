@@ -4,7 +4,7 @@ import ./session { RepairId }
 // An operation begins with a search past some nodes, and the change that adds or removes its key.
 // In a pause, the tree is either finished or waiting for a prediction.
 pub type Scene = search(stops: Int) | change | pause | repair(RepairId)
-pub type Heading = forward | still
+pub type Heading = forward | backward | still
 
 // `progress` goes from 0 at the start of the scene to 1 at its end.
 pub data Playhead { scene: Scene = :pause, progress: F64 = 0.0, heading: Heading = :still }
@@ -21,11 +21,24 @@ fn Scene.seconds(self) -> F64 {
   }
 }
 
+fn Playhead.has_arrived(self) -> Bool {
+  @progress == if @heading == :backward { 0.0 } else { 1.0 }
+}
+
+// Goes on from where it is, or starts from the other end if it has nowhere left to go.
+pub fn Playhead.play(edit self, heading: Heading) {
+  @heading = heading
+  if @has_arrived() { @progress = 1.0 - @progress }
+}
+
+pub fn Playhead.hold_at(edit self, progress: F64) { (@progress, @heading) = (progress, :still) }
+
 pub fn Playhead.advance(edit self, seconds: F64) {
   if @heading == :still { return }
 
-  @progress = min(@progress + seconds / @scene.seconds(), 1.0)
-  if @progress < 1.0 { return }
+  distance = seconds / @scene.seconds()
+  @progress = (@progress + if @heading == :forward { distance } else { -distance }).clamp(0.0, 1.0)
+  if not @has_arrived() { return }
   match @scene {
     :search(_) => self = Playhead.playing(:change)
     :change => self = Playhead {}

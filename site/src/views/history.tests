@@ -1,0 +1,51 @@
+import test_tabs { css, wait }
+import ../reading { card, choose, enter, node, open_with, position, settle, shape }
+
+with test_tabs
+
+test "a repair plays backward, forward and by hand" {
+  tab = open_with("50 30 70 20 40")
+  enter(tab, "Add", "10")
+  settle()
+  choose(tab, "avl", "30")
+  expect tab.has_text(css("#avl .explanation"), "The inner subtree, 40, changes parent.")
+  choose(tab, "avl", "Replay backward")
+  expect shape(tab, "avl") == "(((10 20 .) 30 40) 50 70)"
+  expect card(tab, "avl")[0] == "Left-Left case"
+  choose(tab, "avl", "Forward")
+  expect shape(tab, "avl") == "((10 20 .) 30 (40 50 70))"
+
+  // Dragging the slider stops the playing, and halfway the two nodes pass each other.
+  tab.click("Replay backward")
+  wait(300ms)
+  tab.type("How far through the repair", "50")
+  settle()
+  expect position(tab, "avl", 30).1 == position(tab, "avl", 50).1
+  choose(tab, "avl", "Done")
+  expect shape(tab, "avl") == "((10 20 .) 30 (40 50 70))"
+}
+
+test "an old repair can be replayed during a question, which is still there afterward" {
+  tab = open_with("1-4")
+  enter(tab, "Add", "5")
+  tab.click("Replay Right-Right line of Add 3")
+  expect shape(tab, "red_black") == "(1* 2 3*)"
+  settle()
+  expect shape(tab, "red_black") == "(. 1 (. 2* 3*))"
+  expect tab.is_visible("Looking back at “Add 3”")
+
+  tab.click(node("red_black", 2))
+  choose(tab, "red_black", "Back to now")
+  expect shape(tab, "red_black") == "(1 2 (. 3 (. 4* 5*)))"
+  expect card(tab, "red_black")[0] == "Which node will rise?"
+}
+
+test "the history names a repair only once it's been answered" {
+  tab = open_with("1 2")
+  enter(tab, "Add", "3")
+  settle()
+  choose(tab, "avl", "3")
+  expect tab.texts(css("#history .repairs"))
+    == ["Right-Right", "Your turn", "No repair", "No repair", "No repair", "Red root"]
+  expect tab.is_visible("Replay Right-Right of Add 3, missed")
+}

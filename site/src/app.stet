@@ -3,6 +3,7 @@ import ./views/history { History }
 import ./views/key_form { KeyForm }
 import ./views/panel { Panel }
 import ./views/queue_strip { QueueStrip }
+import ./views/session_buttons { SessionButtons }
 
 view Page() {
   <main class="lab">
@@ -11,6 +12,7 @@ view Page() {
         <h1>"Balancing Search Trees"</h1>
         <p>"The same keys go into two trees. Before each repair, predict which node will rise."</p>
       </hgroup>
+      <SessionButtons/>
     </header>
     <div class="toolbar"><KeyForm/><QueueStrip/></div>
     <div class="panels">

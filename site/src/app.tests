@@ -4,7 +4,7 @@ import ./reading { enter, node, open_with, settle, shape }
 with test_tabs
 
 test "both trees take the same keys, one showing heights and the other colors" {
-  tab = open_tab("/")
+  tab = open_tab("/?done=")
   expect tab.texts(css(".bare")).size == 2
   enter(tab, "Add", "1-7")
   enter(tab, "Remove", "7")
@@ -18,7 +18,7 @@ test "both trees take the same keys, one showing heights and the other colors" {
 }
 
 test "a mistyped key is explained, and stays in the field to be mended" {
-  tab = open_tab("/")
+  tab = open_tab("/?done=")
   enter(tab, "Add", "4o")
   expect tab.is_visible("“4o” isn't a key. Use whole numbers from 0 to 999.")
   expect tab.value("Keys") == "4o"
@@ -32,4 +32,21 @@ test "a click on a node of a finished tree makes it ready to remove" {
   tab.click("Remove")
   settle()
   expect shape(tab, "avl") == "(1 3 .)" and shape(tab, "red_black") == "(1* 3 .)"
+}
+
+test "Undo takes back an entry, even in the middle of its repair, and brings back cleared trees" {
+  tab = open_with("1 2")
+  enter(tab, "Add", "3 4")
+  settle()
+  tab.click(node("avl", 2))
+  tab.click("Undo")
+  settle()
+  expect shape(tab, "avl") == "(. 1 2)" and shape(tab, "red_black") == "(. 1 2*)"
+
+  tab.click("Replay Red root of Add 1")
+  tab.click("Clear")
+  expect shape(tab, "avl") == "." and shape(tab, "red_black") == "."
+  expect tab.is_disabled("Clear") and tab.is_visible("Nothing has been added yet.")
+  tab.click("Undo")
+  expect shape(tab, "red_black") == "(. 1 2*)"
 }

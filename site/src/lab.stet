@@ -1,20 +1,26 @@
 // The page's state: the session, and what each panel is playing from it.
+import extra/undo
+import ./address
 import ./lesson/entry
 import ./lesson/playhead { Heading, Playhead }
 import ./lesson/round { Answer }
+import ./lesson/script { Script }
 import ./lesson/session { RepairId, Session }
 import ./rules/pair { Both, Species, Verb }
 
-pub var session = Session()
-pub var playheads = for_both(Playhead {})
-pub var typed = ""
-pub var notice = ""
+const both_paused = Both { avl: Playhead {}, red_black: Playhead {} }
 
+pub var session = address.first_session()
+pub var playheads = both_paused
+pub var typed = ""
+pub var notice = address.first_notice()
+var history = undo.History<Session>.new(max_steps: 30)
+
+pub live can_undo = @history.can_undo()
+live script = Script.of(@session)
 live is_moving = Species.all.any(species => @playheads.get(species).heading != :still)
 live is_opening = Species.all.any(species => @playheads.get(species).scene.is_opening())
 live is_paused = Species.all.all(species => @playheads.get(species).scene == :pause)
-
-fn for_both(playhead: Playhead) -> Both<Playhead> { Both { avl: playhead, red_black: playhead } }
 
 pub fn set_typed(text: Str) { @typed = text }
 
@@ -24,6 +30,7 @@ pub fn submit(verb: Verb) {
   if plan.operations.is_empty() { return }
 
   @typed = ""
+  @history.record(@session)
   @session.enqueue(plan.operations)
   if not @is_opening { start_next() }
 }
@@ -62,8 +69,32 @@ pub fn replay(species: Species, id: RepairId) {
 pub fn resume(species: Species) { @playheads.get(species) = Playhead {} }
 
 pub fn skip_to_end() {
+  @history.record(@session)
   @session.skip_to_end()
-  @playheads = for_both(Playhead {})
+  show_afresh()
+}
+
+pub fn start_over() {
+  @history.record(@session)
+  @session = Session()
+  show_afresh()
+}
+
+pub fn take_back() {
+  @history.undo(edit @session)
+  show_afresh()
+}
+
+// The session has jumped, so whatever was playing or being said no longer applies.
+fn show_afresh() {
+  @playheads = both_paused
+  @notice = ""
+}
+
+task keep_address {
+  restart on @script
+
+  address.show(@script)
 }
 
 task animate {

@@ -37,7 +37,7 @@ pub fn enter(tab: BrowserTab, button: Str, keys: Str) {
 
 // Opens the page with these keys already in the trees.
 pub fn open_with(keys: Str) -> BrowserTab {
-  tab = open_tab("/")
+  tab = open_tab("/?done=")
   tab.set_frame_rate(10)
   enter(tab, "Add", keys)
   tab.click("Skip to the end")

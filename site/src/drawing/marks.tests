@@ -1,8 +1,8 @@
-import ../lesson/script
+import ../lesson/script { Script }
 import ../rules/pair { Species }
 
 fn first_repair(species: Species, done: Str) -> Repair {
-  session = script.restore(done) else panic("a good script")
+  session = Script { done }.session() else panic("a good script")
   session.lane(species, session.rounds.size - 1).trace.repairs[0]
 }
 

@@ -1,12 +1,25 @@
-// Writes operations as text, such as "20_10_-20", where a minus sign removes its key.
+// A session's operations as text, such as "20_10_-20", where a minus sign removes its key.
 import ../rules/pair { Operation }
-import ./entry { read_key }
+import ./entry { most_keys, read_key }
 import ./session { Session }
 
-pub fn parse(script: Str) -> List<Operation>? {
+pub data Script { done: Text, next: Text = "" }
+
+// An operation that still has a question counts as not begun.
+pub fn Script.of(session: Session) -> Script {
+  begun = session.rounds.map(round => round.operation)
+  finished = begun.size - if session.is_asking() { 1 } else { 0 }
+  Script { done: spell(begun[..finished]), next: spell(begun[finished..] + session.queue) }
+}
+
+fn spell(operations: [Operation]) -> Text {
+  operations.map(it => if it.verb == :add { "{it.key}" } else { "-{it.key}" }).join("_")
+}
+
+fn parse(text: Str) -> List<Operation>? {
   var operations = List<Operation>()
-  if script.is_empty() { return operations }
-  for word in script.split('_') {
+  if text.is_empty() { return operations }
+  for word in text.split('_') {
     operations.push(match word.strip_prefix("-") {
       some(digits) => Operation { verb: :remove, key: try read_key(digits) }
       none => Operation { verb: :add, key: try read_key(word) }
@@ -16,11 +29,25 @@ pub fn parse(script: Str) -> List<Operation>? {
   operations
 }
 
+// A script may come from a link that was written by hand, so it's held to the page's limits.
+pub fn Script.is_valid(self) -> Bool {
+  (some(done), some(next)) = (parse(@done), parse(@next)) else return false
+  var held = Set<Int>()
+  for operation in done + next {
+    if operation.verb == :add { held.add(operation.key) } else { held.swap_remove(operation.key) }
+    if held.size > most_keys { return false }
+  }
+
+  true
+}
+
 // A session that has finished the operations in `done`, and has those in `next` waiting.
-pub fn restore(done: Str, next: Str = "") -> Session? {
-  var session = Session()
-  session.enqueue(try parse(done))
-  session.skip_to_end()
-  session.enqueue(try parse(next))
-  session
+pub fn Script.session(self) -> Session? {
+  if not @is_valid() { return none }
+
+  var restored = Session()
+  restored.enqueue(try parse(@done))
+  restored.skip_to_end()
+  restored.enqueue(try parse(@next))
+  restored
 }

@@ -1,9 +1,9 @@
 import ../rules/pair { Species }
-import ./script
+import ./script { Script }
 
 // All that's said about the repairs of the script's last operation.
 fn story(species: Species, done: Str) -> List<Text> {
-  session = script.restore(done) else panic("a good script")
+  session = Script { done }.session() else panic("a good script")
   lane = session.rounds[session.rounds.size - 1].lanes.get(species)
   var lines = List<Text>()
   for index, repair in lane.trace.repairs {
@@ -71,7 +71,7 @@ expect story(:red_black, "20_10_40_30_-10") == [
 ]
 
 fn last_change(done: Str) -> Text {
-  session = script.restore(done) else panic("a good script")
+  session = Script { done }.session() else panic("a good script")
   round = session.rounds[session.rounds.size - 1]
   change(round.operation, round.lanes.avl.start)
 }

@@ -1,0 +1,21 @@
+// Keeps the operations in the page's address, so that a reload or a link shows the same trees.
+import router
+import ./lesson/script { Script }
+import ./lesson/session { Session }
+
+// The page opens on a key that makes both trees rotate, each in a different place.
+const opening = Script { done: "45_55_50_60_40_25_65_30_10_35_15", next: "20" }
+
+fn linked() -> Script {
+  Script { done: router.query("done") else return opening, next: router.query("next") else "" }
+}
+
+pub fn first_session() -> Session {
+  linked().session() else opening.session() else panic("the opening is a good script")
+}
+
+pub fn first_notice() -> Text {
+  if linked().is_valid() { "" } else { "That link couldn't be read, so here is the usual example." }
+}
+
+pub fn show(current: Script) { router.replace("?done={current.done}&next={current.next}") }

@@ -1,0 +1,31 @@
+import test_tabs { css, open_tab }
+import ./reading { card, choose, enter, open_with, settle, shape }
+
+with test_tabs
+
+test "the first screen has a question for each tree, with different answers" {
+  tab = open_tab("/")
+  settle()
+  choose(tab, "avl", "Just show me")
+  choose(tab, "red_black", "Just show me")
+  expect card(tab, "avl") == ["Left-Left case", "Here, 30 rises."]
+  expect card(tab, "red_black") == ["Right-Right line case", "Here, 15 rises."]
+}
+
+test "a reload keeps the trees, the open question and the queue" {
+  tab = open_with("1 2")
+  enter(tab, "Add", "3 4")
+  settle()
+  expect tab.address() == "/?done=1_2&next=3_4"
+  tab.reload()
+  settle()
+  expect shape(tab, "avl") == "(. 1 (. 2 3))"
+  expect tab.texts(css(".now, .waiting")) == ["Add 3", "then add 4"]
+}
+
+test "a damaged link is explained" {
+  tab = open_tab("/?done=1_two")
+  settle()
+  expect tab.is_visible("That link couldn't be read, so here is the usual example.")
+  expect tab.texts(css(".now")) == ["Add 20"]
+}

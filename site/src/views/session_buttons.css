@@ -1,0 +1,1 @@
+.session-buttons { display: flex; flex-wrap: wrap; align-items: center; gap: 0.2rem; }

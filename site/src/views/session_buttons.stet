@@ -1,0 +1,14 @@
+// The buttons that act on the whole session.
+import icons { Icon }
+import ../lab
+
+pub view SessionButtons() {
+  <div class="session-buttons">
+    <button class="ghost" disabled={not lab.can_undo} on.click={lab.take_back()}>
+      <Icon name={icons.undo_2}/>"Undo"
+    </button>
+    <button class="ghost" disabled={lab.session.rounds.is_empty()} on.click={lab.start_over()}>
+      <Icon name={icons.eraser}/>"Clear"
+    </button>
+  </div>
+}

@@ -3,10 +3,11 @@ import extra/undo
 import ./address
 import ./lesson/entry
 import ./lesson/playhead { Heading, Playhead }
+import ./lesson/practice
 import ./lesson/round { Answer }
 import ./lesson/script { Script }
 import ./lesson/session { RepairId, Session }
-import ./rules/pair { Both, Species, Verb }
+import ./rules/pair { Both, Operation, Species, Verb }
 
 const both_paused = Both { avl: Playhead {}, red_black: Playhead {} }
 
@@ -14,6 +15,7 @@ pub var session = address.first_session()
 pub var playheads = both_paused
 pub var typed = ""
 pub var notice = address.first_notice()
+pub var is_autoplaying = false
 var history = undo.History<Session>.new(max_steps: 30)
 
 pub live can_undo = @history.can_undo()
@@ -25,13 +27,23 @@ live is_paused = Species.all.all(species => @playheads.get(species).scene == :pa
 pub fn set_typed(text: Str) { @typed = text }
 
 pub fn submit(verb: Verb) {
-  plan = entry.plan(verb, @typed, @session.final_keys())
+  plan = entry.plan(verb, @typed, @session.final_pair().keys())
   @notice = plan.notice
   if plan.operations.is_empty() { return }
 
   @typed = ""
+  request(plan.operations)
+}
+
+pub fn surprise() {
+  choices = practice.surprises(@session.final_pair())
+  @notice = ""
+  request([choices[Random.below(choices.size)]])
+}
+
+fn request(operations: [Operation]) {
   @history.record(@session)
-  @session.enqueue(plan.operations)
+  @session.enqueue(operations)
   if not @is_opening { start_next() }
 }
 
@@ -56,9 +68,18 @@ pub fn pick(species: Species, key: Int) {
   if @session.question(species) is none { @typed = "{key}" } else { answer(species, :rises(key)) }
 }
 
-pub fn play(species: Species, heading: Heading) { @playheads.get(species).play(heading) }
+pub fn set_autoplaying(is_on: Bool) { @is_autoplaying = is_on }
 
-pub fn scrub(species: Species, progress: F64) { @playheads.get(species).hold_at(progress) }
+// Taking the controls stops autoplay, which would otherwise snatch the repair away.
+pub fn play(species: Species, heading: Heading) {
+  @is_autoplaying = false
+  @playheads.get(species).play(heading)
+}
+
+pub fn scrub(species: Species, progress: F64) {
+  @is_autoplaying = false
+  @playheads.get(species).hold_at(progress)
+}
 
 pub fn replay(species: Species, id: RepairId) {
   @playheads.get(species) = Playhead { scene: :repair(id) }
@@ -120,4 +141,12 @@ task move_on {
 
   await sleep(300ms)
   start_next()
+}
+
+task autoplay {
+  run while @is_autoplaying and not @is_moving and not @session.is_done()
+
+  await sleep(900ms)
+  if not @session.is_asking() { return start_next() }
+  for species in Species.all { answer(species, :watch) }
 }

@@ -100,3 +100,22 @@ test "with reduced motion, the question comes at once" {
   wait(500ms)
   expect card(tab, "avl")[0] == "Which node will rise?"
 }
+
+test "Just watch plays a whole run through, until the learner takes the controls" {
+  tab = open_with("1")
+  tab.click("Just watch")
+  enter(tab, "Add", "2-7")
+  wait(60s)
+  expect shape(tab, "avl") == "((1 2 3) 4 (5 6 7))"
+  expect shape(tab, "red_black") == "(1 2 (3 4* (5* 6 7*)))"
+  expect tab.is_checked("Just watch")
+  choose(tab, "avl", "Replay backward")
+  expect not tab.is_checked("Just watch")
+}
+
+test "Surprise me finds a key that makes the trees rotate" {
+  tab = open_with("20 40")
+  tab.click("Surprise me")
+  settle()
+  expect tab.texts(css(".panel h3")) == ["Which node will rise?", "Which node will rise?"]
+}

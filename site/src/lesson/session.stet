@@ -17,6 +17,8 @@ pub fn Session.new() -> Session { Session { pair: Pair(), rounds: [], queue: [] 
 
 pub fn Session.is_asking(self) -> Bool { @rounds.last() is some(round) and not round.is_finished() }
 
+pub fn Session.is_done(self) -> Bool { not @is_asking() and @queue.is_empty() }
+
 pub fn Session.lane(self, species: Species, round: Int) -> read Lane {
   @rounds[round].lanes.get(species)
 }
@@ -32,15 +34,11 @@ pub fn Session.tree(self, species: Species) -> Tree {
   if @question(species) is some(repair) { repair.before } else { @pair.trees.get(species) }
 }
 
-// The keys that the trees will hold when the queue has run out.
-pub fn Session.final_keys(self) -> List<Int> {
-  var keys = @pair.keys()
-  for operation in @queue {
-    keys.retain(key => key != operation.key)
-    if operation.verb == :add { keys.push(operation.key) }
-  }
-
-  keys
+// The trees as they'll be when the queue has run out.
+pub fn Session.final_pair(self) -> Pair {
+  var ahead = copy @pair
+  for operation in @queue { _ = ahead.apply(operation) }
+  ahead
 }
 
 pub fn Session.rotations_shown(self, species: Species) -> Int {

@@ -12,7 +12,7 @@ test "the next key waits until both trees have been answered" {
   session.skip_to_end()
   session.enqueue([Operation { verb: :add, key: 3 }, Operation { verb: :remove, key: 1 }])
   expect session.start_next()
-  expect session.final_keys() == [2, 3]
+  expect session.final_pair().keys() == [2, 3]
   expect sketch(session.tree(:avl)) == "(. 1 (. 2 3))"
 
   expect session.answer(:avl, :rises(2)) == RepairId { round: 2, index: 0 }

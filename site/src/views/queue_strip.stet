@@ -17,7 +17,7 @@ pub view QueueStrip() {
       rest = if queue.size > most_listed { ", and {queue.size - most_listed} more" } else { "" }
       <span class="waiting muted">"then {listed.join(", ")}{rest}"</span>
     }
-    if lab.session.is_asking() or not queue.is_empty() {
+    if not lab.session.is_done() {
       <button class="ghost small" on.click={lab.skip_to_end()}>
         <Icon name={icons.skip_forward}/>"Skip to the end"
       </button>

@@ -1,0 +1,16 @@
+fn holding(keys: [Int]) -> Pair {
+  var trees = Pair()
+  for key in keys { _ = trees.apply(Operation { verb: :add, key }) }
+  trees
+}
+
+test "a surprise causes a rotation when one can be had" {
+  expect surprises(holding([20, 40])).map(operation => operation.key) == [30, 70]
+  expect surprises(holding([])) == [Operation { verb: :add, key: 50 }]
+}
+
+test "a surprise stays within the page's limits" {
+  expect surprises(holding([0, 999])) == [Operation { verb: :add, key: 499 }]
+  from_full = surprises(holding(List.filled_by(31, i => i * 3)))
+  expect not from_full.is_empty() and from_full.all(operation => operation.verb == :remove)
+}

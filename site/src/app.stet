@@ -1,4 +1,5 @@
 import ./rules/pair { Species }
+import ./views/field_guide { FieldGuide, Score }
 import ./views/history { History }
 import ./views/key_form { KeyForm }
 import ./views/panel { Panel }
@@ -12,6 +13,7 @@ view Page() {
         <h1>"Balancing Search Trees"</h1>
         <p>"The same keys go into two trees. Before each repair, predict which node will rise."</p>
       </hgroup>
+      <Score/>
       <SessionButtons/>
     </header>
     <div class="toolbar"><KeyForm/><QueueStrip/></div>
@@ -19,5 +21,6 @@ view Page() {
       for species in Species.all { <Panel species={species}/> }
     </div>
     <History/>
+    <FieldGuide/>
   </main>
 }

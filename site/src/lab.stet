@@ -4,9 +4,11 @@ import ./address
 import ./lesson/entry
 import ./lesson/playhead { Heading, Playhead }
 import ./lesson/practice
-import ./lesson/round { Answer }
+import ./lesson/round { Answer, mark }
 import ./lesson/script { Script }
 import ./lesson/session { RepairId, Session }
+import ./lesson/topics { Topic, topic_of }
+import ./record
 import ./rules/pair { Both, Operation, Species, Verb }
 
 const both_paused = Both { avl: Playhead {}, red_black: Playhead {} }
@@ -41,6 +43,24 @@ pub fn surprise() {
   request([choices[Random.below(choices.size)]])
 }
 
+// Starts an operation that leads to this case, on the learner's own trees if there is one.
+pub fn set_up(topic: Topic) {
+  skip_to_end()
+  @is_autoplaying = false
+  choices = practice.leading_to(@session.final_pair(), repair => topic_of(repair.case) == topic)
+  if choices.is_empty() {
+    if not @session.rounds.is_empty() {
+      @notice = "That case needed other trees. Undo brings yours back."
+    }
+
+    @session = topic.script().session() else panic("a topic has a good script")
+  } else {
+    @session.enqueue([choices[Random.below(choices.size)]])
+  }
+
+  start_next()
+}
+
 fn request(operations: [Operation]) {
   @history.record(@session)
   @session.enqueue(operations)
@@ -59,6 +79,8 @@ pub fn start_next() {
 
 pub fn answer(species: Species, given: Answer) {
   id = @session.answer(species, given) else return
+  repair = @session.lane(species, id.round).trace.repairs[id.index]
+  record.add(topic_of(repair.case), mark(given, repair))
   @playheads.get(species) = Playhead.playing(:repair(id))
 }
 

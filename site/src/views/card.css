@@ -2,7 +2,7 @@
   display: flex;
   flex-direction: column;
   gap: 0.4rem;
-  min-height: 10.75rem;
+  min-height: 11.5rem;
   padding: 0.8rem 1.1rem 0.9rem;
   border-top: 1px solid var(--border);
   outline: none;

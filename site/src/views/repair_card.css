@@ -5,3 +5,6 @@
 .transport { display: flex; flex: 1 1 20rem; align-items: center; gap: 0.5rem; min-width: 0; }
 .transport input { flex: 1; width: 0; min-width: 3rem; }
 .primary { margin-inline-start: auto; }
+
+.story { display: flex; flex-wrap: wrap; align-items: start; justify-content: center; gap: 0.3rem 0.8rem; --glyph-width: 9.5rem; }
+.explanation { flex: 1 1 16rem; }

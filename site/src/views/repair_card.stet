@@ -7,6 +7,7 @@ import ../lesson/session { RepairId }
 import ../lesson/wording
 import ../rules/pair { Species }
 import ../rules/trace { Repair }
+import ./glyph { Glyph }
 
 pub view RepairCard(species: Species, id: RepairId) {
   round = lab.session.rounds[id.round]
@@ -21,7 +22,10 @@ pub view RepairCard(species: Species, id: RepairId) {
     }
     <p class="verdict {mark(answer, repair).name}">{wording.verdict(answer, repair)}</p>
   </div>
-  <p class="explanation">{wording.explanation(lane, id.index)}<Handover repair={repair}/></p>
+  <div class="story">
+    <p class="explanation">{wording.explanation(lane, id.index)}<Handover repair={repair}/></p>
+    <Glyph repair={repair}/>
+  </div>
   <div class="controls">
     <Transport species={species}/>
     if is_latest {

@@ -1,0 +1,63 @@
+import test_tabs { BrowserTab, css, open_tab }
+import ../reading { card, choose, enter, open_with, settle }
+
+with test_tabs
+
+// Watches the rest of this tree's repairs, and returns their names.
+fn cases_shown(tab: BrowserTab, tree: Str) -> List<Text> {
+  var names = List<Text>()
+  loop {
+    choose(tab, tree, "Just show me")
+    names.push(card(tab, tree)[0].lower_ascii())
+    if not tab.is_visible("Next repair") { return names }
+    choose(tab, tree, "Next repair")
+  }
+}
+
+test "Practice leads to the case on its card" {
+  set_time_limit(120s)
+  topic = Topic.all[each(0..13)]
+  tab = open_tab(each("/?done=", "/"))
+  tab.set_frame_rate(4)
+  tab.click("Practice {topic.title}")
+  settle()
+  names = cases_shown(tab, if topic.group == :avl { "avl" } else { "red_black" })
+  expect names.any(name => name.ends_with("{topic.title.lower_ascii()} case"))
+}
+
+test "Practice keeps the learner's trees when they can show the case" {
+  tab = open_with("7 9")
+  tab.click("Practice Right-Left")
+  settle()
+  expect tab.texts(css("#avl .key")) == ["7", "8", "9"]
+}
+
+test "predictions are counted once each, by case, and last until they're reset" {
+  tab = open_with("30 10")
+  enter(tab, "Add", "20")
+  settle()
+  for button in ["20", "Replay backward", "Forward", "Next repair", "30"] {
+    choose(tab, "avl", button)
+  }
+
+  for button in ["Just show me", "Next repair", "20"] { choose(tab, "red_black", button) }
+  tab.reload()
+  expect tab.texts(css(".score")) == ["2 of 3 right · 2 of 13 cases"]
+  expect tab.texts(css(".solved h4")) == ["Left-Right", "Line"]
+  expect tab.texts(css("#topic-left_left .tally, #topic-triangle .tally"))
+    == ["0 of 1 right", "Not tried"]
+
+  tab.click("Reset scores")
+  tab.click("Reset")
+  expect tab.texts(css(".score")) == ["0 of 0 right · 0 of 13 cases"]
+}
+
+test "two tabs add to the same scores" {
+  tabs = [open_tab("/?done=1_2&next=3"), open_tab("/?done=1_2&next=3")]
+  settle()
+  for tab in tabs { tab.click(css("#avl button", text: "2")) }
+  settle()
+  for tab in tabs {
+    expect tab.texts(css(".score")) == ["2 of 2 right · 1 of 13 cases"]
+  }
+}

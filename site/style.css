@@ -26,10 +26,11 @@
 
 html, body { background: var(--paper); }
 
-.lab { display: grid; grid-template-columns: minmax(0, 1fr); gap: 0.8rem; max-width: 80rem; margin: 0 auto; padding: 1rem 1.5rem 3rem; }
+.lab { display: grid; grid-template-columns: minmax(0, 1fr); gap: 0.8rem; max-width: clamp(78rem, 155dvh, 104rem); margin: 0 auto; padding: 1rem 1.5rem 3rem; }
 .lab h2 { margin: 0; font: 700 1.35rem/1.3 var(--font-heading); }
 
 .masthead, .toolbar { display: flex; flex-wrap: wrap; align-items: center; justify-content: space-between; gap: 0.5rem 2rem; }
+.masthead hgroup { flex: 1 1 auto; }
 .masthead h1 { font-size: 1.75rem; line-height: 1.15; }
 
 .panels { display: grid; grid-template-columns: 1fr 1fr; gap: 1rem; }
@@ -37,6 +38,7 @@ html, body { background: var(--paper); }
 
 @media (max-width: 760px) {
   .lab { padding-inline: 0.6rem; }
+  .masthead { column-gap: 0.5rem; }
   .masthead h1 { font-size: 1.45rem; }
   .panels { grid-template-columns: 1fr; }
 }

@@ -50,3 +50,16 @@ test "Undo takes back an entry, even in the middle of its repair, and brings bac
   tab.click("Undo")
   expect shape(tab, "red_black") == "(. 1 2*)"
 }
+
+test "the fullest trees fit a phone, with no node touching its neighbor" {
+  tab = open_with("969-999")
+  tab.resize(360, 740)
+  tab.click("Replay Right-Right of Add 999")
+  settle()
+  expect not tab.overflows_horizontally(css("html"))
+  for tree in ["avl", "red_black"] {
+    discs = tab.bounding_boxes(css("#{tree} .disc"))
+    expect discs.size == 31
+    for i, disc in discs { expect not discs[..i].any(other => other.overlaps(disc)) }
+  }
+}

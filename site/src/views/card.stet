@@ -40,11 +40,11 @@ view Question(species: Species, lane: Lane, change: Str) {
     <h3>"Which node will rise?"</h3>
     <button class="link" on.click={lab.answer(species, :watch)}>"Just show me"</button>
   </div>
-  <p>
-    if lane.answers.is_empty() { "{change} " }
-    <span class="trouble">{wording.trouble(lane, lane.answers.size)}</span>
-  </p>
-  <p class="muted">"Click it in the tree, or choose here."</p>
+  <div>
+    if lane.answers.is_empty() { <p>{change}</p> }
+    <p class="trouble">{wording.trouble(lane, lane.answers.size)}</p>
+  </div>
+  <p class="muted">"Click a node in the tree, or choose here."</p>
   <div class="controls" role="group" aria-label="Your prediction">
     for key in lane.candidates() {
       <button class="choice" on.click={lab.answer(species, :rises(key))}>"{key}"</button>

@@ -1,4 +1,4 @@
-.score { margin-inline: auto 0; color: inherit; font-weight: 600; font-variant-numeric: tabular-nums; text-decoration-color: var(--branch); }
+.score { color: inherit; font-weight: 600; font-variant-numeric: tabular-nums; text-decoration-color: var(--branch); }
 
 header, footer { display: flex; flex-wrap: wrap; align-items: center; justify-content: space-between; gap: 0.4rem; }
 h3 { margin: 0.3rem 0 0; color: var(--muted-foreground); font-size: 0.78rem; letter-spacing: 0.06em; text-transform: uppercase; }

@@ -7,7 +7,11 @@ import ./glyph { Glyph }
 
 pub view Score() {
   <a class="score" href="#guide">
-    "{record.right} of {record.tries} right · {record.topics_solved} of {Topic.all.size} cases"
+    if record.tries == 0 {
+      "{Topic.all.size} cases to learn"
+    } else {
+      "{record.right} of {record.tries} right · {record.topics_solved} of {Topic.all.size} cases"
+    }
   </a>
 }
 

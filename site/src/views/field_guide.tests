@@ -49,7 +49,7 @@ test "predictions are counted once each, by case, and last until they're reset" 
 
   tab.click("Reset scores")
   tab.click("Reset")
-  expect tab.texts(css(".score")) == ["0 of 0 right · 0 of 13 cases"]
+  expect tab.texts(css(".score")) == ["13 cases to learn"]
 }
 
 test "two tabs add to the same scores" {

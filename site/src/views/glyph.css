@@ -1,4 +1,4 @@
-.glyph { display: block; flex: none; width: var(--glyph-width, 11rem); max-width: 100%; overflow: visible; }
+.glyph { display: block; flex: none; width: var(--glyph-width, 11rem); max-width: 100%; height: auto; overflow: visible; }
 line, .arrow { fill: none; stroke: var(--branch); stroke-width: 1.8; stroke-linecap: round; }
 circle { fill: var(--black-node); stroke: var(--black-node-rim); }
 .is-red { fill: var(--red-node); stroke: var(--red-node); }

@@ -5,8 +5,6 @@ import ../drawing/picture { Picture }
 import ../rules/trace { Repair }
 import ../rules/tree { Tree }
 
-const frame = Frame { width: 92.0, top: 14.0, bottom: 66.0, levels: 3.0 }
-
 pub view Glyph(repair: Repair) {
   keys = cast_of(repair)
 
@@ -28,6 +26,7 @@ pub view Glyph(repair: Repair) {
 }
 
 view Miniature(tree: Tree, shortage: Shortage?) {
+  frame = Frame { width: 92.0, top: 14.0, bottom: 68.0, levels: F64(max(tree.height(), 3)) }
   drawn = Picture.between(tree, tree, 0.0, frame)
 
   for i, edge in drawn.edges key i {

@@ -9,11 +9,13 @@ import ../lesson/wording
 import ../rules/pair { Species }
 import ./panel { title }
 
+const page_size = 5
+
 pub data Entry { round: Int, operation: Text }
 pub Entry is fields.Fields
 
 pub view History() {
-  var query = Query { page_size: 10 }
+  var query = Query { page_size }
   live columns = [data_table.column("operation", "Operation", sortable: false, width: 120)]
     + Species.all.map(it => data_table.column(it.name, title(it), sortable: false, has_data: false))
   live entries = List
@@ -29,16 +31,18 @@ pub view History() {
       <h2>"History"</h2>
       <p>"Newest first. Choose any repair to replay it backward."</p>
     </hgroup>
-    <data_table.Table table={@table} label="History" empty="Nothing has been added yet.">
-      view cell(entry, field) {
-        if Species.from_name(field) is some(species) {
-          <Repairs species={species} entry={entry}/>
-        } else {
-          {entry.operation}
+    <div class="ledger">
+      <data_table.Table table={@table} label="History" empty="Nothing has been added yet.">
+        view cell(entry, field) {
+          if Species.from_name(field) is some(species) {
+            <Repairs species={species} entry={entry}/>
+          } else {
+            {entry.operation}
+          }
         }
-      }
-    </data_table.Table>
-    if @entries.size > 10 { <data_table.Footer table={@table}/> }
+      </data_table.Table>
+      if @entries.size > page_size { <data_table.Footer table={@table}/> }
+    </div>
   </section>
 }
 

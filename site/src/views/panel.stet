@@ -17,13 +17,23 @@ table rule(species: Species) -> Str {
   :red_black => "Black root, no red under red, equal blacks on every path."
 }
 
+// A phone gets a narrower drawing, so that its nodes aren't scaled down as far.
+var drawing_width = 600.0
+
+task follow_window {
+  loop {
+    @drawing_width = if Window.size().0 < 520 { 420.0 } else { 600.0 }
+    await Window.wait_for(["resize"])
+  }
+}
+
 pub view Panel(species: Species) {
   live playhead = lab.playheads.get(species)
   live scene = @playhead.scene
   live shot = Shot.of(lab.session, species, @scene)
   live progress = @playhead.eased()
   live levels = mix(F64(@shot.levels_before), F64(@shot.levels), @progress)
-  live frame = Frame { width: 600.0, top: 36.0, bottom: 262.0, levels: @levels }
+  live frame = Frame { width: @drawing_width, top: 36.0, bottom: 262.0, levels: @levels }
   live picture = Picture.between(@shot.before, @shot.after, @progress, @frame)
   live height = @picture.nodes.map(node => node.spot.height).max() else 0
   live rotations = lab.session.rotations_shown(species)

@@ -10,6 +10,9 @@ pub view QueueStrip() {
 
   <div class="strip">
     if lab.session.rounds.last() is some(round) {
+      <span class="muted">
+        if lab.session.is_done() { "Last:" } else { "Now:" }
+      </span>
       <strong class="now">{operation_name(round.operation)}</strong>
     }
     if not queue.is_empty() {

@@ -47,7 +47,7 @@ pub fn surprise() {
 pub fn set_up(topic: Topic) {
   skip_to_end()
   @is_autoplaying = false
-  choices = practice.leading_to(@session.final_pair(), repair => topic_of(repair.case) == topic)
+  choices = practice.exercises(@session.final_pair(), topic)
   if choices.is_empty() {
     if not @session.rounds.is_empty() {
       @notice = "That case needed other trees. Undo brings yours back."

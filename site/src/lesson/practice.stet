@@ -2,6 +2,7 @@
 import ../rules/pair { Operation, Pair }
 import ../rules/trace { Repair }
 import ./entry { largest_key, most_keys }
+import ./topics { Topic, topic_of }
 
 // Every key in a gap has the same effect on the shape, so one for each gap is enough.
 fn additions(keys: [Int]) -> List<Operation> {
@@ -17,14 +18,22 @@ fn additions(keys: [Int]) -> List<Operation> {
   found
 }
 
-// The operations on these trees that lead to a repair of the kind that's wanted.
-pub fn leading_to(trees: Pair, is_wanted: fn(Repair) -> Bool) -> List<Operation> {
+// The operations on these trees for which either tree's repairs are wanted.
+fn leading_to(trees: Pair, are_wanted: fn([Repair]) -> Bool) -> List<Operation> {
   keys = trees.keys()
   (additions(keys) + keys.map(key => Operation { verb: :remove, key })).filter(operation => {
     var trial = copy trees
     traces = trial.apply(operation)
-    (traces.avl.repairs + traces.red_black.repairs).any(is_wanted)
+    are_wanted(traces.avl.repairs) or are_wanted(traces.red_black.repairs)
   })
+}
+
+// Operations that start with this case, or failing that, that come to it later.
+pub fn exercises(trees: Pair, topic: Topic) -> List<Operation> {
+  direct =
+    leading_to(trees, repairs => repairs.first() is some(first) and topic_of(first.case) == topic)
+  if not direct.is_empty() { return direct }
+  leading_to(trees, repairs => repairs.any(repair => topic_of(repair.case) == topic))
 }
 
 const smallest_to_prune = 10
@@ -32,7 +41,7 @@ const smallest_to_prune = 10
 // Operations that cause a rotation, if any do. Small trees are only added to.
 pub fn surprises(trees: Pair) -> List<Operation> {
   keys = trees.keys()
-  rotating = leading_to(trees, repair => repair.riser() is not none)
+  rotating = leading_to(trees, repairs => repairs.any(repair => repair.riser() is not none))
     .filter(operation => operation.verb == :add or keys.size >= smallest_to_prune)
   if not rotating.is_empty() { return rotating }
   if keys.size < most_keys {

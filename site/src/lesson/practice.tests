@@ -14,3 +14,10 @@ test "a surprise stays within the page's limits" {
   from_full = surprises(holding(List.filled_by(31, i => i * 3)))
   expect not from_full.is_empty() and from_full.all(operation => operation.verb == :remove)
 }
+
+test "an exercise starts with its case when it can" {
+  // Adding 30 would come to Right-Right too, but only after Right-Left.
+  expect exercises(holding([20, 40]), :right_right) == [Operation { verb: :add, key: 70 }]
+  expect exercises(holding([20, 10, 30]), :red_root).map(it => it.key) == [4, 15, 25, 65]
+  expect exercises(holding([20, 40]), :red_sibling).is_empty()
+}

@@ -63,3 +63,16 @@ test "the fullest trees fit a phone, with no node touching its neighbor" {
     for i, disc in discs { expect not discs[..i].any(other => other.overlaps(disc)) }
   }
 }
+
+test "whatever is pressed, the trees end up with the same keys" {
+  set_time_limit(120s)
+  tab = open_tab("/")
+  tab.set_frame_rate(4)
+  tab.run_random_steps(150)
+  if tab.count(css("dialog")) > 0 { tab.press("escape") }
+  tab.click("Surprise me")
+  tab.click("Surprise me")
+  tab.click("Skip to the end")
+  keys = tab.texts(css("#avl .key"))
+  expect not keys.is_empty() and keys == tab.texts(css("#red_black .key"))
+}

@@ -12,6 +12,12 @@ pub type Session {
 }
   // No operation starts until both trees have shown every repair of the one before.
   claim every i in 1..@rounds.size { @rounds[i - 1].is_finished() }
+  // The latest round's repairs lead to those very trees.
+  claim if @rounds.last() is some(latest) {
+    every species: Species {
+      latest.lanes.get(species).trace.tree() == @pair.trees.get(species)
+    }
+  }
 
 pub fn Session.new() -> Session { Session { pair: Pair(), rounds: [], queue: [] } }
 

@@ -33,3 +33,16 @@ test "the side that lacks a black node is tagged" {
   tag_x = tab.attribute(css(".shortage text"), "x")?.to_float() else panic("there's a tag")
   expect tag_x < position(tab, "red_black", 2).0
 }
+
+test "the ruler lists the keys in order, and the card's inset keeps the shape that was named" {
+  tab = open_with("20 10 40 30")
+  enter(tab, "Remove", "10")
+  settle()
+  choose(tab, "red_black", "30")
+  expect tab.texts(css("#red_black .ruler text")) == ["20", "30", "40"]
+
+  // Before the rotation 30 is on the bottom level, and afterward 40 is. Each is red while it's
+  // there.
+  expect tab.texts(css("#red_black .glyph text[y='68']")) == ["30", "40"]
+  expect tab.count(css("#red_black .glyph .is-red[cy='68']")) == 2
+}

@@ -1,0 +1,38 @@
+import random
+import ../lesson/topics { Topic, topic_of }
+import ../lesson/wording
+import ../rules/pair { Operation, Verb }
+
+test "over a long session, every case comes up, can be answered and explained, and fits its frame" {
+  var rng = random.new(1), played = Session(), seen = Set<Topic>()
+  for _ in 0..1500 {
+    key = Int(rng.below(31))
+    verb = if played.tree(:avl).keys().has(key) { Verb.remove } else { :add }
+    played.enqueue([Operation { verb, key }])
+    expect played.start_next()
+
+    for species in Species.all {
+      while copy played.question(species) is some(repair) {
+        offered = played.lane(species, played.rounds.size - 1).candidates()
+        if repair.riser() is some(riser) {
+          expect offered.has(riser)
+        } else {
+          expect species == :red_black
+        }
+
+        asked = Shot.of(played, species, :pause)
+        id = played.answer(species, :watch) else panic("there's a question")
+        shown = Shot.of(played, species, :repair(id))
+        expect shown.before == asked.before and shown.after == played.tree(species)
+        expect max(shown.before.height(), shown.after.height()) <= shown.levels
+
+        lane = played.lane(species, id.round)
+        expect not wording.trouble(lane, id.index).is_empty()
+        expect wording.explanation(lane, id.index).contains("rises") == (repair.riser() is not none)
+        seen.add(topic_of(repair.case))
+      }
+    }
+  }
+
+  expect seen.size == Topic.all.size
+}

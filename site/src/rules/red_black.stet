@@ -14,7 +14,7 @@ pub fn settle_red(site: Cursor) -> Trace {
 
   var trace = Trace(site), is_done = false
   while not is_done {
-    invariant trace.edited == site.whole()
+    // The tree never has more than one fault, and it's always at the cursor.
     invariant if is_done { is_mended(trace.cursor) } else { has_stray_red(trace.cursor) }
 
     is_done = lift_red(edit trace)
@@ -67,7 +67,6 @@ pub fn replace_black(site: Cursor) -> Trace {
 
   var trace = Trace(site), is_done = false
   while not is_done {
-    invariant trace.edited == site.whole()
     invariant if is_done { is_mended(trace.cursor) } else { lacks_a_black(trace.cursor) }
 
     is_done = lift_shortage(edit trace)

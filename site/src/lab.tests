@@ -47,6 +47,7 @@ test "a double click on a node doesn't answer the next question too" {
   enter(tab, "Add", "20")
   settle()
   tab.double_click(node("avl", 20))
+  settle()
   choose(tab, "avl", "Next repair")
   expect card(tab, "avl")[0] == "Which node will rise?"
 }
@@ -118,4 +119,21 @@ test "Surprise me finds a key that makes the trees rotate" {
   tab.click("Surprise me")
   settle()
   expect tab.texts(css(".panel h3")) == ["Which node will rise?", "Which node will rise?"]
+}
+
+test "a double click on an answer doesn't press the button that takes its place" {
+  tab = open_with("1 2")
+  enter(tab, "Add", "3")
+  settle()
+  tab.point_at(css("#avl button", text: "2"), 20.0, 25.0)
+  for _ in 0..2 {
+    tab.pointer_down()
+    tab.pointer_up()
+    wait(100ms)
+  }
+
+  settle()
+  expect shape(tab, "avl") == "(1 2 3)"
+  choose(tab, "avl", "Replay backward")
+  expect shape(tab, "avl") == "(. 1 (. 2 3))"
 }

@@ -8,9 +8,21 @@ import ../rules/pair { Species }
 import ./repair_card { RepairCard }
 
 pub view Card(species: Species, scene: Scene) {
+  var is_fresh = false
+
+  // New controls ignore the pointer for a moment, or a double click on an old one would press them.
+  task arrive {
+    restart on scene
+
+    @is_fresh = true
+    await sleep(300ms)
+    @is_fresh = false
+  }
+
   // The card takes the focus when the button that had it goes.
   <div
     class="caption"
+    class.fresh={@is_fresh}
     tabindex="-1"
     aria-live="polite"
     class.asking={scene == :pause and lab.session.question(species) is not none}

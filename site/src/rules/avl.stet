@@ -1,7 +1,7 @@
 // Restores an AVL tree's balance after a key is added or removed.
 import ./balance { is_avl, suits_height }
 import ./cases { lean }
-import ./cursor { Cursor }
+import ./cursor { Cursor, depth_of }
 import ./trace { Trace }
 import ./tree { Side, height_of }
 
@@ -22,6 +22,7 @@ pub fn rebalance(site: Cursor) -> Trace {
   var trace = Trace(site)
   while trace.climb() is not none {
     invariant is_nearly_avl(trace.cursor) and trace.edited == site.whole()
+    decreases depth_of(trace.cursor.trail)
 
     top = trace.cursor.subtree
     match top.child(:left).height() - top.child(:right).height() {

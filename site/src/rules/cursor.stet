@@ -34,6 +34,13 @@ pub spec fn keys_after(trail: Trail) -> [Int] {
   }
 }
 
+// The number of levels above the subtree.
+pub spec fn depth_of(trail: Trail) -> Int {
+  claim result >= 0
+
+  if trail is :under(_, _, _, _, above) { 1 + depth_of(above) } else { 0 }
+}
+
 pub fn Cursor.whole(self) -> Tree { @trail.around(@subtree) }
 
 pub fn Cursor.descend(edit self, side: Side) {

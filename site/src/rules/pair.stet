@@ -31,6 +31,10 @@ pub fn Pair.keys(self) -> List<Int> { @trees.avl.keys() }
 pub fn Pair.apply(edit self, operation: Operation) -> Both<Trace> {
   claim is_outcome(keys_of(old @trees.avl), operation, keys_of(@trees.avl))
   claim result.avl.tree() == @trees.avl and result.red_black.tree() == @trees.red_black
+  claim terminates
+
+  // Tree.height would overflow on a tree that had 2^63 levels.
+  claim never panics except ["deep recursion", Tree.height]
 
   traces = Both {
     avl: apply_to_avl(find(@trees.avl, operation.key), operation),

@@ -1,7 +1,7 @@
 // Restores a red-black tree's rules after a key is added or removed, by the cases in Cormen,
 // Leiserson, Rivest and Stein's "Introduction to Algorithms".
 import ./balance { black_height, is_red_black, is_well_colored, red_black_from_below }
-import ./cursor { Cursor }
+import ./cursor { Cursor, depth_of }
 import ./faults { has_one_red_pair, has_one_short_side, has_stray_red, is_mended, lacks_a_black }
 import ./trace { Trace }
 import ./tree { Side }
@@ -16,6 +16,7 @@ pub fn settle_red(site: Cursor) -> Trace {
   while not is_done {
     // The tree never has more than one fault, and it's always at the cursor.
     invariant if is_done { is_mended(trace.cursor) } else { has_stray_red(trace.cursor) }
+    decreases if is_done { 0 } else { 1 + depth_of(trace.cursor.trail) }
 
     is_done = lift_red(edit trace)
   }
@@ -29,6 +30,7 @@ fn lift_red(edit trace: Trace) -> Bool {
   proved require has_stray_red(trace.cursor)
   claim trace.edited == old trace.edited
   claim if result { is_mended(trace.cursor) } else { has_stray_red(trace.cursor) }
+  claim result or depth_of(trace.cursor.trail) < depth_of(old trace.cursor.trail)
 
   child_side = trace.climb() else {
     trace.repair(:red_root)
@@ -68,6 +70,7 @@ pub fn replace_black(site: Cursor) -> Trace {
   var trace = Trace(site), is_done = false
   while not is_done {
     invariant if is_done { is_mended(trace.cursor) } else { lacks_a_black(trace.cursor) }
+    decreases if is_done { 0 } else { 1 + depth_of(trace.cursor.trail) }
 
     is_done = lift_shortage(edit trace)
   }
@@ -81,6 +84,7 @@ fn lift_shortage(edit trace: Trace) -> Bool {
   proved require lacks_a_black(trace.cursor)
   claim trace.edited == old trace.edited
   claim if result { is_mended(trace.cursor) } else { lacks_a_black(trace.cursor) }
+  claim result or depth_of(trace.cursor.trail) < depth_of(old trace.cursor.trail)
 
   side = trace.climb() else {
     if trace.cursor.subtree.is_red() { trace.repair(:red_root) }
@@ -102,7 +106,7 @@ fn find_black_sibling(edit trace: Trace, side: Side) {
   proved require trace.cursor.subtree.child(side.other()).is_red()
   claim trace.edited == old trace.edited
   claim has_one_short_side(trace.cursor, side)
-  claim not trace.cursor.subtree.child(side.other()).is_red()
+  claim trace.cursor.subtree.is_red() and not trace.cursor.subtree.child(side.other()).is_red()
 
   trace.repair(:red_sibling(side))
   trace.descend(side)
@@ -115,6 +119,8 @@ fn borrow_from_sibling(edit trace: Trace, side: Side) -> Bool {
   proved require not trace.cursor.subtree.child(side.other()).is_red()
   claim trace.edited == old trace.edited
   claim if result { is_mended(trace.cursor) } else { lacks_a_black(trace.cursor) }
+  claim trace.cursor.trail == old trace.cursor.trail
+  claim if old trace.cursor.subtree.is_red() { result }
 
   sibling = trace.cursor.subtree.child(side.other())
   (near, far) = (sibling.child(side), sibling.child(side.other()))

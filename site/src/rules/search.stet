@@ -1,7 +1,7 @@
 // Finds where a key goes in or comes out. This part is the same for both kinds of tree.
 import ./balance { avl_from_below, is_avl, is_red_black, red_black_from_below }
 import ./cursor { Cursor, keys_after, keys_before }
-import ./tree { Tree, keys_of }
+import ./tree { Tree, height_of, keys_of }
 
 pub spec fn is_ascending(keys: [Int]) -> Bool {
   every later in 0..keys.size {
@@ -22,6 +22,7 @@ pub fn find(tree: Tree, key: Int) -> Cursor {
     invariant cursor.whole() == tree
     invariant every other in keys_before(cursor.trail) { other < key }
     invariant every other in keys_after(cursor.trail) { other > key }
+    decreases height_of(cursor.subtree)
 
     cursor.descend(if key < top { :left } else { :right })
   }
@@ -73,6 +74,7 @@ fn leftmost(start: Cursor) -> Cursor {
   claim result.whole() == start.whole()
   claim result.subtree is :node(:empty, _, _, _)
   claim keys_before(result.trail) == keys_before(start.trail)
+  decreases height_of(start.subtree)
 
   if start.subtree.child(:left) is :empty { return start }
   var cursor = start

@@ -2,6 +2,7 @@
 import ./avl
 import ./balance { avl_from_below, is_avl, is_red_black, red_black_from_below }
 import ./cursor { Cursor, keys_after, keys_before }
+import ./moves { with_leaf, without_key }
 import ./red_black
 import ./search { find, heir, is_ascending, node_to_unlink }
 import ./trace { Trace }
@@ -31,6 +32,10 @@ pub fn Pair.keys(self) -> List<Int> { @trees.avl.keys() }
 pub fn Pair.apply(edit self, operation: Operation) -> Both<Trace> {
   claim is_outcome(keys_of(old @trees.avl), operation, keys_of(@trees.avl))
   claim result.avl.tree() == @trees.avl and result.red_black.tree() == @trees.red_black
+
+  // Nothing is rotated or repainted before a trace's first repair.
+  claim result.avl.edited == unrepaired(old @trees.avl, operation, :avl)
+  claim result.red_black.edited == unrepaired(old @trees.red_black, operation, :red_black)
   claim terminates
 
   // Tree.height would overflow on a tree that had 2^63 levels.
@@ -59,9 +64,19 @@ pub spec fn is_outcome(before: [Int], operation: Operation, after: [Int]) -> Boo
   }
 }
 
+// What a plain search tree would do. Only a red-black tree's new leaf is red.
+pub spec fn unrepaired(tree: Tree, operation: Operation, species: Species) -> Tree {
+  match operation.verb {
+    :add => with_leaf(tree, operation.key, if species == :red_black { :red } else { :black })
+    :remove => without_key(tree, operation.key)
+  }
+}
+
 fn apply_to_avl(found: Cursor, operation: Operation) -> Trace {
+  proved require found.subtree is :empty or found.subtree.top() == operation.key
   proved require is_avl(found.whole())
   claim is_avl(result.tree()) and keys_of(result.tree()) == edited_keys(found, operation)
+  claim result.edited == found.trail.around(unrepaired(found.subtree, operation, :avl))
 
   proof avl_from_below(found.trail, found.subtree)
   match (operation.verb, found.subtree) {
@@ -76,8 +91,10 @@ fn apply_to_avl(found: Cursor, operation: Operation) -> Trace {
 }
 
 fn apply_to_red_black(found: Cursor, operation: Operation) -> Trace {
+  proved require found.subtree is :empty or found.subtree.top() == operation.key
   proved require is_red_black(found.whole())
   claim is_red_black(result.tree()) and keys_of(result.tree()) == edited_keys(found, operation)
+  claim result.edited == found.trail.around(unrepaired(found.subtree, operation, :red_black))
 
   proof red_black_from_below(found.trail, found.subtree)
   match (operation.verb, found.subtree) {

@@ -1,12 +1,21 @@
 // Finds where a key goes in or comes out. This part is the same for both kinds of tree.
 import ./balance { avl_from_below, is_avl, is_red_black, red_black_from_below }
 import ./cursor { Cursor, keys_after, keys_before }
-import ./tree { Tree, height_of, keys_of }
+import ./moves { first_key, with_leaf, without_first, without_key, without_top }
+import ./tree { Color, Tree, height_of, keys_of }
 
 pub spec fn is_ascending(keys: [Int]) -> Bool {
   every later in 0..keys.size {
     every earlier in 0..later { keys[earlier] < keys[later] }
   }
+}
+
+// Adding or removing the key in the subtree is the same as doing so in the whole tree.
+pub spec fn is_on_the_way(site: Cursor, key: Int) -> Bool {
+  without_key(site.whole(), key) == site.trail.around(without_key(site.subtree, key))
+    and every color: Color {
+      with_leaf(site.whole(), key, color) == site.trail.around(with_leaf(site.subtree, key, color))
+    }
 }
 
 // Goes to the node that holds `key`, or else to the empty place where it belongs.
@@ -16,12 +25,14 @@ pub fn find(tree: Tree, key: Int) -> Cursor {
   claim result.subtree is :empty or result.subtree.top() == key
   claim every other in keys_before(result.trail) { other < key }
   claim every other in keys_after(result.trail) { other > key }
+  claim is_on_the_way(result, key)
 
   var cursor = Cursor { subtree: tree }
   while cursor.subtree.top() is some(top) and top != key {
     invariant cursor.whole() == tree
     invariant every other in keys_before(cursor.trail) { other < key }
     invariant every other in keys_after(cursor.trail) { other > key }
+    invariant is_on_the_way(cursor, key)
     decreases height_of(cursor.subtree)
 
     cursor.descend(if key < top { :left } else { :right })
@@ -47,6 +58,7 @@ pub fn node_to_unlink(found: Cursor) -> Cursor {
       + keys_of(found.subtree.child(:left))
       + keys_of(found.subtree.child(:right))
       + keys_after(found.trail)
+  claim result.trail.around(heir(result.subtree)) == found.trail.around(without_top(found.subtree))
 
   :node(left, _, color, right) = found.subtree else never
   if left is :empty or right is :empty { return found }
@@ -63,7 +75,7 @@ pub fn node_to_unlink(found: Cursor) -> Cursor {
 
 fn smallest(tree: Tree) -> Int {
   require tree is not :empty
-  claim keys_of(tree).first() == result
+  claim keys_of(tree).first() == result and first_key(tree) == result
 
   :node(left, key, _, _) = tree else never
   if left is :empty { key } else { smallest(left) }
@@ -74,6 +86,8 @@ fn leftmost(start: Cursor) -> Cursor {
   claim result.whole() == start.whole()
   claim result.subtree is :node(:empty, _, _, _)
   claim keys_before(result.trail) == keys_before(start.trail)
+  claim result.trail.around(heir(result.subtree))
+    == start.trail.around(without_first(start.subtree))
   decreases height_of(start.subtree)
 
   if start.subtree.child(:left) is :empty { return start }

@@ -1,4 +1,5 @@
 // One operation, and how far the learner has got through each tree's repairs for it.
+import ../rules/moves { has_one_answer, is_one_rotation, is_only_repainted }
 import ../rules/pair { Both, Operation }
 import ../rules/trace { Repair, Trace }
 import ../rules/tree { Tree }
@@ -8,9 +9,20 @@ pub type Answer = rises(Int) | nothing_rises | watch
 pub type Mark = right | wrong | watched
 
 pub fn mark(answer: Answer, repair: Repair) -> Mark {
+  // A prediction is right if it says what happens to the tree, and only then.
+  claim (result == :right) == match answer {
+    :rises(key) => is_one_rotation(repair.before, key, repair.after)
+    :nothing_rises => is_only_repainted(repair.before, repair.after)
+    :watch => false
+  }
+
+  claim (result == :watched) == (answer == :watch)
+
+  riser = repair.riser()
+  proof has_one_answer(repair.before, riser, repair.after)
   match answer {
-    :rises(key) => if repair.riser() == key { :right } else { :wrong }
-    :nothing_rises => if repair.riser() is none { :right } else { :wrong }
+    :rises(key) => if riser == key { :right } else { :wrong }
+    :nothing_rises => if riser is none { :right } else { :wrong }
     :watch => :watched
   }
 }

@@ -1,6 +1,7 @@
 // The textbook's cases: the shape that each one names, and the repair that it calls for.
 import ./balance { black_height }
 import ./cursor { Cursor }
+import ./moves { is_one_move }
 import ./tree { Side, Tree, height_of, keys_of }
 
 // The first two are the AVL tree's. Then come the red-black tree's, four for after a key is added
@@ -118,10 +119,16 @@ pub proof fn riser_rises(case: Case, site: Cursor) {
 
   spec after = case.applied_to(site.subtree)
   claim match case.way_to_riser() {
-    none => is_only_repainted(site.subtree, after)
+    none => is_repainted_at_top(site.subtree, after)
     some([side]) => has_risen(site.subtree, side, after)
     some([first, side]) => has_risen(site.subtree.child(first), side, after.child(first))
     else => false
+  }
+
+  claim match case.way_to_riser() {
+    none => is_one_move(site.subtree, none, after)
+    some(way) =>
+      site.subtree.below(way).top() is some(key) and is_one_move(site.subtree, key, after)
   }
 }
 
@@ -131,7 +138,7 @@ spec fn has_risen(before: Tree, side: Side, after: Tree) -> Bool {
     and after.child(side.other()).top() == before.top()
 }
 
-spec fn is_only_repainted(before: Tree, after: Tree) -> Bool {
+spec fn is_repainted_at_top(before: Tree, after: Tree) -> Bool {
   after.top() == before.top() and every side: Side {
     after.child(side).painted(:black) == before.child(side).painted(:black)
   }

@@ -1,6 +1,7 @@
 // The only ways in which a tree may change. These are written from the root down, and share nothing
 // with the code that they check.
-import ./tree { Color, Tree }
+import ./cursor { Trail, joined }
+import ./tree { Color, Tree, keys_of }
 
 // A new leaf hangs where the search for its key ends, and nothing else moves or changes color.
 pub spec fn with_leaf(tree: Tree, key: Int, leaf_color: Color) -> Tree {
@@ -44,4 +45,80 @@ pub spec fn first_key(tree: Tree) -> Int? {
 pub spec fn without_first(tree: Tree) -> Tree {
   :node(left, top, color, right) = tree else return :empty
   if left is :empty { right } else { :node(without_first(left), top, color, right) }
+}
+
+// What one question is about: the rotation that raises `riser`, or else a change of colors.
+pub spec fn is_one_move(before: Tree, riser: Int?, after: Tree) -> Bool {
+  if riser is some(key) {
+    is_one_rotation(before, key, after)
+  } else {
+    is_only_repainted(before, after)
+  }
+}
+
+// The tree's shape and keys, without its colors.
+pub spec fn unpainted(tree: Tree) -> Tree {
+  claim keys_of(result) == keys_of(tree)
+
+  :node(left, top, _, right) = tree else return :empty
+  :node(unpainted(left), top, :black, unpainted(right))
+}
+
+pub spec fn is_only_repainted(before: Tree, after: Tree) -> Bool {
+  unpainted(after) == unpainted(before)
+}
+
+// `riser` has been rotated over its parent, and apart from colors, nothing else has changed.
+pub spec fn is_one_rotation(before: Tree, riser: Int, after: Tree) -> Bool {
+  :node(left, top, _, right) = before else return false
+  :node(new_left, new_top, _, new_right) = after else return false
+  is_on_the_left = is_one_rotation(left, riser, new_left) and is_only_repainted(right, new_right)
+  is_on_the_right = is_one_rotation(right, riser, new_right) and is_only_repainted(left, new_left)
+  (new_top == riser and (turns_right(before, after) or turns_right(after, before)))
+    or (new_top == top and (is_on_the_left or is_on_the_right))
+}
+
+// ((a x b) y c) becomes (a x (b y c)).
+pub spec fn turns_right(before: Tree, after: Tree) -> Bool {
+  :node(:node(a, x, _, b), y, _, c) = before else return false
+  is_only_repainted(:node(a, x, :black, :node(b, y, :black, c)), after)
+}
+
+// A question never has two right answers.
+pub proof fn has_one_answer(before: Tree, riser: Int?, after: Tree) {
+  require is_one_move(before, riser, after)
+  claim is_only_repainted(before, after) == (riser is none)
+  claim every key: Int { is_one_rotation(before, key, after) == (riser == key) } by {
+    if is_one_rotation(before, key, after) { has_one_riser(before, key, riser else key, after) }
+  }
+
+  if riser is some(key) { has_one_riser(before, key, key, after) }
+}
+
+proof fn has_one_riser(before: Tree, riser: Int, other: Int, after: Tree) {
+  require is_one_rotation(before, riser, after)
+  claim keys_of(after) == keys_of(before)
+  claim not is_only_repainted(before, after)
+  claim if is_one_rotation(before, other, after) { other == riser }
+
+  :node(left, _, _, right) = before else return
+  :node(new_left, _, _, new_right) = after else return
+  if is_one_rotation(left, riser, new_left) { has_one_riser(left, riser, other, new_left) }
+  if is_one_rotation(right, riser, new_right) { has_one_riser(right, riser, other, new_right) }
+  if is_one_rotation(left, other, new_left) { has_one_riser(left, other, riser, new_left) }
+  if is_one_rotation(right, other, new_right) { has_one_riser(right, other, riser, new_right) }
+}
+
+// A move in a subtree is the same move in the whole tree.
+pub proof fn moves_from_below(trail: Trail, before: Tree, riser: Int?, after: Tree) {
+  require is_one_move(before, riser, after)
+  claim is_one_move(trail.around(before), riser, trail.around(after))
+
+  :under(side, key, color, sibling, above) = trail else return
+  moves_from_below(
+    above,
+    joined(side, before, key, color, sibling),
+    riser,
+    joined(side, after, key, color, sibling),
+  )
 }

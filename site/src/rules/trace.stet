@@ -1,6 +1,7 @@
 // The record of how a tree was repaired, which is all that the page has to draw from.
-import ./cases { Case, fits }
+import ./cases { Case, fits, riser_rises }
 import ./cursor { Cursor }
+import ./moves { is_one_move, moves_from_below }
 import ./tree { Side, Tree, keys_of }
 
 pub type Repair {
@@ -16,7 +17,14 @@ pub type Repair {
   claim keys_of(@after) == keys_of(@before)
 
 // The key that rises, or none if only colors change.
-pub fn Repair.riser(self) -> Int? { @site.subtree.below(try @case.way_to_riser()).top() }
+pub fn Repair.riser(self) -> Int? {
+  claim is_one_move(@before, result, @after)
+
+  riser = if @case.way_to_riser() is some(way) { @site.subtree.below(way).top() } else { none }
+  proof riser_rises(@case, @site)
+  proof moves_from_below(@site.trail, @site.subtree, riser, @case.applied_to(@site.subtree))
+  riser
+}
 
 pub type Trace {
   // The tree once the key has been added or removed, and before any repair.

@@ -67,6 +67,8 @@ pub fn Tree.red_side(self) -> Side {
 
 // The subtree that's reached by taking these turns.
 pub fn Tree.below(self, way: [Side]) -> Tree {
+  decreases way.size
+
   side = way.first() else return self
   @child(side).below(way[1..])
 }

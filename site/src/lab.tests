@@ -137,3 +137,17 @@ test "a double click on an answer doesn't press the button that takes its place"
   choose(tab, "avl", "Replay backward")
   expect shape(tab, "avl") == "(. 1 (. 2 3))"
 }
+
+test "a question waits for as long as it takes, even with keys queued behind it" {
+  tab = open_with("30 10")
+  enter(tab, "Add", "20 40")
+  wait(10m)
+  expect shape(tab, "avl") == "((. 10 20) 30 .)"
+  choose(tab, "avl", "20")
+  wait(10m)
+  choose(tab, "avl", "Next repair")
+  wait(10m)
+  expect shape(tab, "avl") == "((10 20 .) 30 .)"
+  expect shape(tab, "red_black") == "((. 10* 20*) 30 .)"
+  expect tab.texts(css(".panel h3")) == ["Which node will rise?", "Which node will rise?"]
+}

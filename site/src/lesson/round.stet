@@ -35,6 +35,15 @@ pub fn Lane.is_finished(self) -> Bool { @answers.size >= @trace.repairs.size }
 // The repair that's waiting for a prediction.
 pub fn Lane.question(self) -> Repair? { @trace.repairs.get(@answers.size) }
 
+// The tree with the repairs that have been answered, and none of the others.
+pub spec fn answered_tree(lane: Lane) -> Tree {
+  if lane.trace.repairs.get(lane.answers.size - 1) is some(last) {
+    last.after
+  } else {
+    lane.trace.edited
+  }
+}
+
 // The keys that are offered as answers: those within two levels of the trouble.
 pub fn Lane.candidates(self) -> List<Int> {
   repair = @question() else return []

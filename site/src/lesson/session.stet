@@ -1,8 +1,8 @@
 // The operations that have been done, the one that's under way, and those that are waiting.
-import ../rules/pair { Both, Operation, Pair, Species }
+import ../rules/pair { Both, Operation, Pair, Species, is_sound, unrepaired }
 import ../rules/trace { Repair }
 import ../rules/tree { Tree }
-import ./round { Answer, Lane, Round }
+import ./round { Answer, Lane, Round, answered_tree }
 
 pub type Session {
   // The trees as they'll be once the latest round is finished.
@@ -17,11 +17,41 @@ pub type Session {
     every species: Species {
       latest.lanes.get(species).trace.tree() == @pair.trees.get(species)
     }
+  } else {
+    @pair.trees.avl is :empty and @pair.trees.red_black is :empty
+  }
+  // Each round starts from the trees that the one before it left.
+  claim every i, round in @rounds {
+    every species: Species {
+      round.lanes.get(species).start
+        == if i == 0 { :empty } else { @rounds[i - 1].lanes.get(species).trace.tree() }
+    }
+  }
+  // A round's key goes in or comes out with no rotation, so every rotation is one of its repairs.
+  claim every round in @rounds {
+    every species: Species {
+      round.lanes.get(species).trace.edited
+        == unrepaired(round.lanes.get(species).start, round.operation, species)
+    }
+  }
+  // Every round leaves the same keys in both trees, in order and in balance.
+  claim every round in @rounds {
+    is_sound(round.lanes.avl.trace.tree(), round.lanes.red_black.trace.tree())
+  }
+  // No repair is answered twice.
+  claim every round in @rounds {
+    every species: Species {
+      round.lanes.get(species).answers.size <= round.lanes.get(species).trace.repairs.size
+    }
   }
 
 pub fn Session.new() -> Session { Session { pair: Pair(), rounds: [], queue: [] } }
 
-pub fn Session.is_asking(self) -> Bool { @rounds.last() is some(round) and not round.is_finished() }
+pub fn Session.is_asking(self) -> Bool {
+  claim result == (@question(:avl) is not none or @question(:red_black) is not none)
+
+  @rounds.last() is some(round) and not round.is_finished()
+}
 
 pub fn Session.is_done(self) -> Bool { not @is_asking() and @queue.is_empty() }
 
@@ -36,12 +66,16 @@ pub fn Session.question(self, species: Species) -> Repair? {
 // The tree as it stands, which is only out of balance while a question is open.
 pub fn Session.tree(self, species: Species) -> Tree {
   claim if not @is_asking() { result == @pair.trees.get(species) }
+  claim if @rounds.last() is some(round) { result == answered_tree(round.lanes.get(species)) }
 
   if @question(species) is some(repair) { repair.before } else { @pair.trees.get(species) }
 }
 
 // The trees as they'll be when the queue has run out.
 pub fn Session.final_pair(self) -> Pair {
+  claim terminates
+  claim never panics except ["deep recursion", Tree.height]
+
   var ahead = copy @pair
   for operation in @queue { _ = ahead.apply(operation) }
   ahead
@@ -55,6 +89,21 @@ pub fn Session.enqueue(edit self, operations: [Operation]) { @queue.extend(opera
 
 // Returns false if a question is still open, or there's nothing to start.
 pub fn Session.start_next(edit self) -> Bool {
+  claim result == (not old @is_asking() and not old @queue.is_empty())
+  claim if not result { identical(self, old self) }
+
+  // The oldest operation that's waiting starts, with all of its questions still to be answered.
+  claim if result {
+    @rounds.last() is some(round)
+      and @rounds == old @rounds + [round]
+      and [round.operation] + @queue == old @queue
+      and round.lanes.avl.answers.is_empty()
+      and round.lanes.red_black.answers.is_empty()
+  }
+
+  claim terminates
+  claim never panics except ["deep recursion", Tree.height]
+
   if @is_asking() or @queue.is_empty() { return false }
 
   operation = @queue.remove(0)
@@ -71,6 +120,21 @@ pub data RepairId { round: Int, index: Int }
 
 // Returns the repair that was answered, or none if this tree had no question.
 pub fn Session.answer(edit self, species: Species, answer: Answer) -> RepairId? {
+  claim (result is none) == (old @question(species) is none)
+  claim if result is none { identical(self, old self) }
+
+  // An answer settles the one question that was open, and no other in either tree.
+  claim if result is some(id) {
+    id.round == @rounds.size - 1
+      and id.index == (old @rounds)[id.round].lanes.get(species).answers.size
+      and @rounds[..id.round] == (old @rounds)[..id.round]
+      and has_one_more_answer((old @rounds)[id.round], species, answer, @rounds[id.round])
+  }
+
+  claim @queue == old @queue and @rounds.size == old @rounds.size
+  claim terminates
+  claim never panics
+
   if @question(species) is none { return none }
 
   round = @rounds.size - 1
@@ -79,13 +143,50 @@ pub fn Session.answer(edit self, species: Species, answer: Answer) -> RepairId? 
   RepairId { round, index: answers.size - 1 }
 }
 
+spec fn has_one_more_answer(
+  before: Round,
+  answered: Species,
+  answer: Answer,
+  after: Round,
+) -> Bool {
+  after.operation == before.operation and every species: Species {
+    after.lanes.get(species).trace == before.lanes.get(species).trace
+      and after.lanes.get(species).answers
+        == before.lanes.get(species).answers + if species == answered { [answer] } else { [] }
+  }
+}
+
 // Finishes everything, without any predictions.
 pub fn Session.skip_to_end(edit self) {
-  loop {
-    for species in Species.all {
-      while @answer(species, :watch) is not none {}
-    }
+  claim @is_done()
+  claim @rounds.map(round => round.operation)
+    == (old @rounds).map(round => round.operation) + old @queue
+  claim terminates
+  claim never panics except ["deep recursion", Tree.height]
 
+  loop {
+    invariant @rounds.map(round => round.operation) + @queue
+      == (old @rounds).map(round => round.operation) + old @queue
+    decreases @queue.size
+
+    @skip_questions(:avl)
+    @skip_questions(:red_black)
     if not @start_next() { return }
   }
+}
+
+fn Session.skip_questions(edit self, species: Species) {
+  claim @unanswered(species) == 0
+  claim every other: Species { @unanswered(other) <= old @unanswered(other) }
+  claim @queue == old @queue
+    and @rounds.map(round => round.operation) == (old @rounds).map(round => round.operation)
+
+  while @answer(species, :watch) is not none {
+    decreases @unanswered(species)
+  }
+}
+
+spec fn Session.unanswered(self, species: Species) -> Int {
+  round = @rounds.last() else return 0
+  round.lanes.get(species).trace.repairs.size - round.lanes.get(species).answers.size
 }

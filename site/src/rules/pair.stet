@@ -21,8 +21,15 @@ pub fn Both.get(self, species: Species) -> edit T {
 }
 
 pub type Pair { pub readonly trees: Both<Tree> }
-  claim keys_of(@trees.avl) == keys_of(@trees.red_black) and is_ascending(keys_of(@trees.avl))
-  claim is_avl(@trees.avl) and is_red_black(@trees.red_black)
+  claim is_sound(@trees.avl, @trees.red_black)
+
+// Both trees hold the same keys, in order, and each meets its own balance condition.
+pub spec fn is_sound(avl_tree: Tree, red_black_tree: Tree) -> Bool {
+  keys_of(avl_tree) == keys_of(red_black_tree)
+    and is_ascending(keys_of(avl_tree))
+    and is_avl(avl_tree)
+    and is_red_black(red_black_tree)
+}
 
 pub fn Pair.new() -> Pair { Pair { trees: Both { avl: :empty, red_black: :empty } } }
 

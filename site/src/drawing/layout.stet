@@ -25,6 +25,14 @@ pub fn Point.toward(self, other: Point, progress: F64) -> Point {
 // The room that a tree is drawn in. `levels` of it fit between `top` and `bottom`.
 pub data Frame { width: F64, top: F64, bottom: F64, levels: F64 }
 
+// A phone gets a narrower drawing, so that its nodes aren't scaled down as far.
+pub const narrow_width = 420.0
+pub const wide_width = 600.0
+
+pub fn Frame.for_panel(width: F64, levels: F64) -> Frame {
+  Frame { width, top: 36.0, bottom: 262.0, levels }
+}
+
 const side_margin = 16.0
 const widest_column = 58.0
 const largest_radius = 19.0

@@ -1,5 +1,5 @@
 // One tree, with its heading and its card.
-import ../drawing/layout { Frame, mix }
+import ../drawing/layout { Frame, mix, narrow_width, wide_width }
 import ../drawing/picture { Picture }
 import ../drawing/shot { Shot }
 import ../lab
@@ -17,12 +17,11 @@ table rule(species: Species) -> Str {
   :red_black => "Black root, no red under red, equal blacks on every path."
 }
 
-// A phone gets a narrower drawing, so that its nodes aren't scaled down as far.
-var drawing_width = 600.0
+var drawing_width = wide_width
 
 task follow_window {
   loop {
-    @drawing_width = if Window.size().0 < 520 { 420.0 } else { 600.0 }
+    @drawing_width = if Window.size().0 < 520 { narrow_width } else { wide_width }
     await Window.wait_for(["resize"])
   }
 }
@@ -33,7 +32,7 @@ pub view Panel(species: Species) {
   live shot = Shot.of(lab.session, species, @scene)
   live progress = @playhead.eased()
   live levels = mix(F64(@shot.levels_before), F64(@shot.levels), @progress)
-  live frame = Frame { width: @drawing_width, top: 36.0, bottom: 262.0, levels: @levels }
+  live frame = Frame.for_panel(@drawing_width, @levels)
   live picture = Picture.between(@shot.before, @shot.after, @progress, @frame)
   live height = @picture.nodes.map(node => node.spot.height).max() else 0
   live rotations = lab.session.rotations_shown(species)

@@ -16,7 +16,7 @@ text { text-anchor: middle; dominant-baseline: central; font-variant-numeric: ta
 .fault { fill: none; stroke: var(--marker); stroke-width: 4; }
 .shortage line { stroke: var(--marker); stroke-width: 3.5; }
 .shortage rect { fill: var(--marker); }
-.shortage text { fill: #241a00; font-size: 12px; font-weight: 700; }
+.shortage text { fill: #241a00; font-weight: 700; }
 
 .probe, .riser { fill: none; stroke: var(--guide); stroke-width: 3.5; }
 

@@ -1,6 +1,7 @@
 // Draws a tree, over a ruler that lists its keys from left to right.
-import ../drawing/layout { Frame, Point }
-import ../drawing/marks { Marks, Shortage }
+import ../drawing/labels { Tag, badge_offset, badge_radius, node_radius, tag_height, tag_width }
+import ../drawing/layout { Frame }
+import ../drawing/marks { Marks }
 import ../drawing/picture { Node, Picture }
 import ../rules/pair { Species }
 
@@ -46,7 +47,9 @@ pub view TreeDrawing(
     }
     <g opacity={1.0 - progress}>
       <Halo kind="fault" around={marks.unbalanced} picture={picture}/>
-      if marks.shortage is some(shortage) { <ShortageTag shortage={shortage} picture={picture}/> }
+      if marks.shortage is some(shortage) and Tag.of(shortage, picture, frame) is some(tag) {
+        <ShortageTag tag={tag}/>
+      }
     </g>
     <Halo kind="riser" around={marks.riser} picture={picture}/>
     for node in picture.nodes key node.spot.key {
@@ -74,25 +77,19 @@ view Halo(kind: Literal, around: Int?, picture: Picture) {
   <circle class={kind} cx={node.at.x} cy={node.at.y} r={picture.radius + 5.0}/>
 }
 
-// The tag sits on the edge to the short side, or on a stub if that side is empty.
-view ShortageTag(shortage: Shortage, picture: Picture) {
-  from = picture.node(shortage.parent)?.at else return
-  reach = picture.radius + 14.0
-  stub = Point {
-    x: from.x + if shortage.side == :left { -reach } else { reach },
-    y: from.y + reach,
-  }
-
-  at = if shortage.child is some(key) and picture.node(key) is some(child) {
-    from.toward(child.at, 0.5)
-  } else {
-    stub
-  }
+view ShortageTag(tag: Tag) {
+  (width, height) = (tag_width * tag.scale, tag_height * tag.scale)
 
   <g class="shortage" aria-hidden="true">
-    <line x1={from.x} y1={from.y} x2={at.x} y2={at.y}/>
-    <rect x={at.x - 12.0} y={at.y - 9.0} width="24" height="18" rx="5"/>
-    <text x={at.x} y={at.y}>"−1"</text>
+    <line x1={tag.from.x} y1={tag.from.y} x2={tag.to.x} y2={tag.to.y}/>
+    <rect
+      x={tag.at.x - width / 2.0}
+      y={tag.at.y - height / 2.0}
+      width={width}
+      height={height}
+      rx={5.0 * tag.scale}
+    />
+    <text x={tag.at.x} y={tag.at.y} font-size={14.0 * tag.scale}>"−1"</text>
   </g>
 }
 
@@ -112,13 +109,13 @@ view Ruler(picture: Picture, frame: Frame) {
   </g>
 }
 
-// A node is drawn with a radius of 20, and scaled to fit. The Tab key skips it, since the card
+// A node is drawn at one size, and scaled to fit. The Tab key skips it, since the card
 // below has a button for each likely answer.
 view Disc(species: Species, node: Node, radius: F64, on.click) {
   <g
     class="node"
     data-key="{node.spot.key}"
-    transform="translate({node.at.x} {node.at.y}) scale({radius / 20.0})"
+    transform="translate({node.at.x} {node.at.y}) scale({radius / node_radius})"
     opacity={node.presence}
     role="button"
     tabindex="-1"
@@ -127,18 +124,19 @@ view Disc(species: Species, node: Node, radius: F64, on.click) {
     on.click={on.click()}
   >
     <circle class="reach" r="25"/>
-    <circle class="disc" r="20"/>
-    if species == :red_black { <circle class="red" r="20" opacity={node.redness}/> }
+    <circle class="disc" r={node_radius}/>
+    if species == :red_black {
+      <circle class="red" r={node_radius} opacity={node.redness}/>
+    }
     <text class="key" class.long={node.spot.key > 99}>"{node.spot.key}"</text>
     if species == :avl {
-      // The badge goes on the side that the edge to the parent doesn't.
-      is_left_child = node.spot.parent is some(parent) and node.spot.key < parent
+      offset = badge_offset(node.spot)
       <g
         class="height"
         class.unbalanced={node.spot.is_unbalanced}
-        transform="translate({if is_left_child { -19 } else { 19 }} -16)"
+        transform="translate({offset.x} {offset.y})"
       >
-        <circle r="10"/>
+        <circle r={badge_radius}/>
         <text>"{node.spot.height}"</text>
       </g>
     }

@@ -1,4 +1,4 @@
-import test_tabs { BrowserTab, css }
+import test_tabs { BoundingBox, BrowserTab, css, open_tab }
 import ../reading { choose, enter, open_with, position, settle }
 
 with test_tabs
@@ -45,4 +45,57 @@ test "the ruler lists the keys in order, and the card's inset keeps the shape th
   // there.
   expect tab.texts(css("#red_black .glyph text[y='68']")) == ["30", "40"]
   expect tab.count(css("#red_black .glyph .is-red[cy='68']")) == 2
+}
+
+fn is_inside(box: BoundingBox, outer: BoundingBox) -> Bool {
+  outer.x <= box.x <= outer.x + outer.width - box.width
+    and outer.y <= box.y <= outer.y + outer.height - box.height
+}
+
+// A disc doesn't reach the corners of its box.
+fn touches_disc(box: BoundingBox, disc: BoundingBox) -> Bool {
+  radius = disc.width / 2.0
+  (x, y) = (disc.x + radius, disc.y + radius)
+  (across, down) = (x - x.clamp(box.x, box.x + box.width), y - y.clamp(box.y, box.y + box.height))
+  across * across + down * down < radius * radius
+}
+
+test "in the fullest trees, nothing is cut off, and no height, tag or key is covered" {
+  set_time_limit(120s)
+
+  // The tag comes at the left end, at the right end, and between two nodes that nearly touch.
+  (added, pruned, removed) =
+    each(("969-999", "", "969"), ("999-969", "", "999"), ("969-999", "997", "998"))
+  tab = open_with(added)
+  if not pruned.is_empty() { enter(tab, "Remove", pruned) }
+  settle()
+  enter(tab, "Remove", removed)
+  settle()
+
+  for width in [1280, 390] {
+    tab.resize(width, 800)
+    settle()
+    for tree in ["avl", "red_black"] {
+      drawing = tab.bounding_box(css("#{tree} .tree"))
+      parts = tab.bounding_boxes(css("#{tree} .tree :is(circle, rect, text)"))
+      expect parts.all(part => is_inside(part, drawing))
+    }
+
+    for labels in [css(".height circle"), css("#avl .ruler text")] {
+      boxes = tab.bounding_boxes(labels)
+      for i, box in boxes { expect not boxes[..i].any(other => other.overlaps(box)) }
+    }
+
+    // A height touches its own node, and no other.
+    discs = tab.bounding_boxes(css("#avl .disc"))
+    badges = tab.bounding_boxes(css(".height circle"))
+    expect badges.size == discs.size
+    for i, badge in badges {
+      expect discs.filter(disc => touches_disc(badge, disc)) == [discs[i]]
+    }
+
+    tag = tab.bounding_box(css(".shortage rect"))
+    expect tab.bounding_box(css(".shortage text")).width < tag.width
+    expect not tab.bounding_boxes(css("#red_black .disc")).any(disc => touches_disc(tag, disc))
+  }
 }

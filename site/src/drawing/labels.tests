@@ -1,0 +1,81 @@
+import random
+import ../lesson/entry { most_keys }
+import ../lesson/session { Session }
+import ../rules/pair { Operation, Species, Verb }
+import ./layout { narrow_width, wide_width }
+import ./shot { Shot }
+
+// A rectangle that's been widened all round by `radius`, so a disc is one with no width or height.
+data Patch { at: Point, width: F64 = 0.0, height: F64 = 0.0, radius: F64 = 0.0 }
+
+fn Patch.touches(self, other: Patch) -> Bool {
+  across = max((@at.x - other.at.x).abs() - (@width + other.width) / 2.0, 0.0)
+  down = max((@at.y - other.at.y).abs() - (@height + other.height) / 2.0, 0.0)
+  (across * across + down * down).sqrt() <= @radius + other.radius
+}
+
+fn Patch.is_in(self, frame: Frame) -> Bool {
+  reach = @width / 2.0 + @radius
+  reach <= @at.x <= frame.width - reach and @height / 2.0 + @radius <= @at.y <= frame.bottom + 0.001
+}
+
+fn expect_legible(shown: Shot, species: Species, width: F64, progress: F64) {
+  frame = Frame.for_panel(width, F64(shown.levels))
+  drawn = Picture.between(shown.before, shown.after, progress, frame)
+  discs = drawn.nodes.map(node => Patch { at: node.at, radius: drawn.radius })
+  expect discs.all(disc => disc.is_in(frame) and discs.count(other => other.touches(disc)) == 1)
+
+  if species == :avl {
+    scale = drawn.radius / node_radius
+    badges = drawn.nodes.map(node => {
+      offset = badge_offset(node.spot)
+      at = Point { x: node.at.x + offset.x * scale, y: node.at.y + offset.y * scale }
+      Patch { at, radius: badge_radius * scale }
+    })
+
+    for i, badge in badges {
+      expect badge.is_in(frame) and badges.count(other => other.touches(badge)) == 1
+      expect discs.filter(disc => disc.touches(badge)) == [discs[i]]
+    }
+  }
+
+  // By the end of a repair, its tag has faded away.
+  if progress == 0.0 and shown.marks.shortage is some(shortage) {
+    tag = Tag.of(shortage, drawn, frame) else panic("a shortage has a tag")
+    patch = Patch { at: tag.at, width: tag_width * tag.scale, height: tag_height * tag.scale }
+    expect patch.is_in(frame) and not discs.any(disc => disc.touches(patch))
+    expect (tag.at.x < tag.from.x) == (shortage.side == :left) and tag.at.y > tag.from.y
+  }
+}
+
+// Adds each key that's missing and removes each that isn't, and looks at both ends of every repair.
+fn expect_legible_throughout(keys: [Int]) {
+  var played = Session()
+  for key in keys {
+    verb = if played.tree(:avl).keys().has(key) { Verb.remove } else { :add }
+    played.enqueue([Operation { verb, key }])
+    expect played.start_next()
+    for species in Species.all {
+      while played.answer(species, :watch) is some(id) {
+        shown = Shot.of(played, species, :repair(id))
+        for width in [narrow_width, wide_width] {
+          for progress in [0.0, 1.0] { expect_legible(shown, species, width, progress) }
+        }
+      }
+    }
+  }
+}
+
+test "labels stay clear as the trees are filled and emptied in order, which makes them tallest" {
+  ascending = List.filled_by(most_keys, key => key)
+  descending = ascending.reversed()
+  expect_legible_throughout(each(ascending, descending) + each(ascending, descending))
+}
+
+test "labels stay clear as the trees are filled and emptied in any order" {
+  var rng = random.new(u64(each(0..20))), keys = List.filled_by(most_keys, key => key)
+  rng.shuffle(edit keys)
+  added = copy keys
+  rng.shuffle(edit keys)
+  expect_legible_throughout(added + keys)
+}

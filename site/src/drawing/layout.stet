@@ -1,12 +1,13 @@
 // Puts a tree on a grid. Each key has a column of its own, so a rotation only moves nodes up and
 // down, and anyone can see that it keeps their order.
-import ../rules/tree { Tree, keys_of }
+import ../rules/tree { Tree, height_of, keys_of }
 
 pub data Spot { key: Int, depth: Int, parent: Int?, is_red: Bool, height: Int, is_unbalanced: Bool }
 
 // A spot's position in the list is its column.
 pub fn spots(tree: Tree, depth: Int = 0, parent: Int? = none) -> List<Spot> {
   claim result.map(spot => spot.key) == keys_of(tree)
+  claim lays_out(result, tree, depth, parent)
 
   :node(left, key, _, right) = tree else return []
   is_unbalanced = (left.height() - right.height()).abs() > 1
@@ -14,9 +15,30 @@ pub fn spots(tree: Tree, depth: Int = 0, parent: Int? = none) -> List<Spot> {
   spots(left, depth + 1, key) + [spot] + spots(right, depth + 1, key)
 }
 
+// Each node has its own key, color and height, and is between its two subtrees, which hang from it
+// one level down.
+pub spec fn lays_out(columns: [Spot], tree: Tree, depth: Int, parent: Int?) -> Bool {
+  :node(left, key, color, right) = tree else return columns.is_empty()
+  column = keys_of(left).size
+  spot = columns.get(column) else return false
+  spot.key == key
+    and spot.depth == depth
+    and spot.parent == parent
+    and spot.is_red == (color == :red)
+    and spot.height == height_of(tree)
+    and spot.is_unbalanced == not (-1 <= height_of(left) - height_of(right) <= 1)
+    and lays_out(columns[..column], left, depth + 1, key)
+    and lays_out(columns[column + 1..], right, depth + 1, key)
+}
+
 pub data Point { x: F64, y: F64 }
 
-pub fn mix(from: F64, to: F64, progress: F64) -> F64 { from + (to - from) * progress }
+// Both ends are exact, whatever the rounding on the way.
+pub fn mix(from: F64, to: F64, progress: F64) -> F64 {
+  if progress == 0.0 { return from }
+  if progress == 1.0 { return to }
+  from + (to - from) * progress
+}
 
 pub fn Point.toward(self, other: Point, progress: F64) -> Point {
   Point { x: mix(@x, other.x, progress), y: mix(@y, other.y, progress) }
@@ -54,4 +76,17 @@ pub fn Frame.point(self, column: Int, key_count: Int, depth: Int) -> Point {
     x: @width / 2.0 + from_middle * @column_width(key_count),
     y: @top + F64(depth) * @level_height(),
   }
+}
+
+// Rounding never puts two columns or two levels out of order, in a frame of any sensible size.
+pub proof fn keeps_its_order(frame: Frame, column: Int, key_count: Int, depth: Int) {
+  require 90.0 <= frame.width <= 2000.0 and 1.0 <= frame.levels <= 1000.0
+  require 0.0 <= frame.top <= 50.0 and 60.0 <= frame.bottom <= 2000.0
+  require 0 <= column < key_count <= 1000 and 0 <= depth < 1000
+
+  spec here = frame.point(column, key_count, depth)
+  spec beside = frame.point(column + 1, key_count, depth)
+  spec below = frame.point(column, key_count, depth + 1)
+  claim beside.x > here.x and beside.y == here.y
+  claim below.y > here.y and below.x == here.x
 }

@@ -1,7 +1,8 @@
 // Where every node and edge is, part of the way from one tree to the next. A picture depends only
 // on how far along it is, so playing a change backward needs no code of its own.
-import ../rules/tree { Tree }
-import ./layout { Frame, Point, Spot, mix, spots }
+import ../rules/search { is_ascending }
+import ../rules/tree { Tree, keys_of }
+import ./layout { Frame, Point, Spot, lays_out, mix, spots }
 
 // `presence` and `redness` go from 0 to 1, so that a node can fade and change color.
 pub data Node { spot: Spot, at: Point, presence: F64, redness: F64 }
@@ -12,13 +13,68 @@ pub data Edge { link: Link, from: Point, to: Point, presence: F64 }
 pub data Picture { nodes: List<Node>, edges: List<Edge>, radius: F64 }
 
 pub fn Picture.between(before: Tree, after: Tree, progress: F64, frame: Frame) -> Picture {
+  // A question's picture, and both ends of a repair's, show just the tree that they stand for.
+  claim if keys_of(before) == keys_of(after) and is_ascending(keys_of(before)) {
+    (progress != 0.0 or shows(result.nodes, before, frame))
+      and (progress != 1.0 or shows(result.nodes, after, frame))
+  }
+
+  claim if before == after and is_ascending(keys_of(before)) and progress == 0.0 {
+    are_joined(result.nodes, result.edges)
+  }
+
   (starts, ends) = (placed(before, frame), placed(after, frame))
   nodes = moved_nodes(starts, ends, progress)
+  edges = moved_edges(links(starts), links(ends), nodes, progress)
+  prove if before == after and is_ascending(keys_of(before)) and progress == 0.0 {
+    identical(nodes.filter(it => it.presence > 0.0), nodes)
+      and identical(edges.filter(it => it.presence > 0.0), edges)
+      and are_joined(nodes, edges)
+  } by {
+    prove identical(nodes, starts)
+  }
+
   Picture {
-    edges: moved_edges(links(starts), links(ends), nodes, progress).filter(it => it.presence > 0.0),
+    edges: edges.filter(it => it.presence > 0.0),
     nodes: nodes.filter(it => it.presence > 0.0),
     radius: mix(frame.radius(starts.size), frame.radius(ends.size), progress),
   }
+}
+
+// These are the tree's nodes, each in full view and full color, at its own column and level.
+pub spec fn shows(nodes: [Node], tree: Tree, frame: Frame) -> Bool {
+  lays_out(nodes.map(node => node.spot), tree, 0, none) and every column, node in nodes {
+    identical(node.at, frame.point(column, nodes.size, node.spot.depth))
+      and node.presence == 1.0
+      and node.redness == if node.spot.is_red { 1.0 } else { 0.0 }
+  }
+}
+
+// Each node but the root has an edge from its parent, and there are no other edges.
+pub spec fn are_joined(nodes: [Node], edges: [Edge]) -> Bool {
+  are_links_of(nodes, edges.map(it => it.link)) and every it in edges { is_attached(it, nodes) }
+}
+
+spec fn are_links_of(nodes: [Node], all: [Link]) -> Bool {
+  has_no_others = every link in all {
+    any node in nodes {
+      node.spot.key == link.child and node.spot.parent == link.parent
+    }
+  }
+
+  has_no_others and every node in nodes {
+    if node.spot.parent is some(parent) { all.has(Link { parent, child: node.spot.key }) }
+  }
+}
+
+spec fn is_attached(line: Edge, nodes: [Node]) -> Bool {
+  line.presence == 1.0
+    and (any node in nodes {
+      node.spot.key == line.link.parent and identical(node.at, line.from)
+    })
+    and (any node in nodes {
+      node.spot.key == line.link.child and identical(node.at, line.to)
+    })
 }
 
 pub fn Picture.node(self, key: Int) -> Node? { node_for(@nodes, key) }
@@ -30,6 +86,9 @@ pub fn Picture.joins_two_reds(self, link: Link) -> Bool {
 fn node_for(nodes: [Node], key: Int) -> Node? { nodes.first_where(node => node.spot.key == key) }
 
 fn placed(tree: Tree, frame: Frame) -> List<Node> {
+  claim shows(result, tree, frame)
+  claim result.map(node => node.spot.key) == keys_of(tree)
+
   all = spots(tree)
   List.filled_by(all.size, column => {
     spot = all[column]
@@ -39,6 +98,15 @@ fn placed(tree: Tree, frame: Frame) -> List<Node> {
 }
 
 fn moved_nodes(starts: [Node], ends: [Node], progress: F64) -> List<Node> {
+  spec keys = starts.map(node => node.spot.key)
+  claim if is_ascending(keys) and ends.map(node => node.spot.key) == keys {
+    result.size == starts.size and every i, node in result {
+      node.presence == 1.0
+        and (progress != 0.0 or identical(node, Node { ..starts[i], presence: 1.0 }))
+        and (progress != 1.0 or identical(node, Node { ..ends[i], presence: 1.0 }))
+    }
+  }
+
   var nodes = starts.map(start => {
     end = node_for(ends, start.spot.key) else return Node { ..start, presence: 1.0 - progress }
     Node {
@@ -57,6 +125,8 @@ fn moved_nodes(starts: [Node], ends: [Node], progress: F64) -> List<Node> {
 }
 
 fn links(nodes: [Node]) -> List<Link> {
+  claim are_links_of(nodes, result)
+
   nodes.filter_map(node => node.spot.parent.map(parent => Link { parent, child: node.spot.key }))
 }
 
@@ -70,8 +140,18 @@ fn Link.has_same_socket(self, other: Link) -> Bool {
 
 // An edge that loses one of its ends swings over to its new one. Any other edge fades in or out.
 fn moved_edges(starts: [Link], ends: [Link], nodes: [Node], progress: F64) -> List<Edge> {
+  claim if starts == ends and progress == 0.0 {
+    result.map(it => it.link) == starts and every it in result { is_attached(it, nodes) }
+  }
+
   var fresh = ends.filter(link => not link.is_in(starts)), edges = List<Edge>()
-  for start in starts {
+  for done, start in starts {
+    invariant if starts == ends and progress == 0.0 {
+      fresh.is_empty()
+        and edges.map(it => it.link) == starts[..done]
+        and every it in edges { is_attached(it, nodes) }
+    }
+
     if start.is_in(ends) {
       link = if progress < 0.5 or ends.has(start) { start } else { start.flipped() }
       edges.push(edge(link, link, nodes, progress))

@@ -1,4 +1,4 @@
-import ../rules/pair { Operation, Pair, Verb }
+import ../rules/pair { Operation, Pair, Species, Verb }
 import ../rules/tree { leaf }
 
 // With five keys, the columns are at x = 36, 76, 116, 156 and 196.
@@ -46,12 +46,15 @@ fn lines(picture: Picture) -> List<Text> {
 
 type SmallKey = Int where 0 <= it < 16
 
-test "every change starts and ends with exactly its trees' edges" (keys: List<SmallKey>) {
+test "every change starts and ends with exactly its trees' edges" (
+  keys: List<SmallKey>,
+  species: Species,
+) {
   var pair = Pair()
   for key in keys {
-    start = copy pair.trees.red_black
+    start = copy pair.trees.get(species)
     verb = if pair.keys().has(key) { Verb.remove } else { :add }
-    trace = pair.apply(Operation { verb, key }).red_black
+    trace = pair.apply(Operation { verb, key }).get(species)
     trees = [start, trace.edited] + trace.repairs.map(repair => repair.after)
     for i in 1..trees.size {
       (before, after) = (trees[i - 1], trees[i])

@@ -1,8 +1,9 @@
 // What a scene shows, apart from how far along it is.
 import ../lesson/playhead { Scene }
 import ../lesson/session { Session }
-import ../rules/pair { Species }
-import ../rules/tree { Tree }
+import ../rules/pair { Species, unrepaired }
+import ../rules/search { is_ascending }
+import ../rules/tree { Tree, height_of, keys_of }
 import ./marks { Marks }
 
 // The drawing is scaled to fit `levels_before` at first, and `levels` by the end.
@@ -15,6 +16,30 @@ pub data Shot {
 }
 
 pub fn Shot.of(session: Session, species: Species, scene: Scene) -> Shot {
+  // Only a repair's scene can show a rotation, and a question shows what its repair starts from.
+  claim match scene {
+    :search(_) => result.before == session.lane(species, session.rounds.size - 1).start
+      and result.after == result.before
+    :change => result.before == session.lane(species, session.rounds.size - 1).start
+      and result.after
+        == unrepaired(result.before, session.rounds[session.rounds.size - 1].operation, species)
+    :pause => result.before == (session.question(species)?.before else session.tree(species))
+      and result.after == result.before
+    :repair(id) => session.lane(species, id.round).trace.repairs.get(id.index) is some(repair)
+      and result.before == repair.before
+      and result.after == repair.after
+      and result.marks.riser == repair.riser()
+  }
+
+  // A question doesn't give its answer away.
+  claim if scene == :pause {
+    result.marks.riser is none and result.marks.cast.is_empty() and result.marks.bundles.is_empty()
+  }
+
+  // This is what the claims of Picture.between ask for.
+  claim is_ascending(keys_of(result.before))
+  claim scene == :change or keys_of(result.after) == keys_of(result.before)
+
   round = if scene is :repair(id) { id.round } else { session.rounds.size - 1 }
   levels = levels_for(session, round)
   match scene {

@@ -38,6 +38,7 @@ pub type Trace {
   }
   claim @cursor.whole() == if @repairs.last() is some(last) { last.after } else { @edited }
   claim keys_of(@cursor.whole()) == keys_of(@edited)
+  claim every repair in @repairs { keys_of(repair.before) == keys_of(@edited) }
 
 pub fn Trace.new(cursor: Cursor) -> Trace { Trace { edited: cursor.whole(), repairs: [], cursor } }
 

@@ -29,7 +29,7 @@ pub fn Marks.for_question(repair: Repair) -> Marks {
     return Marks { shortage: Shortage { parent, side, child: subtree.child(side).top() } }
   }
 
-  Marks { unbalanced: if repair.case is :straight(_) | :bent(_) { parent } else { none } }
+  Marks { unbalanced: if repair.case.is_for_avl() { parent } else { none } }
 }
 
 pub fn Marks.for_repair(repair: Repair) -> Marks {

@@ -1,8 +1,9 @@
 // One operation, and how far the learner has got through each tree's repairs for it.
 import ../rules/moves { has_one_answer, is_one_rotation, is_only_repainted }
 import ../rules/pair { Both, Operation }
+import ../rules/search { is_ascending, search_takes_the_way }
 import ../rules/trace { Repair, Trace }
-import ../rules/tree { Tree }
+import ../rules/tree { Tree, keys_of }
 
 // The learner predicts that a key rises, or that nothing does, or else just watches.
 pub type Answer = rises(Int) | nothing_rises | watch
@@ -46,8 +47,23 @@ pub spec fn answered_tree(lane: Lane) -> Tree {
 
 // The keys that are offered as answers: those within two levels of the trouble.
 pub fn Lane.candidates(self) -> List<Int> {
+  // The key that rises is always one of them.
+  claim if @question() is some(asked)
+      and is_ascending(keys_of(asked.before))
+      and asked.riser() is some(riser) {
+    result.has(riser)
+  }
+
   repair = @question() else return []
   subtree = repair.site.subtree
+  proof {
+    if is_ascending(keys_of(repair.before))
+        and repair.case.way_to_riser() is some(way)
+        and subtree.below(way).top() is some(riser) {
+      search_takes_the_way(subtree, way, riser)
+    }
+  }
+
   subtree.keys().filter(key => subtree.search_path(key).size <= 3)
 }
 

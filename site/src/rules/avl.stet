@@ -17,7 +17,7 @@ pub spec fn is_nearly_avl(site: Cursor) -> Bool {
 pub fn rebalance(site: Cursor) -> Trace {
   proved require is_nearly_avl(site)
   claim result.edited == site.whole()
-  claim is_avl(result.tree())
+  claim is_avl(result.tree()) and result.has_only_avl_cases()
 
   var trace = Trace(site)
   while trace.climb() is not none {

@@ -20,6 +20,8 @@ pub type Case =
   | near_nephew(Side)
   | far_nephew(Side)
 
+pub fn Case.is_for_avl(self) -> Bool { self is :straight(_) | :bent(_) }
+
 // Whether the tree has, at this place, the shape that the case names. The code that chooses a case
 // doesn't use this, and is proved to agree with it.
 pub spec fn fits(case: Case, site: Cursor) -> Bool {

@@ -43,6 +43,9 @@ pub fn Pair.apply(edit self, operation: Operation) -> Both<Trace> {
   // Nothing is rotated or repainted before a trace's first repair.
   claim result.avl.edited == unrepaired(old @trees.avl, operation, :avl)
   claim result.red_black.edited == unrepaired(old @trees.red_black, operation, :red_black)
+
+  // Neither tree is given one of the other's cases.
+  claim result.avl.has_only_avl_cases() and result.red_black.has_no_avl_cases()
   claim terminates
 
   // Tree.height would overflow on a tree that had 2^63 levels.
@@ -84,6 +87,7 @@ fn apply_to_avl(found: Cursor, operation: Operation) -> Trace {
   proved require is_avl(found.whole())
   claim is_avl(result.tree()) and keys_of(result.tree()) == edited_keys(found, operation)
   claim result.edited == found.trail.around(unrepaired(found.subtree, operation, :avl))
+  claim result.has_only_avl_cases()
 
   proof avl_from_below(found.trail, found.subtree)
   match (operation.verb, found.subtree) {
@@ -102,6 +106,7 @@ fn apply_to_red_black(found: Cursor, operation: Operation) -> Trace {
   proved require is_red_black(found.whole())
   claim is_red_black(result.tree()) and keys_of(result.tree()) == edited_keys(found, operation)
   claim result.edited == found.trail.around(unrepaired(found.subtree, operation, :red_black))
+  claim result.has_no_avl_cases()
 
   proof red_black_from_below(found.trail, found.subtree)
   match (operation.verb, found.subtree) {

@@ -10,7 +10,7 @@ import ./tree { Side }
 pub fn settle_red(site: Cursor) -> Trace {
   proved require has_stray_red(site)
   claim result.edited == site.whole()
-  claim is_red_black(result.tree())
+  claim is_red_black(result.tree()) and result.has_no_avl_cases()
 
   var trace = Trace(site), is_done = false
   while not is_done {
@@ -65,7 +65,7 @@ fn separate_reds(edit trace: Trace, side: Side, child_side: Side) -> Bool {
 pub fn replace_black(site: Cursor) -> Trace {
   proved require lacks_a_black(site)
   claim result.edited == site.whole()
-  claim is_red_black(result.tree())
+  claim is_red_black(result.tree()) and result.has_no_avl_cases()
 
   var trace = Trace(site), is_done = false
   while not is_done {

@@ -2,12 +2,22 @@
 import ./balance { avl_from_below, is_avl, is_red_black, red_black_from_below }
 import ./cursor { Cursor, keys_after, keys_before }
 import ./moves { first_key, with_leaf, without_first, without_key, without_top }
-import ./tree { Color, Tree, height_of, keys_of }
+import ./tree { Color, Side, Tree, height_of, keys_of, path_to }
 
 pub spec fn is_ascending(keys: [Int]) -> Bool {
   every later in 0..keys.size {
     every earlier in 0..later { keys[earlier] < keys[later] }
   }
+}
+
+// In an ordered tree, a search for a key takes the way that leads to it.
+pub proof fn search_takes_the_way(tree: Tree, way: [Side], key: Int) {
+  require is_ascending(keys_of(tree)) and tree.below(way).top() == key
+  claim keys_of(tree).has(key) and path_to(tree, key).size == way.size + 1
+  decreases way.size
+
+  side = way.first() else return
+  search_takes_the_way(tree.child(side), way[1..], key)
 }
 
 // Adding or removing the key in the subtree is the same as doing so in the whole tree.

@@ -20,6 +20,9 @@ pub type Repair {
 pub fn Repair.riser(self) -> Int? {
   claim is_one_move(@before, result, @after)
 
+  // So the AVL tree's questions need no button for "None".
+  claim if @case.is_for_avl() { result is not none }
+
   riser = if @case.way_to_riser() is some(way) { @site.subtree.below(way).top() } else { none }
   proof riser_rises(@case, @site)
   proof moves_from_below(@site.trail, @site.subtree, riser, @case.applied_to(@site.subtree))
@@ -43,6 +46,14 @@ pub type Trace {
 pub fn Trace.new(cursor: Cursor) -> Trace { Trace { edited: cursor.whole(), repairs: [], cursor } }
 
 pub fn Trace.tree(self) -> Tree { @cursor.whole() }
+
+pub spec fn Trace.has_only_avl_cases(self) -> Bool {
+  every repair in @repairs { repair.case.is_for_avl() }
+}
+
+pub spec fn Trace.has_no_avl_cases(self) -> Bool {
+  every repair in @repairs { not repair.case.is_for_avl() }
+}
 
 pub fn Trace.descend(edit self, side: Side) { @cursor.descend(side) }
 

@@ -99,7 +99,18 @@ pub fn Tree.raised(self, side: Side) -> Tree {
 }
 
 // The keys that a search for `key` is compared with, from the root down.
+pub spec fn path_to(tree: Tree, key: Int) -> [Int] {
+  match tree {
+    :empty => []
+    :node(left, top, _, _) if key < top => [top] + path_to(left, key)
+    :node(_, top, _, right) if key > top => [top] + path_to(right, key)
+    else => [key]
+  }
+}
+
 pub fn Tree.search_path(self, key: Int) -> List<Int> {
+  claim result == path_to(self, key)
+
   :node(left, top, _, right) = self else return []
   if key == top { return [top] }
   [top] + if key < top { left.search_path(key) } else { right.search_path(key) }

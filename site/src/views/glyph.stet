@@ -8,12 +8,7 @@ import ../rules/tree { Tree }
 pub view Glyph(repair: Repair) {
   keys = cast_of(repair)
 
-  <svg
-    class="glyph"
-    class.avl={repair.case is :straight(_) | :bent(_)}
-    viewBox="8 0 176 80"
-    aria-hidden="true"
-  >
+  <svg class="glyph" class.avl={repair.case.is_for_avl()} viewBox="8 0 176 80" aria-hidden="true">
     <Miniature
       tree={pruned(repair.site.subtree, keys)}
       shortage={marks.Marks.for_question(repair).shortage}

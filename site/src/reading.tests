@@ -1,7 +1,9 @@
 // Helpers that work the page, and read it back.
 import test_tabs { BrowserTab, css, open_tab, wait }
+import ./rules/sketch { sketch }
+import ./rules/tree { Color, Tree }
 
-data Drawn { key: Int, x: F64, y: F64, label: Text }
+data Drawn { key: Int, x: F64, y: F64, color: Color }
 
 pub fn node(tree: Str, key: Int) -> Text { css("#{tree} .node[data-key=\"{key}\"]") }
 
@@ -11,23 +13,24 @@ pub fn position(tab: BrowserTab, tree: Str, key: Int) -> (F64, F64) {
   (numbers[0].to_float() else panic("x"), numbers[1].to_float() else panic("y"))
 }
 
-// Works the tree out from where its nodes are drawn, and writes it as rules/sketch.tests does.
-pub fn shape(tab: BrowserTab, tree: Str) -> Text {
+pub fn shape(tab: BrowserTab, tree: Str) -> Text { sketch(drawn_tree(tab, tree)) }
+
+// Works the tree out from where its nodes are drawn.
+pub fn drawn_tree(tab: BrowserTab, tree: Str) -> Tree {
   nodes = tab.texts(css("#{tree} .node .key")).map(text => {
     key = text.to_int() else panic("a key is a number")
     (x, y) = position(tab, tree, key)
     is_red = tab.count(css("#{tree} .node[data-key=\"{key}\"] .red[opacity=\"1\"]")) == 1
-    Drawn { key, x, y, label: if is_red { "{key}*" } else { "{key}" } }
+    Drawn { key, x, y, color: if is_red { :red } else { :black } }
   })
 
-  sketch(nodes.sorted_by(drawn => drawn.x))
+  assembled(nodes)
 }
 
-fn sketch(nodes: [Drawn]) -> Text {
-  top = nodes.min_by(drawn => drawn.y) else return "."
-  if nodes.size == 1 { return top.label }
+fn assembled(nodes: [Drawn]) -> Tree {
+  top = nodes.min_by(drawn => drawn.y) else return :empty
   (left, right) = (nodes.filter(it => it.x < top.x), nodes.filter(it => it.x > top.x))
-  "({sketch(left)} {top.label} {sketch(right)})"
+  :node(assembled(left), top.key, top.color, assembled(right))
 }
 
 pub fn enter(tab: BrowserTab, button: Str, keys: Str) {

@@ -151,3 +151,33 @@ test "a question waits for as long as it takes, even with keys queued behind it"
   expect shape(tab, "red_black") == "((. 10* 20*) 30 .)"
   expect tab.texts(css(".panel h3")) == ["Which node will rise?", "Which node will rise?"]
 }
+
+test "Practice turns Just watch off, so that its question waits" {
+  tab = open_with("1 2")
+  tab.click("Just watch")
+  tab.click("Practice Right-Right")
+  wait(60s)
+  expect card(tab, "avl")[0] == "Which node will rise?"
+}
+
+test "dragging through a repair turns Just watch off, so that the next question waits" {
+  tab = open_with("30 10")
+  enter(tab, "Add", "20")
+  settle()
+  choose(tab, "avl", "20")
+  tab.click("Just watch")
+  tab.type("How far through the repair", "0")
+  wait(60s)
+  expect shape(tab, "avl") == "((. 10 20) 30 .)"
+  expect card(tab, "red_black")[0] == "Which node will rise?"
+}
+
+test "Undo brings back the questions that were skipped" {
+  tab = open_with("1 2")
+  enter(tab, "Add", "3 4")
+  tab.click("Skip to the end")
+  tab.click("Undo")
+  settle()
+  expect shape(tab, "avl") == "(. 1 (. 2 3))"
+  expect tab.texts(css(".now, .waiting")) == ["Add 3", "then add 4"]
+}

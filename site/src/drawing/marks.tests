@@ -21,3 +21,13 @@ test "a question marks only the trouble" {
   expect Marks.for_question(first_repair(:red_black, "2_1_3_4_-1"))
     == Marks { shortage: Shortage { parent: 2, side: :left, child: none } }
 }
+
+test "the shape that's picked out is the one that the case is named for" {
+  expect cast_of(first_repair(:avl, "50_20_60_10_40_30")) == [50, 20, 40]
+  expect cast_of(first_repair(:avl, "20_10_50_30_60_40")) == [20, 50, 30]
+  expect cast_of(first_repair(:red_black, "30_10_20")) == [30, 10, 20]
+  expect cast_of(first_repair(:red_black, "10_20_30")) == [10, 20, 30]
+  expect cast_of(first_repair(:red_black, "20_10_30_25")) == [20, 10, 30, 25]
+  expect cast_of(first_repair(:red_black, "30_20_40_10_-20")) == [30, 10, 40]
+  expect cast_of(first_repair(:red_black, "10_20_30_40_50_60_-10")) == [20, 40, 30, 50]
+}

@@ -49,3 +49,19 @@ test "the history names a repair only once it's been answered" {
     == ["Right-Right", "Your turn", "No repair", "No repair", "No repair", "Red root"]
   expect tab.is_visible("Replay Right-Right of Add 3, missed")
 }
+
+test "each of an operation's repairs has its own mark in the history, and its own replay" {
+  tab = open_with("30 10")
+  enter(tab, "Add", "20")
+  settle()
+  for button in ["20", "Next repair", "30", "Done"] { choose(tab, "avl", button) }
+
+  tab.click("Replay Left-Left of Add 20, missed")
+  settle()
+  expect card(tab, "avl") == ["Left-Left case", "Not 30: 20 rises."]
+  expect shape(tab, "avl") == "((10 20 .) 30 .)"
+  tab.click("Replay Left-Right of Add 20, predicted")
+  settle()
+  expect card(tab, "avl") == ["Left-Right case", "Yes, 20 rises."]
+  expect shape(tab, "avl") == "((. 10 20) 30 .)"
+}

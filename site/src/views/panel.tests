@@ -133,6 +133,11 @@ test "every case and its mirror image is named for what's drawn, and replays bac
 
     choose(tab, panel, button)
     expect card(tab, panel) == ["{seen.name} case", verdict]
+    if seen.riser is some(key) {
+      (x, y) = position(tab, panel, key)
+      expect tab.count(css("#{panel} .riser[cx='{x}'][cy='{y}']")) == 1
+    }
+
     repaired = drawn_tree(tab, panel)
     expect repaired != asked and repaired.keys() == asked.keys()
 

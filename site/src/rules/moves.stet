@@ -88,25 +88,7 @@ pub spec fn turns_right(before: Tree, after: Tree) -> Bool {
 pub proof fn has_one_answer(before: Tree, riser: Int?, after: Tree) {
   require is_one_move(before, riser, after)
   claim is_only_repainted(before, after) == (riser is none)
-  claim every key: Int { is_one_rotation(before, key, after) == (riser == key) } by {
-    if is_one_rotation(before, key, after) { has_one_riser(before, key, riser else key, after) }
-  }
-
-  if riser is some(key) { has_one_riser(before, key, key, after) }
-}
-
-proof fn has_one_riser(before: Tree, riser: Int, other: Int, after: Tree) {
-  require is_one_rotation(before, riser, after)
-  claim keys_of(after) == keys_of(before)
-  claim not is_only_repainted(before, after)
-  claim if is_one_rotation(before, other, after) { other == riser }
-
-  :node(left, _, _, right) = before else return
-  :node(new_left, _, _, new_right) = after else return
-  if is_one_rotation(left, riser, new_left) { has_one_riser(left, riser, other, new_left) }
-  if is_one_rotation(right, riser, new_right) { has_one_riser(right, riser, other, new_right) }
-  if is_one_rotation(left, other, new_left) { has_one_riser(left, other, riser, new_left) }
-  if is_one_rotation(right, other, new_right) { has_one_riser(right, other, riser, new_right) }
+  claim every key: Int { is_one_rotation(before, key, after) == (riser == key) }
 }
 
 // A move in a subtree is the same move in the whole tree.

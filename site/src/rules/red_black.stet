@@ -69,6 +69,7 @@ pub fn replace_black(site: Cursor) -> Trace {
 
   var trace = Trace(site), is_done = false
   while not is_done {
+    // The shortage is the tree's only fault, and it's always at the cursor.
     invariant if is_done { is_mended(trace.cursor) } else { lacks_a_black(trace.cursor) }
     decreases if is_done { 0 } else { 1 + depth_of(trace.cursor.trail) }
 

@@ -39,9 +39,6 @@ pub fn find(tree: Tree, key: Int) -> Cursor {
 
   var cursor = Cursor { subtree: tree }
   while cursor.subtree.top() is some(top) and top != key {
-    invariant cursor.whole() == tree
-    invariant every other in keys_before(cursor.trail) { other < key }
-    invariant every other in keys_after(cursor.trail) { other > key }
     invariant is_on_the_way(cursor, key)
     decreases height_of(cursor.subtree)
 

@@ -22,23 +22,42 @@ Textbooks differ, and these are the choices here. A leaf has height 1. A node wi
 
 ## The rules that it keeps
 
-These are proved for trees of any size, for every call that returns. The files are in site/src.
+The files here are in site/src.
+
+### Proved
 
 | Rule | Where it's claimed |
 |-|-|
 | After each finished operation, both trees hold the same keys, in ascending order. The operation's key has come or gone, and no other has. | `Pair` and `Pair.apply` in rules/pair.stet |
 | By then, the two sides of every AVL node differ in height by at most 1. The red-black tree has a black root, no red under red, and the same number of black nodes on every path. | `Pair`, by the definitions in rules/balance.stet |
-| No rotation or other repair changes the left-to-right order of the keys, and the layout gives them columns in that order. | `Repair` in rules/trace.stet, `spots` in drawing/layout.stet |
-| The case recorded for a repair matches the shape of the tree that the repair starts from. | `Repair`, by `fits` in rules/cases.stet |
-| The node that a case says will rise ends up above its old parent. If it says that none will, only colors change. | `riser_rises` in rules/cases.stet |
+| Working out an operation, recording an answer and skipping to the end always finish, without a panic. | `Pair.apply`, and `start_next`, `answer` and `skip_to_end` in lesson/session.stet |
+| Each operation starts from the trees that the one before it left. Before its first repair, at most one leaf is hung or one node unlinked, and nothing is rotated or repainted. | `Session`, by the definitions in rules/moves.stet |
 | Each repair starts from the tree that the one before it left, and the last leaves the finished tree. | `Trace` in rules/trace.stet |
-| No operation starts until every repair of the one before has been answered or skipped. | `Session` in lesson/session.stet |
+| A repair is exactly one rotation, of the node that's said to rise, or else it only changes colors. So every rotation has a question of its own. | `Repair.riser` in rules/trace.stet |
+| An answer moves one tree on by one repair. Operations start in the order that they were queued, and none starts until every repair of the one before has been answered or skipped. | `Session`, and its `answer`, `tree` and `start_next` |
+| No rotation or other repair changes the left-to-right order of the keys. | `Repair` in rules/trace.stet |
+| The case recorded for a repair matches the shape of the tree that the repair starts from, and belongs to that kind of tree. | `Repair`, by `fits` in rules/cases.stet, and `Pair.apply` |
+| A prediction is marked right if it says what happens to the tree, and only then. The key that rises is among those offered, and in the AVL tree one always does. | `mark` and `Lane.candidates` in lesson/round.stet, and `Repair.riser` |
+| A question's picture is of the tree that its repair starts from, and doesn't pick out the answer. A repair's picture goes from that tree to the repaired one. | `Shot.of` in drawing/shot.stet |
+| At a question, and at both ends of a repair, the picture has just that tree's nodes, each with its own column, level, parent, height and color. At a question, its edges join each node to its parent, and there are no others. | `Picture.between` in drawing/picture.stet, `spots` in drawing/layout.stet |
+| A later column is further right, and a deeper level is lower, for up to 1,000 keys. | `keeps_its_order` in drawing/layout.stet |
 
-The rest is only tested:
+### Where the proofs stop
 
-- That the screen shows those trees and cases: the positions, edges, heights, colors and animation, each case's English name and explanation, and replay. Page tests work the trees out from where their nodes are drawn.
-- The marking of answers, scores, practice, Undo, and the reading of typed keys and links.
-- That every operation comes to an end without a panic. One test runs 1,500 of them, and meets every case.
+- **At the picture.** That's a list of positions and colors. No claim covers the views that ask for it and turn it into SVG, or the handlers in lab.stet that decide when to answer or skip.
+- **At the machine's limits.** "Without a panic" leaves out running out of memory or stack, and a tree so tall that its height overflows 64 bits. The page's trees have 31 keys at most.
+- **At calls that return,** for the claims about marking and drawing. That code's indexes and sums are checked at run time, and so are those in the wording and the views.
+- **At a few definitions that the claims share with the code,** such as `Tree.child`, `Tree.is_red` and `Cursor.whole`. Read them as part of the claims.
+
+### Only tested
+
+- That the screen shows the picture, under the right English name. views/panel.tests reads each case and its mirror image from where the nodes are drawn, works out the name and the answer for itself, and replays the repair backward.
+- That a question waits until the learner answers, skips or turns on *Just watch*.
+- The frames in the middle of a slide, a repair's edges, and the picture of a key going in or out.
+- That no node, height or "−1" tag is cut off or covered while a tree is at rest. drawing/labels.tests fills and empties the trees in many orders, and views/tree_drawing.tests measures the fullest in Chromium, 1280 and 390 wide.
+- The explanations, the rings and highlights, the history, scores, practice, Undo, and the reading of typed keys and links, with their limit of 31 keys.
+
+Nothing checks the style sheets' colors, since a page test can't read them. Look at the page after you change one.
 
 ## The code
 

@@ -29,3 +29,13 @@ test "a damaged link is explained" {
   expect tab.is_visible("That link couldn't be read, so here is the usual example.")
   expect tab.texts(css(".now")) == ["Add 20"]
 }
+
+test "a reload keeps the trees after a trip to the field guide and back" {
+  tab = open_with("1 2")
+  tab.click("13 cases to learn")
+  enter(tab, "Add", "3")
+  tab.click("Skip to the end")
+  tab.back()
+  tab.reload()
+  expect shape(tab, "avl") == "(1 2 3)"
+}

@@ -1,4 +1,5 @@
-import test_tabs { css, open_tab }
+import random
+import test_tabs { BrowserTab, css, open_tab, wait }
 import ./reading { card, choose, enter, open_with, settle, shape }
 
 with test_tabs
@@ -38,4 +39,35 @@ test "a reload keeps the trees after a trip to the field guide and back" {
   tab.back()
   tab.reload()
   expect shape(tab, "avl") == "(1 2 3)"
+}
+
+type Step = surprise | skip | practice | clear | undo | back_or_forward | reload
+
+fn trees(tab: BrowserTab) -> (Text, Text) { (shape(tab, "avl"), shape(tab, "red_black")) }
+
+test "however the learner got here, the address opens the trees on screen" {
+  set_time_limit(120s)
+  (tab, friend) = (open_with("1 2"), open_tab("/", browser: "friend"))
+  for it in [tab, friend] { it.set_frame_rate(4) }
+  tab.click("13 cases to learn")
+
+  var rng = random.new(1), is_at_guide = true
+  for _ in 0..50 {
+    match Step.all[rng.below(Step.all.size)] {
+      :surprise => tab.click("Surprise me")
+      :skip => if tab.is_visible("Skip to the end") { tab.click("Skip to the end") }
+      :practice => tab.click("Practice Line")
+      :clear => if tab.is_enabled("Clear") { tab.click("Clear") }
+      :undo => if tab.is_enabled("Undo") { tab.click("Undo") }
+      :reload => tab.reload()
+      :back_or_forward => {
+        if is_at_guide { tab.back() } else { tab.forward() }
+        is_at_guide = not is_at_guide
+      }
+    }
+
+    friend.visit(tab.address())
+    wait(1m)
+    expect trees(friend) == trees(tab)
+  }
 }

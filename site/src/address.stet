@@ -6,7 +6,7 @@ import ./lesson/session { Session }
 // The page opens on a key that makes both trees rotate, each in a different place.
 const opening = Script { done: "45_55_50_60_40_25_65_30_10_35_15", next: "20" }
 
-fn linked() -> Script {
+pub fn linked() -> Script {
   Script { done: router.query("done") else return opening, next: router.query("next") else "" }
 }
 

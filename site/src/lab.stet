@@ -134,8 +134,9 @@ fn show_afresh() {
   @notice = ""
 }
 
+// Back and Forward can bring an older address, without loading the page again.
 task keep_address {
-  restart on @script
+  restart on @script, address.linked()
 
   address.show(@script)
 }

@@ -76,3 +76,12 @@ test "whatever is pressed, the trees end up with the same keys" {
   keys = tab.texts(css("#avl .key"))
   expect not keys.is_empty() and keys == tab.texts(css("#red_black .key"))
 }
+
+test "a repair's controls don't push the largest keys off a small phone" {
+  tab = open_with("1-15")
+  tab.resize(320, 640)
+  tab.click("Replay Right-Right of Add 15")
+  settle()
+  (panel, largest) = (tab.bounding_box(css("#avl")), tab.bounding_box(node("avl", 15)))
+  expect largest.x + largest.width <= panel.x + panel.width
+}

@@ -1,5 +1,5 @@
-import test_tabs { css, open_tab }
-import ./reading { enter, node, open_with, settle, shape }
+import test_tabs { BrowserTab, css, open_tab }
+import ./reading { choose, enter, node, open_with, settle, shape }
 
 with test_tabs
 
@@ -84,4 +84,28 @@ test "a repair's controls don't push the largest keys off a small phone" {
   settle()
   (panel, largest) = (tab.bounding_box(css("#avl")), tab.bounding_box(node("avl", 15)))
   expect largest.x + largest.width <= panel.x + panel.width
+}
+
+// 761 is the narrowest window that has the trees side by side.
+fn expect_nothing_cut_off(tab: BrowserTab) {
+  for width in [320, 360, 519, 520, 761, 1280] {
+    tab.resize(width, 700)
+    settle()
+    expect not tab.overflows_horizontally(css("html, .panel, .panel :is(header, div), .ledger, li"))
+  }
+}
+
+test "every kind of card fits its panel, at any width" {
+  set_time_limit(120s)
+  tab = open_with("969-999")
+  tab.set_frame_rate(4)
+  expect_nothing_cut_off(tab)
+  enter(tab, "Remove", "969")
+  expect_nothing_cut_off(tab)
+  choose(tab, "red_black", "970")
+  expect_nothing_cut_off(tab)
+  tab.click("Replay Right-Right line of Add 999")
+  expect_nothing_cut_off(tab)
+  tab.click("Clear")
+  expect_nothing_cut_off(tab)
 }

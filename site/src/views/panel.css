@@ -2,6 +2,7 @@
   display: grid;
   grid-row: span 3;
   grid-template-rows: subgrid;
+  grid-template-columns: minmax(0, 1fr);
   gap: 0;
   min-width: 0;
   overflow: hidden;

@@ -1,5 +1,5 @@
-import test_tabs { BrowserTab, css, open_tab }
-import ./reading { choose, enter, node, open_with, settle, shape }
+import test_tabs { BoundingBox, BrowserTab, css, open_tab }
+import ./reading { choose, enter, is_inside, node, open_with, settle, shape }
 
 with test_tabs
 
@@ -108,4 +108,23 @@ test "every kind of card fits its panel, at any width" {
   expect_nothing_cut_off(tab)
   tab.click("Clear")
   expect_nothing_cut_off(tab)
+}
+
+test "every button that starts something in a panel shows its whole tree, and focuses its card" {
+  set_time_limit(120s)
+  (width, height) = each((1280, 720), (844, 390), (320, 480))
+  tab = open_with("1-5")
+  tab.resize(width, height)
+  window = BoundingBox { x: 0.0, y: 0.0, width: F64(width), height: F64(height) }
+  for (button, tree) in [
+    ("Replay Right-Right of Add 3", "avl"),
+    ("Replay Right-Right line of Add 3", "red_black"),
+    ("Practice Left-Right", "avl"),
+    ("Practice Red sibling", "red_black"),
+  ] {
+    tab.press_in(button, "enter")
+    settle()
+    expect is_inside(tab.bounding_box(css("#{tree} .tree")), window)
+    expect tab.is_focused(css("#{tree} .caption"))
+  }
 }

@@ -1,5 +1,5 @@
 // Helpers that work the page, and read it back.
-import test_tabs { BrowserTab, css, open_tab, wait }
+import test_tabs { BoundingBox, BrowserTab, css, open_tab, wait }
 import ./rules/sketch { sketch }
 import ./rules/tree { Color, Tree }
 
@@ -57,4 +57,9 @@ pub fn choose(tab: BrowserTab, tree: Str, button: Str) {
 
 pub fn card(tab: BrowserTab, tree: Str) -> List<Text> {
   tab.texts(css("#{tree} h3, #{tree} .trouble, #{tree} .verdict"))
+}
+
+pub fn is_inside(box: BoundingBox, outer: BoundingBox) -> Bool {
+  outer.x <= box.x <= outer.x + outer.width - box.width
+    and outer.y <= box.y <= outer.y + outer.height - box.height
 }

@@ -1,5 +1,5 @@
 import test_tabs { BoundingBox, BrowserTab, css, open_tab }
-import ../reading { choose, enter, open_with, position, settle }
+import ../reading { choose, enter, is_inside, open_with, position, settle }
 
 with test_tabs
 
@@ -45,11 +45,6 @@ test "the ruler lists the keys in order, and the card's inset keeps the shape th
   // there.
   expect tab.texts(css("#red_black .glyph text[y='68']")) == ["30", "40"]
   expect tab.count(css("#red_black .glyph .is-red[cy='68']")) == 2
-}
-
-fn is_inside(box: BoundingBox, outer: BoundingBox) -> Bool {
-  outer.x <= box.x <= outer.x + outer.width - box.width
-    and outer.y <= box.y <= outer.y + outer.height - box.height
 }
 
 // A disc doesn't reach the corners of its box.

@@ -21,6 +21,7 @@ pub view Card(species: Species, scene: Scene) {
 
   // The card takes the focus when the button that had it goes.
   <div
+    id="card-{species.name}"
     class="caption"
     class.fresh={@is_fresh}
     tabindex="-1"

@@ -4,6 +4,7 @@ import ../lab
 import ../lesson/topics { Group, Topic }
 import ../record
 import ./glyph { Glyph }
+import ./panel { go_to_panel }
 
 pub view Score() {
   <a class="score" href="#guide">
@@ -48,7 +49,7 @@ view TopicCard(topic: Topic) {
 
   fn practice() {
     lab.set_up(topic)
-    Window.scroll_into_view(if topic.group == :avl { "avl" } else { "red_black" })
+    go_to_panel(if topic.group == :avl { :avl } else { :red_black })
   }
 
   <li id="topic-{topic.name}" class.solved={@tally.right > 0}>

@@ -7,7 +7,7 @@ import ../lesson/round { Mark, mark }
 import ../lesson/session { RepairId }
 import ../lesson/wording
 import ../rules/pair { Species }
-import ./panel { title }
+import ./panel { go_to_panel, title }
 
 const page_size = 5
 
@@ -49,7 +49,7 @@ pub view History() {
 view Repairs(species: Species, entry: Entry) {
   fn replay(index: Int) {
     lab.replay(species, RepairId { round: entry.round, index })
-    Window.scroll_into_view(species.name)
+    go_to_panel(species)
   }
 
   round = lab.session.rounds.get(entry.round) else return

@@ -6,6 +6,7 @@
   gap: 0;
   min-width: 0;
   overflow: hidden;
+  scroll-margin-top: 0.5rem;
   background: var(--sheet);
   border: 1px solid var(--border);
   border-radius: 14px;

@@ -26,6 +26,12 @@ task follow_window {
   }
 }
 
+// For buttons that are far below the panel. In a short window, the tree matters more than its card.
+pub fn go_to_panel(species: Species) {
+  Window.focus("card-{species.name}")
+  Window.scroll_to(species.name)
+}
+
 pub view Panel(species: Species) {
   live playhead = lab.playheads.get(species)
   live scene = @playhead.scene

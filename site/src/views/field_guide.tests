@@ -61,3 +61,16 @@ test "two tabs add to the same scores" {
     expect tab.texts(css(".score")) == ["2 of 2 right · 1 of 13 cases"]
   }
 }
+
+test "when Practice replaces the learner's trees, they can see how to get them back" {
+  tab = open_with("1 2")
+  tab.resize(390, 700)
+  tab.click("Practice Red sibling")
+  settle()
+  note = tab.bounding_box(
+    css(":not(:has(*))", text: "That case needed other trees. Undo brings yours back.")
+  )
+  expect 0.0 <= note.y <= 700.0 - note.height
+  tab.click("Undo")
+  expect tab.texts(css("#avl .key")) == ["1", "2"]
+}

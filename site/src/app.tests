@@ -1,4 +1,4 @@
-import test_tabs { BoundingBox, BrowserTab, css, open_tab }
+import test_tabs { BoundingBox, BrowserTab, css, open_tab, wait }
 import ./reading { choose, enter, is_inside, node, open_with, settle, shape }
 
 with test_tabs
@@ -110,12 +110,15 @@ test "every kind of card fits its panel, at any width" {
   expect_nothing_cut_off(tab)
 }
 
+fn window(width: Int, height: Int) -> BoundingBox {
+  BoundingBox { x: 0.0, y: 0.0, width: F64(width), height: F64(height) }
+}
+
 test "every button that starts something in a panel shows its whole tree, and focuses its card" {
   set_time_limit(120s)
   (width, height) = each((1280, 720), (844, 390), (320, 480))
   tab = open_with("1-5")
   tab.resize(width, height)
-  window = BoundingBox { x: 0.0, y: 0.0, width: F64(width), height: F64(height) }
   for (button, tree) in [
     ("Replay Right-Right of Add 3", "avl"),
     ("Replay Right-Right line of Add 3", "red_black"),
@@ -124,7 +127,26 @@ test "every button that starts something in a panel shows its whole tree, and fo
   ] {
     tab.press_in(button, "enter")
     settle()
-    expect is_inside(tab.bounding_box(css("#{tree} .tree")), window)
+    expect is_inside(tab.bounding_box(css("#{tree} .tree")), window(width, height))
     expect tab.is_focused(css("#{tree} .caption"))
+  }
+}
+
+test "whatever the page has to say about a step is in the window" {
+  set_time_limit(120s)
+  (width, height) = each((1280, 720), (844, 390), (320, 480))
+  tab = open_with("1")
+  tab.resize(width, height)
+  for (typed, button, said) in [
+    ("x", "Add", "isn't a key"),
+    ("2", "Remove", "not in the trees"),
+    ("", "Practice Left-Right", "needed other trees"),
+    ("", "Practice Red sibling", "needed other trees"),
+    ("100-200", "Add", "only room for"),
+  ] {
+    enter(tab, button, typed)
+    settle()
+    expect is_inside(tab.bounding_box(css(":not(:has(*))", showing: said)), window(width, height))
+    wait(10s)
   }
 }

@@ -69,9 +69,9 @@ Nothing checks the style sheets' colors, since a page test can't read them. Look
 | views/ | The markup, with a style sheet beside each view |
 | lab.stet, record.stet, address.stet | The page's state, the saved scores and the address |
 
-Of Stet's parts, it uses the look, icons, data_table, dialog and undo. It leaves these:
+Of Stet's parts, it uses the look, icons, data_table, dialog, toasts and undo. It leaves these:
 
 - tree_view draws a folding outline, which can't show left and right children or a rotation.
 - zoomable isn't needed, since a tree always fits its frame and the likely answers have full-size buttons.
-- toasts go away by themselves, and a note about a mistyped key should stay beside its field.
+- toasts aren't used for a note about a mistyped key, which should stay beside its field.
 - panes would let the trees be drawn at different sizes, and they're meant to be compared.

@@ -1,3 +1,4 @@
+import widgets/toasts
 import ./rules/pair { Species }
 import ./views/field_guide { FieldGuide, Score }
 import ./views/history { History }
@@ -23,4 +24,5 @@ view Page() {
     <History/>
     <FieldGuide/>
   </main>
+  <toasts.ToastList/>
 }

@@ -141,7 +141,7 @@ test "whatever the page has to say about a step is in the window" {
     ("x", "Add", "isn't a key"),
     ("2", "Remove", "not in the trees"),
     ("", "Practice Left-Right", "needed other trees"),
-    ("", "Practice Red sibling", "needed other trees"),
+    ("", "Practice Black nephews", "needed other trees"),
     ("100-200", "Add", "only room for"),
   ] {
     enter(tab, button, typed)

@@ -1,4 +1,5 @@
 // The page's state: the session, and what each panel is playing from it.
+import widgets/toasts
 import extra/undo
 import ./address
 import ./lesson/entry
@@ -50,7 +51,7 @@ pub fn set_up(topic: Topic) {
   choices = practice.exercises(@session.final_pair(), topic)
   if choices.is_empty() {
     if not @session.rounds.is_empty() {
-      @notice = "That case needed other trees. Undo brings yours back."
+      toasts.show("That case needed other trees. Undo brings yours back.")
     }
 
     @session = topic.script().session() else panic("a topic has a good script")

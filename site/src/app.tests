@@ -150,3 +150,15 @@ test "whatever the page has to say about a step is in the window" {
     wait(10s)
   }
 }
+
+test "the card says so when a key takes the color of the one that it replaces" {
+  tab = open_with("2 1 3")
+  expect shape(tab, "red_black") == "(1* 2 3*)"
+  enter(tab, "Remove", "2")
+  settle()
+  expect shape(tab, "red_black") == "(1* 3 .)"
+  expect tab.texts(css(".caption p")) == [
+    "2 goes, and the next larger key, 3, takes its place.",
+    "2 goes, and the next larger key, 3, takes its place and its color, so 3 turns black.",
+  ]
+}

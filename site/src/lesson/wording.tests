@@ -1,4 +1,5 @@
-import ../rules/pair { Species }
+import ../drawing/layout { spots }
+import ../rules/pair { Pair, Species }
 import ./script { Script }
 
 // All that's said about the repairs of the script's last operation.
@@ -84,4 +85,22 @@ test "each way of coming and going is described" {
   expect last_change("5_2_8_7_-5") == "5 goes, and the next larger key, 7, takes its place."
   expect last_change("5_5") == "5 is already here."
   expect last_change("5_-6") == "6 isn't here."
+}
+
+type SmallKey = Int where 0 <= it < 12
+
+test "a key is said to change color before the first repair just when it does" (
+  keys: List<SmallKey>,
+) {
+  var pair = Pair()
+  for key in keys {
+    operation = Operation { verb: if pair.keys().has(key) { :remove } else { :add }, key }
+    start = copy pair.trees.red_black
+    (said, edited) = (change(operation, start), pair.apply(operation).red_black.edited)
+    for now in spots(edited) {
+      has_turned = spots(start).any(was => was.key == now.key and was.is_red != now.is_red)
+      expect said.contains(" {now.key} turns red") == (has_turned and now.is_red)
+      expect said.contains(" {now.key} turns black") == (has_turned and not now.is_red)
+    }
+  }
 }

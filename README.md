@@ -18,7 +18,7 @@ It's a web page with no server, written in Stet. Stet's pages are experimental, 
 - **Undo** takes back the last entry, skip, practice or clearing, but not the scores.
 - **Share** the address. It holds your operations, so a link or a reload gives the same trees, and asks an unfinished operation again from its start. It doesn't hold your answers.
 
-Textbooks differ, and these are the choices here. A leaf has height 1. A node with two children is replaced by the next larger key. The red-black cases are those of *Introduction to Algorithms*. A double rotation is two questions, each named for the shape that it starts from, so Left-Right is followed by Left-Left.
+Textbooks differ, and these are the choices here. A leaf has height 1. A node with two children is replaced by the next larger key, which takes its color too. The red-black cases are those of *Introduction to Algorithms*. A double rotation is two questions, each named for the shape that it starts from, so Left-Right is followed by Left-Left.
 
 ## The rules that it keeps
 
@@ -31,7 +31,7 @@ The files here are in site/src.
 | After each finished operation, both trees hold the same keys, in ascending order. The operation's key has come or gone, and no other has. | `Pair` and `Pair.apply` in rules/pair.stet |
 | By then, the two sides of every AVL node differ in height by at most 1. The red-black tree has a black root, no red under red, and the same number of black nodes on every path. | `Pair`, by the definitions in rules/balance.stet |
 | Working out an operation, recording an answer and skipping to the end always finish, without a panic. | `Pair.apply`, and `start_next`, `answer` and `skip_to_end` in lesson/session.stet |
-| Each operation starts from the trees that the one before it left. Before its first repair, at most one leaf is hung or one node unlinked, and nothing is rotated or repainted. | `Session`, by the definitions in rules/moves.stet |
+| Each operation starts from the trees that the one before it left. Before its first repair, at most one leaf is hung or one node unlinked, and nothing is rotated. The only key that can change color is one that replaces a node with two children. | `Session`, by the definitions in rules/moves.stet |
 | Each repair starts from the tree that the one before it left, and the last leaves the finished tree. | `Trace` in rules/trace.stet |
 | A repair is exactly one rotation, of the node that's said to rise, or else it only changes colors. So every rotation has a question of its own. | `Repair.riser` in rules/trace.stet |
 | An answer moves one tree on by one repair. Operations start in the order that they were queued, and none starts until every repair of the one before has been answered or skipped. | `Session`, and its `answer`, `tree` and `start_next` |

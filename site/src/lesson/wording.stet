@@ -2,7 +2,7 @@
 import ../rules/cases { Case }
 import ../rules/pair { Operation }
 import ../rules/trace { Repair }
-import ../rules/tree { Side, Tree }
+import ../rules/tree { Color, Side, Tree }
 import ./round { Answer, Lane, mark }
 
 pub fn operation_name(operation: Operation) -> Text {
@@ -23,11 +23,24 @@ pub fn change(operation: Operation, start: Tree) -> Text {
     }
     (:add, _) => "{key} is already here."
     (:remove, :empty) => "{key} isn't here."
-    (:remove, :node(left, _, _, right)) => match (left.top(), right.top()) {
+    (:remove, :node(left, _, color, right)) => match (left.top(), right.top()) {
       (none, none) => "{key} has no children, so it just goes."
       (some(only), none) | (none, some(only)) => "{key} goes, and its only child, {only}, moves up."
-      else => "{key} goes, and the next larger key, {right.keys()[0]}, takes its place."
+      else => "{key} goes, and {succession(right, color)}."
     }
+  }
+}
+
+// The smallest of the `larger` keys moves to a place that keeps its color.
+fn succession(larger: Tree, place_color: Color) -> Text {
+  :node(left, key, color, _) = larger else panic("there's a larger key")
+  if left is not :empty { return succession(left, place_color) }
+
+  move = "the next larger key, {key}, takes its place"
+  if color == place_color {
+    move
+  } else {
+    "{move} and its color, so {key} turns {place_color.name}"
   }
 }
 

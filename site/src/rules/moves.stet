@@ -17,7 +17,7 @@ pub spec fn with_leaf(tree: Tree, key: Int, leaf_color: Color) -> Tree {
   tree
 }
 
-// One node is unlinked, and nothing is rotated or changes color.
+// One node is unlinked, nothing is rotated, and every other node keeps its color.
 pub spec fn without_key(tree: Tree, key: Int) -> Tree {
   :node(left, top, color, right) = tree else return :empty
   if key < top { return :node(without_key(left, key), top, color, right) }
@@ -25,7 +25,7 @@ pub spec fn without_key(tree: Tree, key: Int) -> Tree {
   without_top(tree)
 }
 
-// A node with two children stays, and takes over the next larger key.
+// A node with two children stays, and takes over the next larger key, which may so change color.
 pub spec fn without_top(tree: Tree) -> Tree {
   match tree {
     :empty => :empty

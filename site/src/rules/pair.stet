@@ -40,7 +40,7 @@ pub fn Pair.apply(edit self, operation: Operation) -> Both<Trace> {
   claim is_outcome(keys_of(old @trees.avl), operation, keys_of(@trees.avl))
   claim result.avl.tree() == @trees.avl and result.red_black.tree() == @trees.red_black
 
-  // Nothing is rotated or repainted before a trace's first repair.
+  // No node is rotated or repainted before a trace's first repair.
   claim result.avl.edited == unrepaired(old @trees.avl, operation, :avl)
   claim result.red_black.edited == unrepaired(old @trees.red_black, operation, :red_black)
 

@@ -8,6 +8,11 @@ test "keys can be listed or given as a run, and a repeat counts once" {
   expect outcome(:add, "1-3 9-7 0 999") == ([1, 2, 3, 9, 8, 7, 0, 999], "")
 }
 
+test "keys that are pasted from a table or a web page are read like typed ones" {
+  gap = each("\t", "\u{a0}", "\u{2009}", "\u{3000}", ",\u{a0}")
+  expect outcome(:add, "5{gap}3{gap}8") == ([5, 3, 8], "")
+}
+
 test "one bad word refuses the whole entry" {
   word = each("x", "1.5", "-3", "3-", "1000", "1-2-3", "99999999999999999999")
   expect outcome(:add, "4 {word}") == ([], "“{word}” isn't a key. Use whole numbers from 0 to 999.")

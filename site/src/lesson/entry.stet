@@ -1,4 +1,5 @@
 // Turns what the learner typed into operations.
+import unicode
 import ../rules/pair { Operation, Verb }
 
 // These limits keep the drawings readable. The trees themselves have none.
@@ -13,9 +14,8 @@ pub data Plan { operations: List<Operation> = [], notice: Text = "" }
 // Reads keys such as "5, 3 8" or "1-7". `held` is the keys that the trees will have by then.
 pub fn plan(verb: Verb, typed: Str, held: [Int]) -> Plan {
   var keys = Set<Int>()
-  for word in typed.replace(",", " ").split(' ') {
-    if word.is_blank() { continue }
-    run = read_run(word.trim()) else return Plan {
+  for word in unicode.words(typed.replace(",", " ")) {
+    run = read_run(word) else return Plan {
       notice: "“{word}” isn't a key. Use whole numbers from 0 to {largest_key}.",
     }
 

@@ -24,6 +24,12 @@ test "a reload keeps the trees, the open question and the queue" {
   expect tab.texts(css(".now, .waiting")) == ["Add 3", "then add 4"]
 }
 
+test "a link needs no finished operations" {
+  tab = open_tab("/?next=1_2")
+  settle()
+  expect tab.texts(css(".now, .waiting")) == ["Add 1", "then add 2"]
+}
+
 test "a damaged link is explained" {
   tab = open_tab("/?done=1_two")
   settle()

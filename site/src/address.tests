@@ -37,6 +37,18 @@ test "a damaged link is explained" {
   expect tab.texts(css(".now")) == ["Add 20"]
 }
 
+test "a link's operations are either followed or reported, whichever parts it has" {
+  done: Text? = each(none, some(""), some("1"), some("x"))
+  next: Text? = each(none, some(""), some("2"), some("x"))
+  parts = [done.map(it => "done={it}"), next.map(it => "next={it}")].filter_map(it => it)
+  tab = open_tab("/?{parts.join("&")}")
+  settle()
+
+  named = [done, next].filter_map(it => it).filter(it => not it.is_empty())
+  expect tab.has_text(css(".notice"), "couldn't be read") == named.has("x")
+  if not parts.is_empty() and not named.has("x") { expect tab.texts(css("#avl .key")) == named }
+}
+
 test "a reload keeps the trees after a trip to the field guide and back" {
   tab = open_with("1 2")
   tab.click("13 cases to learn")

@@ -7,7 +7,9 @@ import ./lesson/session { Session }
 const opening = Script { done: "45_55_50_60_40_25_65_30_10_35_15", next: "20" }
 
 pub fn linked() -> Script {
-  Script { done: router.query("done") else return opening, next: router.query("next") else "" }
+  (done, next) = (router.query("done"), router.query("next"))
+  if done is none and next is none { return opening }
+  Script { done: done else "", next: next else "" }
 }
 
 pub fn first_session() -> Session {

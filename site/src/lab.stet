@@ -1,6 +1,6 @@
 // The page's state: the session, and what each panel is playing from it.
-import widgets/toasts
 import extra/undo
+import widgets/toasts
 import ./address
 import ./lesson/entry
 import ./lesson/playhead { Heading, Playhead }

@@ -70,6 +70,15 @@ test "keys that are entered during a question wait their turn" {
   expect tab.texts(css(".now")) == ["Add 4"]
 }
 
+test "a key that's waiting to be removed isn't said to be gone" {
+  tab = open_with("1 2")
+  enter(tab, "Add", "3")
+  for _ in 0..2 { enter(tab, "Remove", "1") }
+  settle()
+  expect tab.texts(css("#avl .key")) == ["1", "2", "3"]
+  expect tab.texts(css(".notice")) == ["Counting the keys that are waiting, 1 is not in the trees."]
+}
+
 fn probe_is_on(tab: BrowserTab, key: Int) -> Bool {
   probe = css("#avl .probe")
   tab.count(probe) == 1 and tab.attribute(probe, "cx")?.to_float() == position(tab, "avl", key).0

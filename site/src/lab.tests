@@ -79,6 +79,17 @@ test "a key that's waiting to be removed isn't said to be gone" {
   expect tab.texts(css(".notice")) == ["Counting the keys that are waiting, 1 is not in the trees."]
 }
 
+test "what a notice plainly says of a key is true of the trees on screen" {
+  tab = open_with("1 2")
+  enter(tab, "Add", "3 4")
+  enter(tab, "Remove", "1")
+  settle()
+  key = each(1..6)
+  enter(tab, each("Add", "Remove"), "{key}")
+  untruth = if tab.count(node("avl", key)) == 1 { "not" } else { "already" }
+  expect tab.texts(css(".notice")) != ["{key} is {untruth} in the trees."]
+}
+
 fn probe_is_on(tab: BrowserTab, key: Int) -> Bool {
   probe = css("#avl .probe")
   tab.count(probe) == 1 and tab.attribute(probe, "cx")?.to_float() == position(tab, "avl", key).0

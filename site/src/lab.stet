@@ -30,7 +30,8 @@ live is_paused = Species.all.all(species => @playheads.get(species).scene == :pa
 pub fn set_typed(text: Str) { @typed = text }
 
 pub fn submit(verb: Verb) {
-  plan = entry.plan(verb, @typed, @session.final_pair().keys())
+  held = @session.final_pair().keys()
+  plan = entry.plan(verb, @typed, held, are_others_waiting: not @session.queue.is_empty())
   @notice = plan.notice
   if plan.operations.is_empty() { return }
 

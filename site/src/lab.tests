@@ -58,7 +58,7 @@ test "keys that are entered during a question wait their turn" {
   enter(tab, "Remove", "7")
   enter(tab, "Add", "6")
   settle()
-  expect tab.is_visible("6 is already in the trees.")
+  expect tab.is_visible("Counting the keys that are waiting, 6 is already in the trees.")
   expect tab.texts(css(".now, .waiting")) == ["Add 3", "then add 4, add 5, add 6, and 2 more"]
 
   choose(tab, "avl", "Just show me")

@@ -11,8 +11,9 @@ pub type Key = Int where 0 <= it <= largest_key
 // `notice` says why anything was left out, and is empty if nothing was.
 pub data Plan { operations: List<Operation> = [], notice: Text = "" }
 
-// Reads keys such as "5, 3 8" or "1-7". `held` is the keys that the trees will have by then.
-pub fn plan(verb: Verb, typed: Str, held: [Int]) -> Plan {
+// Reads keys such as "5, 3 8" or "1-7". `held` is the keys that the trees will have by then, which
+// aren't those on screen if others are waiting.
+pub fn plan(verb: Verb, typed: Str, held: [Int], are_others_waiting: Bool = false) -> Plan {
   var keys = Set<Int>()
   for word in unicode.words(typed.replace(",", " ")) {
     run = read_run(word) else return Plan {
@@ -23,7 +24,7 @@ pub fn plan(verb: Verb, typed: Str, held: [Int]) -> Plan {
   }
 
   if keys.size == 0 { return Plan { notice: "Type a key first, such as 42." } }
-  plan_for_keys(verb, keys, held)
+  plan_for_keys(verb, keys, held, are_others_waiting)
 }
 
 fn read_run(word: Str) -> List<Int>? {
@@ -36,7 +37,7 @@ fn read_run(word: Str) -> List<Int>? {
 
 pub fn read_key(word: Str) -> Int? { Int(try Key.of(try word.parse_digits(10))) }
 
-fn plan_for_keys(verb: Verb, keys: Set<Int>, held: [Int]) -> Plan {
+fn plan_for_keys(verb: Verb, keys: Set<Int>, held: [Int], are_others_waiting: Bool) -> Plan {
   var operations = List<Operation>(), needless = List<Int>(), crowded_out = List<Int>()
   for key in keys {
     if held.has(key) == (verb == :add) {
@@ -50,7 +51,9 @@ fn plan_for_keys(verb: Verb, keys: Set<Int>, held: [Int]) -> Plan {
 
   var notices = List<Text>()
   if not needless.is_empty() {
-    notices.push("{subject(needless)} {if verb == :add { "already" } else { "not" }} in the trees.")
+    proviso = if are_others_waiting { "Counting the keys that are waiting, " } else { "" }
+    state = if verb == :add { "already" } else { "not" }
+    notices.push("{proviso}{subject(needless)} {state} in the trees.")
   }
 
   if not crowded_out.is_empty() {

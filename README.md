@@ -34,7 +34,8 @@ The files here are in site/src.
 | Each operation starts from the trees that the one before it left. Before its first repair, at most one leaf is hung or one node unlinked, and nothing is rotated. The only key that can change color is one that replaces a node with two children. | `Session`, by the definitions in rules/moves.stet |
 | Each repair starts from the tree that the one before it left, and the last leaves the finished tree. | `Trace` in rules/trace.stet |
 | A repair is exactly one rotation, of the node that's said to rise, or else it only changes colors. So every rotation has a question of its own. | `Repair.riser` in rules/trace.stet |
-| An answer moves one tree on by one repair. Operations start in the order that they were queued, and none starts until every repair of the one before has been answered or skipped. | `Session`, and its `answer`, `tree` and `start_next` |
+| An answer moves one tree on by one repair. Operations start in the order that they were queued, and none starts until every repair of the one before has been answered or skipped. | `Session`, and its `answer`, `tree`, `enqueue` and `start_next` |
+| The look ahead that an entry is judged by has just the keys that the waiting operations will leave. | `Session.final_pair` |
 | No rotation or other repair changes the left-to-right order of the keys. | `Repair` in rules/trace.stet |
 | The case recorded for a repair matches the shape of the tree that the repair starts from, and belongs to that kind of tree. | `Repair`, by `fits` in rules/cases.stet, and `Pair.apply` |
 | A prediction is marked right if it says what happens to the tree, and only then. The key that rises is among those offered, and in the AVL tree one always does. | `mark` and `Lane.candidates` in lesson/round.stet, and `Repair.riser` |

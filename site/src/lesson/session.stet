@@ -1,7 +1,7 @@
 // The operations that have been done, the one that's under way, and those that are waiting.
 import ../rules/pair { Both, Operation, Pair, Species, is_sound, unrepaired }
 import ../rules/trace { Repair }
-import ../rules/tree { Tree }
+import ../rules/tree { Tree, keys_of }
 import ./round { Answer, Lane, Round, answered_tree }
 
 pub type Session {
@@ -73,19 +73,42 @@ pub fn Session.tree(self, species: Species) -> Tree {
 
 // The trees as they'll be when the queue has run out.
 pub fn Session.final_pair(self) -> Pair {
+  claim every key: Int {
+    keys_of(result.trees.avl).has(key) == ends_up_in(key, keys_of(@pair.trees.avl), @queue)
+  }
+
   claim terminates
   claim never panics except ["deep recursion", Tree.height]
 
   var ahead = copy @pair
-  for operation in @queue { _ = ahead.apply(operation) }
+  for done, operation in @queue {
+    invariant every key: Int {
+      keys_of(ahead.trees.avl).has(key) == ends_up_in(key, keys_of(@pair.trees.avl), @queue[..done])
+    }
+
+    _ = ahead.apply(operation)
+  }
+
   ahead
+}
+
+// The last operation that names a key decides whether it's there.
+spec fn ends_up_in(key: Int, held: [Int], operations: [Operation]) -> Bool {
+  last = operations.last() else return held.has(key)
+  if last.key == key { return last.verb == :add }
+  ends_up_in(key, held, operations[..operations.size - 1])
 }
 
 pub fn Session.rotations_shown(self, species: Species) -> Int {
   @rounds.sum(round => round.lanes.get(species).shown_repairs().count(it => it.riser() is not none))
 }
 
-pub fn Session.enqueue(edit self, operations: [Operation]) { @queue.extend(operations) }
+pub fn Session.enqueue(edit self, operations: [Operation]) {
+  // Nothing jumps the queue or is dropped from it, and no question is disturbed.
+  claim @queue == old @queue + operations and @rounds == old @rounds
+
+  @queue.extend(operations)
+}
 
 // Returns false if a question is still open, or there's nothing to start.
 pub fn Session.start_next(edit self) -> Bool {

@@ -38,7 +38,7 @@ The files here are in site/src.
 | The look ahead that an entry is judged by has just the keys that the waiting operations will leave. | `Session.final_pair` |
 | No rotation or other repair changes the left-to-right order of the keys. | `Repair` in rules/trace.stet |
 | The case recorded for a repair matches the shape of the tree that the repair starts from, and belongs to that kind of tree. | `Repair`, by `fits` in rules/cases.stet, and `Pair.apply` |
-| A prediction is marked right if it says what happens to the tree, and only then. The key that rises is among those offered, and in the AVL tree one always does. | `mark` and `Lane.candidates` in lesson/round.stet, and `Repair.riser` |
+| A prediction is marked right if it says what happens to the tree, and only then. The key that rises is among those offered, never alone, and in the AVL tree one always does rise. | `mark` and `Lane.candidates` in lesson/round.stet, and `Repair.riser` |
 | A question's picture is of the tree that its repair starts from, and doesn't pick out the answer. A repair's picture goes from that tree to the repaired one. | `Shot.of` in drawing/shot.stet |
 | At a question, and at both ends of a repair, the picture has just that tree's nodes, each with its own column, level, parent, height and color. At a question, its edges join each node to its parent, and there are no others. | `Picture.between` in drawing/picture.stet, `spots` in drawing/layout.stet |
 | A later column is further right, and a deeper level is lower, for up to 1,000 keys. | `keeps_its_order` in drawing/layout.stet |

@@ -36,6 +36,14 @@ pub fn Shot.of(session: Session, species: Species, scene: Scene) -> Shot {
     result.marks.riser is none and result.marks.cast.is_empty() and result.marks.bundles.is_empty()
   }
 
+  // Its ring or its tag is at the node that has the trouble, and a finished tree has neither.
+  spec troubled = session.question(species)?.site.subtree.top()
+  claim if scene == :pause {
+    result.marks.path.is_empty()
+      and (if result.marks.unbalanced is some(ringed) { troubled == ringed })
+      and (if result.marks.shortage is some(tagged) { troubled == tagged.parent })
+  }
+
   // This is what the claims of Picture.between ask for.
   claim is_ascending(keys_of(result.before))
   claim scene == :change or keys_of(result.after) == keys_of(result.before)

@@ -54,6 +54,13 @@ pub fn Lane.candidates(self) -> List<Int> {
     result.has(riser)
   }
 
+  // It's never the only one, since the node that has the trouble is offered too, and doesn't rise.
+  claim if @question() is some(asked)
+      and is_ascending(keys_of(asked.before))
+      and asked.riser() is some(riser) {
+    asked.site.subtree.top() is some(top) and top != riser and result.has(top)
+  }
+
   repair = @question() else return []
   subtree = repair.site.subtree
   proof {

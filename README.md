@@ -41,6 +41,7 @@ The files here are in site/src.
 | A prediction is marked right if it says what happens to the tree, and only then. The key that rises is among those offered, never alone, and in the AVL tree one always does rise. | `mark` and `Lane.candidates` in lesson/round.stet, and `Repair.riser` |
 | A question's picture is of the tree that its repair starts from, and doesn't pick out the answer. A repair's picture goes from that tree to the repaired one. | `Shot.of` in drawing/shot.stet |
 | At a question, and at both ends of a repair, the picture has just that tree's nodes, each with its own column, level, parent, height and color. At a question, its edges join each node to its parent, and there are no others. | `Picture.between` in drawing/picture.stet, `spots` in drawing/layout.stet |
+| At every moment of a repair, played either way, each key is in its own column. | `Picture.between` |
 | A later column is further right, and a deeper level is lower, for up to 1,000 keys. | `keeps_its_order` in drawing/layout.stet |
 
 ### Where the proofs stop
@@ -54,7 +55,7 @@ The files here are in site/src.
 
 - That the screen shows the picture, under the right English name. views/panel.tests reads each case and its mirror image from where the nodes are drawn, works out the name and the answer for itself, and replays the repair backward.
 - That a question waits until the learner answers, skips or turns on *Just watch*.
-- The frames in the middle of a slide, a repair's edges, and the picture of a key going in or out.
+- The levels and colors in the middle of a slide, a repair's edges, and the picture of a key going in or out.
 - That no node, height or "−1" tag is cut off or covered while a tree is at rest. drawing/labels.tests fills and empties the trees in many orders, and views/tree_drawing.tests measures the fullest in Chromium, 1280 and 390 wide.
 - The explanations, the rings and highlights, the history, scores, practice, Undo, and the reading of typed keys and links, with their limit of 31 keys.
 

@@ -87,6 +87,7 @@ pub proof fn keeps_its_order(frame: Frame, column: Int, key_count: Int, depth: I
   spec here = frame.point(column, key_count, depth)
   spec beside = frame.point(column + 1, key_count, depth)
   spec below = frame.point(column, key_count, depth + 1)
+  claim here.x.is_finite()
   claim beside.x > here.x and beside.y == here.y
   claim below.y > here.y and below.x == here.x
 }

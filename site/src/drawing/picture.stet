@@ -23,6 +23,13 @@ pub fn Picture.between(before: Tree, after: Tree, progress: F64, frame: Frame) -
     are_joined(result.nodes, result.edges)
   }
 
+  // All through a repair, played either way, each key stays in its own column.
+  claim if keys_of(before) == keys_of(after)
+      and is_ascending(keys_of(before))
+      and 0.0 <= progress <= 1.0 {
+    are_in_columns(result.nodes, keys_of(before), frame)
+  }
+
   (starts, ends) = (placed(before, frame), placed(after, frame))
   nodes = moved_nodes(starts, ends, progress)
   edges = moved_edges(links(starts), links(ends), nodes, progress)
@@ -32,6 +39,13 @@ pub fn Picture.between(before: Tree, after: Tree, progress: F64, frame: Frame) -
       and are_joined(nodes, edges)
   } by {
     prove identical(nodes, starts)
+  }
+
+  prove if keys_of(before) == keys_of(after)
+      and is_ascending(keys_of(before))
+      and 0.0 <= progress <= 1.0 {
+    identical(nodes.filter(it => it.presence > 0.0), nodes)
+      and are_in_columns(nodes, keys_of(before), frame)
   }
 
   Picture {
@@ -47,6 +61,14 @@ pub spec fn shows(nodes: [Node], tree: Tree, frame: Frame) -> Bool {
     identical(node.at, frame.point(column, nodes.size, node.spot.depth))
       and node.presence == 1.0
       and node.redness == if node.spot.is_red { 1.0 } else { 0.0 }
+  }
+}
+
+// `keeps_its_order` shows that a column's place is finite.
+pub spec fn are_in_columns(nodes: [Node], keys: [Int], frame: Frame) -> Bool {
+  nodes.size == keys.size and every column, node in nodes {
+    x = frame.point(column, nodes.size, 0).x
+    node.spot.key == keys[column] and (node.at.x == x or not x.is_finite())
   }
 }
 
@@ -104,6 +126,15 @@ fn moved_nodes(starts: [Node], ends: [Node], progress: F64) -> List<Node> {
       node.presence == 1.0
         and (progress != 0.0 or identical(node, Node { ..starts[i], presence: 1.0 }))
         and (progress != 1.0 or identical(node, Node { ..ends[i], presence: 1.0 }))
+    }
+  }
+
+  claim if is_ascending(keys)
+      and ends.map(node => node.spot.key) == keys
+      and 0.0 <= progress <= 1.0 {
+    every i, node in result {
+      x = starts[i].at.x
+      node.spot.key == keys[i] and if x.is_finite() and ends[i].at.x == x { node.at.x == x }
     }
   }
 

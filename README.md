@@ -6,7 +6,7 @@ It's a web page with no server, written in Stet. Stet's pages are experimental, 
 
     stet run --watch    # serves it at http://127.0.0.1:8080
     stet prove          # proves the claims
-    stet test           # runs the tests
+    stet test           # runs the tests, and with --scripts test/colors.py too
     stet release        # writes the site to site/dist
 
 ## Using it
@@ -59,7 +59,7 @@ The files here are in site/src.
 - That no node, height or "−1" tag is cut off or covered while a tree is at rest. drawing/labels.tests fills and empties the trees in many orders, and views/tree_drawing.tests measures the fullest in Chromium, 1280 and 390 wide.
 - The explanations, the rings and highlights, the history, scores, practice, Undo, and the reading of typed keys and links, with their limit of 31 keys.
 
-Nothing checks the style sheets' colors, since a page test can't read them. Look at the page after you change one.
+A page test can't read the style sheets' colors. So test/colors.py checks in screenshots that red nodes are red and black ones are black, in both themes. Nothing checks the other colors, so look at the page after you change one.
 
 ## The code
 

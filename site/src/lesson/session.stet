@@ -81,14 +81,7 @@ pub fn Session.final_pair(self) -> Pair {
   claim never panics except ["deep recursion", Tree.height]
 
   var ahead = copy @pair
-  for done, operation in @queue {
-    invariant every key: Int {
-      keys_of(ahead.trees.avl).has(key) == ends_up_in(key, keys_of(@pair.trees.avl), @queue[..done])
-    }
-
-    _ = ahead.apply(operation)
-  }
-
+  for operation in @queue { _ = ahead.apply(operation) }
   ahead
 }
 

@@ -9,13 +9,24 @@ It's a web page with no server, written in Stet. Stet's pages are experimental, 
     stet test           # runs the tests, and with --scripts test/colors.py too
     stet release        # writes the site to site/dist
 
+## Open questions
+
+The spec doesn't settle these. Each says what the page does today.
+
+- **Should trees be kept anywhere but the address?** Undo forgets its steps at a reload, so trees that Clear or Practice replaced are then gone. They could be saved in the browser, or be a step that Back undoes.
+- **Should a long session's address be shortened?** It grows by up to 5 characters for each operation. At about 2,000 operations it passes the 8 KB that many hosts accept, and a reload would then fail. Shortening it would drop the oldest repairs from the history.
+- **Should the page keep text that it now replaces?** A click on a node replaces whatever is in the key field. Keys that didn't fit are cleared from the field, and a damaged link is replaced by the example's, so it can't be mended in the address bar.
+- **Is `1,000` one key or two?** It adds 1 and 0, as `1,2` adds 1 and 2. Refusing leading zeros would catch that, but not `1,500`.
+- **Should a question count twice?** After Undo or a reload it's asked and scored again, though the learner has seen its answer.
+- **Should red nodes have a mark besides their color?** Only a screen reader is told which they are, and red can look nearly black to someone who's color-blind.
+
 ## Using it
 
-- **Add or remove keys:** `42`, `5 3 8` or `1-7`. Keys go from 0 to 999, and the trees hold 31 at most, so that they stay readable. *Surprise me* picks a key that causes a rotation, when it can. Keys that are entered during a question wait their turn.
+- **Add or remove keys:** `42`, `5 3 8` or `1-7`. Keys go from 0 to 999, and the trees hold 31 at most, so that they stay readable. *Surprise me* picks a key that causes a rotation, when it can, but removes none while there are fewer than 10. Keys that are entered during a question wait their turn.
 - **Predict** by clicking a node, or its button below the tree. A red-black repair may only change colors, and then the answer is "None". *Just watch* plays on without asking.
 - **Replay** a repair backward or forward, or drag through it. The history has every earlier one.
 - **Practice** any of the 13 cases from the field guide. Your scores are kept in the browser.
-- **Undo** takes back the last entry, skip, practice or clearing, but not the scores.
+- **Undo** takes back the last entry, skip, practice or clearing, up to 30 times, but not the scores.
 - **Share** the address. It holds your operations, so a link or a reload gives the same trees, and asks an unfinished operation again from its start. It doesn't hold your answers.
 
 Textbooks differ, and these are the choices here. A leaf has height 1. A node with two children is replaced by the next larger key, which takes its color too. The red-black cases are those of *Introduction to Algorithms*. A double rotation is two questions, each named for the shape that it starts from, so Left-Right is followed by Left-Left.
@@ -35,7 +46,7 @@ The files here are in site/src.
 | Each repair starts from the tree that the one before it left, and the last leaves the finished tree. | `Trace` in rules/trace.stet |
 | A repair is exactly one rotation, of the node that's said to rise, or else it only changes colors. So every rotation has a question of its own. | `Repair.riser` in rules/trace.stet |
 | An answer moves one tree on by one repair. Operations start in the order that they were queued, and none starts until every repair of the one before has been answered or skipped. | `Session`, and its `answer`, `tree`, `enqueue` and `start_next` |
-| The look ahead that an entry is judged by has just the keys that the waiting operations will leave. | `Session.final_pair` |
+| Looking ahead gives just the keys that the trees will have once the waiting operations are done. | `Session.final_pair` |
 | No rotation or other repair changes the left-to-right order of the keys. | `Repair` in rules/trace.stet |
 | The case recorded for a repair matches the shape of the tree that the repair starts from, and belongs to that kind of tree. | `Repair`, by `fits` in rules/cases.stet, and `Pair.apply` |
 | A prediction is marked right if it says what happens to the tree, and only then. The key that rises is among those offered, never alone, and in the AVL tree one always does rise. | `mark` and `Lane.candidates` in lesson/round.stet, and `Repair.riser` |
@@ -54,9 +65,12 @@ The files here are in site/src.
 ### Only tested
 
 - That the screen shows the picture, under the right English name. views/panel.tests reads each case and its mirror image from where the nodes are drawn, works out the name and the answer for itself, and replays the repair backward.
-- That a question waits until the learner answers, skips or turns on *Just watch*.
+- That a question waits until the learner answers, skips or turns on *Just watch*, and that a skipped one isn't marked right or wrong.
+- That the repairs are the textbook's own, in its order and with its changes of color. The claims would allow any others that fit their shapes and end in balance.
 - The levels and colors in the middle of a slide, a repair's edges, and the picture of a key going in or out.
 - That no node, height or "−1" tag is cut off or covered while a tree is at rest. drawing/labels.tests fills and empties the trees in many orders, and views/tree_drawing.tests measures the fullest in Chromium, 1280 and 390 wide.
+- That the address always opens the trees on screen, even after Back or Forward.
+- That every card fits its panel from 320 pixels up, and that Replay, Practice and the page's notes are in view.
 - The explanations, the rings and highlights, the history, scores, practice, Undo, and the reading of typed keys and links, with their limit of 31 keys.
 
 A page test can't read the style sheets' colors. So test/colors.py checks in screenshots that red nodes are red and black ones are black, in both themes. Nothing checks the other colors, so look at the page after you change one.

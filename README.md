@@ -9,25 +9,15 @@ It's a web page with no server, written in Stet. Stet's pages are experimental, 
     stet test           # runs the tests, and with --scripts test/colors.py too
     stet release        # writes the site to site/dist
 
-## Open questions
-
-The spec doesn't settle these. Each says what the page does today.
-
-- **Should trees be kept anywhere but the address?** Undo forgets its steps at a reload, so trees that Clear or Practice replaced are then gone. They could be saved in the browser, or be a step that Back undoes.
-- **Should a long session's address be shortened?** It grows by up to 5 characters for each operation. At about 2,000 operations it passes the 8 KB that many hosts accept, and a reload would then fail. Shortening it would drop the oldest repairs from the history.
-- **Should the page keep text that it now replaces?** A click on a node replaces whatever is in the key field. Keys that didn't fit are cleared from the field, and a damaged link is replaced by the example's, so it can't be mended in the address bar.
-- **Is `1,000` one key or two?** It adds 1 and 0, as `1,2` adds 1 and 2. Refusing leading zeros would catch that, but not `1,500`.
-- **Should a question count twice?** After Undo or a reload it's asked and scored again, though the learner has seen its answer.
-- **Should red nodes have a mark besides their color?** Only a screen reader is told which they are, and red can look nearly black to someone who's color-blind.
-
 ## Using it
 
-- **Add or remove keys:** `42`, `5 3 8` or `1-7`. Keys go from 0 to 999, and the trees hold 31 at most, so that they stay readable. *Surprise me* picks a key that causes a rotation, when it can, but removes none while there are fewer than 10. Keys that are entered during a question wait their turn.
+- **Add or remove keys:** `42`, `5 3 8` or `1-7`. A comma always separates keys, so `1,000` is 1 and 0. Keys go from 0 to 999, and the trees hold 31 at most, so that they stay readable. *Surprise me* picks a key that causes a rotation, when it can, but removes none while there are fewer than 10. Keys that are entered during a question wait their turn.
 - **Predict** by clicking a node, or its button below the tree. A red-black repair may only change colors, and then the answer is "None". *Just watch* plays on without asking.
 - **Replay** a repair backward or forward, or drag through it. The history has every earlier one.
-- **Practice** any of the 13 cases from the field guide. Your scores are kept in the browser.
-- **Undo** takes back the last entry, skip, practice or clearing, up to 30 times, but not the scores.
-- **Share** the address. It holds your operations, so a link or a reload gives the same trees, and asks an unfinished operation again from its start. It doesn't hold your answers.
+- **Practice** any of the 13 cases from the field guide.
+- **Scores** are kept in the browser. Every prediction is scored, even one that's asked again after Undo or a reload, since this is practice.
+- **Undo** takes back the last entry, skip, practice or clearing, up to 30 times, but not the scores. Its steps end at a reload. Trees are kept only in the address, so those that Clear or Practice replaced are then gone.
+- **Share** the address. It holds your operations, so a link or a reload gives the same trees, and asks an unfinished operation again from its start. It doesn't hold your answers. It isn't shortened, so a host may refuse it at about 2,000 operations, and Clear starts it afresh. A damaged link opens the example, with a notice that says so.
 
 Textbooks differ, and these are the choices here. A leaf has height 1. A node with two children is replaced by the next larger key, which takes its color too. The red-black cases are those of *Introduction to Algorithms*. A double rotation is two questions, each named for the shape that it starts from, so Left-Right is followed by Left-Left.
 

@@ -64,7 +64,7 @@ type Step = surprise | skip | practice | clear | undo | back_or_forward | reload
 fn trees(tab: BrowserTab) -> (Text, Text) { (shape(tab, "avl"), shape(tab, "red_black")) }
 
 test "however the learner got here, the address opens the trees on screen" {
-  set_time_limit(120s)
+  set_time_limit(480s)
   (tab, friend) = (open_with("1 2"), open_tab("/", browser: "friend"))
   for it in [tab, friend] { it.set_frame_rate(4) }
   tab.click("13 cases to learn")

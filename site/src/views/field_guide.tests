@@ -1,5 +1,5 @@
-import test_tabs { BrowserTab, css, open_tab }
-import ../reading { card, choose, enter, open_with, settle }
+import test_tabs { BrowserTab, css, open_blank_tab, open_tab }
+import ../reading { card, choose, enter, open_with, settle, shape }
 
 with test_tabs
 
@@ -73,4 +73,28 @@ test "when Practice replaces the learner's trees, they can see how to get them b
   expect 0.0 <= note.y <= 700.0 - note.height
   tab.click("Undo")
   expect tab.texts(css("#avl .key")) == ["1", "2"]
+}
+
+// Opens a Right-Right question, at which 4 rises.
+fn open_with_scores(saved: Str) -> BrowserTab {
+  tab = open_blank_tab()
+  tab.store(:local, "scores", saved)
+  tab.visit("/?done=2_1_3_4&next=5")
+  tab.set_frame_rate(4)
+  settle()
+  tab
+}
+
+fn right_right_score(right: Int, wrong: Int) -> Text {
+  `{"tallies":{"right_right":{` + "\"right\":{right},\"wrong\":{wrong}" + `}}}`
+}
+
+test "an answer is marked and its repair played, though its count can go no higher" {
+  (right, wrong, answer, verdict) =
+    each((4294967295, 0, "4", "Yes, 4 rises."), (0, 4294967295, "3", "Not 3: 4 rises."))
+  tab = open_with_scores(right_right_score(right, wrong))
+  choose(tab, "avl", answer)
+  expect card(tab, "avl") == ["Right-Right case", verdict]
+  expect shape(tab, "avl") == "(1 2 (3 4 5))"
+  expect tab.texts(css("#topic-right_right .tally")) == ["{right} of 4294967295 right"]
 }

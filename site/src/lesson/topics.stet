@@ -82,9 +82,21 @@ pub Scores is Json
 pub fn Scores.tally(self, topic: Topic) -> Tally { @tallies.get(topic.name) else Tally {} }
 
 pub fn Scores.record(edit self, topic: Topic, outcome: Mark) {
+  // Whatever was saved, a prediction adds one to its own count, if that has room, and to no other.
+  claim never panics
+  claim every other: Topic {
+    (was, now) = ((old self).tally(other), @tally(other))
+    is_counted(was.right, other == topic and outcome == :right, now.right)
+      and is_counted(was.wrong, other == topic and outcome == :wrong, now.wrong)
+  }
+
   match outcome {
     :right => @tallies.get_or_insert(topic.name, Tally {}).right += 1
     :wrong => @tallies.get_or_insert(topic.name, Tally {}).wrong += 1
     :watched => {}
   }
+}
+
+spec fn is_counted(before: u32, is_due: Bool, after: u32) -> Bool {
+  after == if is_due and before < u32.max_value() { before + 1 } else { before }
 }

@@ -98,3 +98,14 @@ test "an answer is marked and its repair played, though its count can go no high
   expect shape(tab, "avl") == "(1 2 (3 4 5))"
   expect tab.texts(css("#topic-right_right .tally")) == ["{right} of 4294967295 right"]
 }
+
+test "whatever is saved, an answer is marked and its repair played" {
+  set_time_limit(120s)
+  count = each("4294967294", "4294967295", "4294967296", "1e400", "-1", "0.5", "null", "}")
+  tallies = Topic.all.map(topic => "\"{topic.name}\":\{\"right\":{count},\"wrong\":{count}" + "}")
+  tab = open_with_scores(`{"tallies":{` + tallies.join(",") + `}}`)
+  choose(tab, "avl", "4")
+  choose(tab, "red_black", "3")
+  expect tab.texts(css(".verdict")) == ["Yes, 4 rises.", "Not 3: 4 rises."]
+  expect shape(tab, "avl") == "(1 2 (3 4 5))" and shape(tab, "red_black") == "(1 2 (3* 4 5*))"
+}

@@ -15,7 +15,7 @@ It's a web page with no server, written in Stet. Stet's pages are experimental, 
 - **Predict** by clicking a node, or its button below the tree. A red-black repair may only change colors, and then the answer is "None". *Just watch* plays on without asking.
 - **Replay** a repair backward or forward, or drag through it. The history has every earlier one.
 - **Practice** any of the 13 cases from the field guide.
-- **Scores** are kept in the browser. Every prediction is scored, even one that's asked again after Undo or a reload, since this is practice.
+- **Scores** are kept in the browser. Every prediction is scored, even one that's asked again after Undo or a reload, since this is practice. A count stops at 4,294,967,295.
 - **Undo** takes back the last entry, skip, practice or clearing, up to 30 times, but not the scores. Its steps end at a reload. Trees are kept only in the address, so those that Clear or Practice replaced are then gone.
 - **Share** the address. It holds your operations, so a link or a reload gives the same trees, and asks an unfinished operation again from its start. It doesn't hold your answers. It isn't shortened, so a host may refuse it at about 2,000 operations, and Clear starts it afresh. A damaged link opens the example, with a notice that says so.
 
@@ -40,6 +40,7 @@ The files here are in site/src.
 | No rotation or other repair changes the left-to-right order of the keys. | `Repair` in rules/trace.stet |
 | The case recorded for a repair matches the shape of the tree that the repair starts from, and belongs to that kind of tree. | `Repair`, by `fits` in rules/cases.stet, and `Pair.apply` |
 | A prediction is marked right if it says what happens to the tree, and only then. The key that rises is among those offered, never alone, and in the AVL tree one always does rise. | `mark` and `Lane.candidates` in lesson/round.stet, and `Repair.riser` |
+| Scoring a prediction never panics, whatever the scores were. It adds one to its own count, unless that's at its ceiling, and changes no other. | `Scores.record` in lesson/topics.stet |
 | A question's picture is of the tree that its repair starts from, and doesn't pick out the answer. A repair's picture goes from that tree to the repaired one. | `Shot.of` in drawing/shot.stet |
 | At a question, and at both ends of a repair, the picture has just that tree's nodes, each with its own column, level, parent, height and color. At a question, its edges join each node to its parent, and there are no others. | `Picture.between` in drawing/picture.stet, `spots` in drawing/layout.stet |
 | At every moment of a repair, played either way, each key is in its own column. | `Picture.between` |

@@ -90,9 +90,10 @@ pub fn Scores.record(edit self, topic: Topic, outcome: Mark) {
       and is_counted(was.wrong, other == topic and outcome == :wrong, now.wrong)
   }
 
+  tally = @tally(topic)
   match outcome {
-    :right => @tallies.get_or_insert(topic.name, Tally {}).right += 1
-    :wrong => @tallies.get_or_insert(topic.name, Tally {}).wrong += 1
+    :right => @tallies[topic.name] = Tally { ..tally, right: tally.right.saturating_add(1) }
+    :wrong => @tallies[topic.name] = Tally { ..tally, wrong: tally.wrong.saturating_add(1) }
     :watched => {}
   }
 }

@@ -1,4 +1,4 @@
-import test_tabs { BrowserTab, becomes_true, css, wait }
+import test_tabs { BrowserTab, becomes_true, css, open_tab, wait }
 import ./reading { card, choose, enter, node, open_with, position, settle, shape }
 
 with test_tabs
@@ -26,6 +26,35 @@ test "a double rotation is asked twice, and each half is named for its own shape
   choose(tab, "avl", "Done")
   expect card(tab, "avl") == ["Balanced after 2 repairs"]
   expect shape(tab, "red_black") == "((. 10* 20*) 30 .)"
+}
+
+fn open_at_second_question(address: Str, first_answer: Str) -> BrowserTab {
+  tab = open_tab(address)
+  tab.set_frame_rate(4)
+  settle()
+  for button in [first_answer, "Next repair"] { choose(tab, "avl", button) }
+  tab
+}
+
+test "halfway through a double rotation, the lower amber node is said to get no repair" {
+  tab = open_at_second_question("/?done=50_20_60_10_40&next=30", "40")
+  expect tab.texts(css("#avl .node:has(.unbalanced) .key")) == ["40", "50"]
+  expect card(tab, "avl") == [
+    "Which node will rise?",
+    "50 is still out of balance: its left side has height 3, and its right side 1. 40 is out of "
+      + "balance only because it's halfway through a double rotation, so it gets no repair of its "
+      + "own. The repair is still at 50, the ringed node.",
+  ]
+  choose(tab, "avl", "40")
+  expect card(tab, "avl") == ["Left-Left case", "Yes, 40 rises."]
+}
+
+test "halfway through a double rotation, nothing is said of a node that rose into balance" {
+  tab = open_at_second_question("/?done=30_10&next=20", "20")
+  expect tab.texts(css("#avl .caption p")) == [
+    "30 is still out of balance: its left side has height 2, and its right side 0.",
+    "Click a node in the tree, or choose here.",
+  ]
 }
 
 test "a red-black repair may only change colors" {

@@ -1,6 +1,8 @@
+import random
 import ../drawing/layout { spots }
-import ../rules/pair { Pair, Species }
+import ../rules/pair { Pair, Species, Verb }
 import ./script { Script }
+import ./session { Session }
 
 // All that's said about the repairs of the script's last operation.
 fn story(species: Species, done: Str) -> List<Text> {
@@ -103,4 +105,29 @@ test "a key is said to change color before the first repair just when it does" (
       expect said.contains(" {now.key} turns black") == (has_turned and not now.is_red)
     }
   }
+}
+
+// A learner is taught to repair the lowest node that's out of balance.
+test "an AVL question explains each amber node below its ring, and no other, and names no riser" {
+  var rng = random.new(u64(each(0..10))), played = Session(), explained = 0
+  for _ in 0..200 {
+    key = rng.below(31)
+    verb = if played.tree(:avl).keys().has(key) { Verb.remove } else { :add }
+    played.enqueue([Operation { verb, key }])
+    played.skip_to_end()
+  }
+
+  for round in played.rounds {
+    for index, repair in round.lanes.avl.trace.repairs {
+      said = trouble(round.lanes.avl, index)
+      expect not said.contains("rise")
+      for spot in spots(repair.site.subtree) {
+        misleads = spot.is_unbalanced and spot.depth > 0
+        expect said.contains(" {spot.key} is out of balance only because") == misleads
+        if misleads { explained += 1 }
+      }
+    }
+  }
+
+  expect explained > 0
 }

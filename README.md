@@ -19,7 +19,7 @@ It's a web page with no server, written in Stet. Stet's pages are experimental, 
 - **Undo** takes back the last entry, skip, practice or clearing, up to 30 times, but not the scores. Its steps end at a reload. Trees are kept only in the address, so those that Clear or Practice replaced are then gone.
 - **Share** the address. It holds your operations, so a link or a reload gives the same trees, and asks an unfinished operation again from its start. It doesn't hold your answers. It isn't shortened, so a host may refuse it at about 2,000 operations, and Clear starts it afresh. A damaged link opens the example, with a notice that says so.
 
-Textbooks differ, and these are the choices here. A leaf has height 1. A node with two children is replaced by the next larger key, which takes its color too. The red-black cases are those of *Introduction to Algorithms*. A double rotation is two questions, each named for the shape that it starts from, so Left-Right is followed by Left-Left.
+Textbooks differ, and these are the choices here. A leaf has height 1. A node with two children is replaced by the next larger key, which takes its color too. The red-black cases are those of *Introduction to Algorithms*. A double rotation is two questions, each named for the shape that it starts from, so Left-Right is followed by Left-Left. If the node that rose first is then out of balance too, the second question says that it gets no repair of its own.
 
 ## The rules that it keeps
 

@@ -84,7 +84,7 @@ pub fn trouble(lane: Lane, index: Int) -> Text {
       still = if is_second_half(lane, index) { "still " } else { "" }
       (tall, short) = (subtree.child(side).height(), subtree.child(side.other()).height())
       "{top} is {still}out of balance: its {side.name} side has height {tall}, "
-        + "and its {side.other().name} side {short}."
+        + "and its {side.other().name} side {short}.{halfway_note(repair, side)}"
     }
     :red_root => "The root, {top}, is red."
     :red_uncle(side) | :triangle(side) | :line(side) => {
@@ -97,6 +97,17 @@ pub fn trouble(lane: Lane, index: Int) -> Text {
       | :near_nephew(side)
       | :far_nephew(side) => "Paths down the {side.name} of {top} have one black node too few."
   }
+}
+
+// Repairs go from the bottom up, so a child is only out of balance if it has just risen in the
+// first half of a double rotation. It then looks like the node to repair.
+fn halfway_note(repair: Repair, side: Side) -> Text {
+  child = repair.site.subtree.child(side)
+  if (child.child(:left).height() - child.child(:right).height()).abs() <= 1 { return "" }
+
+  " {key_at(repair, [side])} is out of balance only because it's halfway through a double "
+    + "rotation, so it gets no repair of its own. The repair is still at {key_at(repair, [])}, "
+    + "the ringed node."
 }
 
 // Says why this is the case that applies, and what its repair does.

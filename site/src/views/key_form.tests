@@ -28,3 +28,33 @@ test "keys that there's no room for stay in the field, even when a click answers
   expect card(tab, "avl")[1] == "Yes, 30 rises."
   expect tab.value("Keys") == "50 90 60"
 }
+
+// The first entries are the very key that a click has just put in the field.
+test "a typed key stays in the field until it's in the trees, whatever is clicked or left out" {
+  set_time_limit(120s)
+  tab = open_with(each("1-3", "1-28", "1-31"))
+  for (typed, keys) in [
+    ("3", "3"),
+    (" 3 ", "3"),
+    ("60,2,", "60 2"),
+    ("53-50 1 52", "53 52 51 50 1"),
+    ("70", "70"),
+    ("90,\u{a0}80 ", "90 80"),
+  ] {
+    tab.type("Keys", " ")
+    tab.click(node("avl", 3))
+    expect tab.value("Keys") == "3"
+
+    tab.type("Keys", typed)
+    for key in [1, 2] { tab.click(node("red_black", key)) }
+    expect tab.value("Keys") == "{typed.trim_end()} 1 2"
+
+    tab.click("Add")
+    if tab.is_visible("Skip to the end") { tab.click("Skip to the end") }
+    held = tab.texts(css("#avl .key"))
+    owed: List<Text> = keys.words().list().map(key => "{key}").filter(key => not held.has(key))
+    expect tab.value("Keys") == owed.join(" ")
+    tab.click(node("avl", 3))
+    expect tab.value("Keys") == (owed + ["3"]).join(" ")
+  }
+}

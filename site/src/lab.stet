@@ -2,7 +2,7 @@
 import extra/undo
 import widgets/toasts
 import ./address
-import ./lesson/entry
+import ./lesson/entry { Field }
 import ./lesson/playhead { Heading, Playhead }
 import ./lesson/practice
 import ./lesson/round { Answer, mark }
@@ -16,7 +16,7 @@ const both_paused = Both { avl: Playhead {}, red_black: Playhead {} }
 
 pub var session = address.first_session()
 pub var playheads = both_paused
-pub var typed = ""
+pub var field = Field {}
 pub var notice = address.first_notice()
 pub var is_autoplaying = false
 var history = undo.History<Session>.new(max_steps: 30)
@@ -27,16 +27,16 @@ live is_moving = Species.all.any(species => @playheads.get(species).heading != :
 live is_opening = Species.all.any(species => @playheads.get(species).scene.is_opening())
 live is_paused = Species.all.all(species => @playheads.get(species).scene == :pause)
 
-pub fn set_typed(text: Str) { @typed = text }
+pub fn set_typed(text: Str) { @field = Field { text } }
 
 pub fn submit(verb: Verb) {
   held = @session.final_pair().keys()
-  plan = entry.plan(verb, @typed, held, are_others_waiting: not @session.queue.is_empty())
+  plan = entry.plan(verb, @field.text, held, are_others_waiting: not @session.queue.is_empty())
   @notice = plan.notice
-  if plan.operations.is_empty() { return }
+  if plan.operations.is_empty() and plan.crowded_out.is_empty() { return }
 
-  @typed = ""
-  request(plan.operations)
+  set_typed(plan.crowded_out.map(key => "{key}").join(" "))
+  if not plan.operations.is_empty() { request(plan.operations) }
 }
 
 pub fn surprise() {
@@ -89,7 +89,7 @@ pub fn answer(species: Species, given: Answer) {
 // A click on a node answers its tree's question, or else puts its key in the field.
 pub fn pick(species: Species, key: Int) {
   if @playheads.get(species).scene != :pause { return }
-  if @session.question(species) is none { @typed = "{key}" } else { answer(species, :rises(key)) }
+  if @session.question(species) is none { @field.pick(key) } else { answer(species, :rises(key)) }
 }
 
 pub fn set_autoplaying(is_on: Bool) { @is_autoplaying = is_on }

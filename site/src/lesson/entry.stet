@@ -8,8 +8,27 @@ pub const most_keys = 31
 
 pub type Key = Int where 0 <= it <= largest_key
 
-// `notice` says why anything was left out, and is empty if nothing was.
-pub data Plan { operations: List<Operation> = [], notice: Text = "" }
+// What's in the key field. Once the learner has edited it, none of it counts as a click's.
+pub data Field { text: Text = "", is_from_click: Bool = false }
+
+// Takes the key of a node that was clicked.
+pub fn Field.pick(edit self, key: Int) {
+  // What was typed is still there, and is safe from the next click too.
+  claim if not old @is_from_click and not (old @text).trim_end().is_empty() {
+    @text.starts_with((old @text).trim_end()) and @text.ends_with(" {key}") and not @is_from_click
+  }
+
+  typed = @text.trim_end()
+  self = if @is_from_click or typed.is_empty() {
+    Field { text: "{key}", is_from_click: true }
+  } else {
+    Field { text: "{typed} {key}" }
+  }
+}
+
+// `crowded_out` is the keys that there's no room for, in the order typed. `notice` says why anything
+// was left out, and is empty if nothing was.
+pub data Plan { operations: List<Operation> = [], crowded_out: List<Int> = [], notice: Text = "" }
 
 // Reads keys such as "5, 3 8" or "1-7". `held` is the keys that the trees will have by then, which
 // aren't those on screen if others are waiting.
@@ -38,6 +57,13 @@ fn read_run(word: Str) -> List<Int>? {
 pub fn read_key(word: Str) -> Int? { Int(try Key.of(try word.parse_digits(10))) }
 
 fn plan_for_keys(verb: Verb, keys: Set<Int>, held: [Int], are_others_waiting: Bool) -> Plan {
+  // No key that's to be added goes missing.
+  claim if verb == :add {
+    every key in keys {
+      held.has(key) or result.operations.has(Operation { verb, key }) or result.crowded_out.has(key)
+    }
+  }
+
   var operations = List<Operation>(), needless = List<Int>(), crowded_out = List<Int>()
   for key in keys {
     if held.has(key) == (verb == :add) {
@@ -60,7 +86,7 @@ fn plan_for_keys(verb: Verb, keys: Set<Int>, held: [Int], are_others_waiting: Bo
     notices.push("{subject(crowded_out)} left out, since there's only room for {most_keys} keys.")
   }
 
-  Plan { operations, notice: notices.join(" ") }
+  Plan { operations, crowded_out, notice: notices.join(" ") }
 }
 
 fn subject(keys: [Int]) -> Text {

@@ -8,7 +8,7 @@ pub view KeyForm() {
       aria-label="Keys"
       placeholder="Keys: 42, or 5 3 8, or 1-7"
       autocomplete="off"
-      value={lab.typed}
+      value={lab.field.text}
       on.input={lab.set_typed(value)}
     />
     <button class="primary"><Icon name={icons.plus}/>"Add"</button>

@@ -1,4 +1,4 @@
-import test_tabs { css, open_tab }
+import test_tabs { BrowserTab, css, open_tab }
 import ../reading { card, enter, node, open_with, settle }
 
 with test_tabs
@@ -29,6 +29,11 @@ test "keys that there's no room for stay in the field, even when a click answers
   expect tab.value("Keys") == "50 90 60"
 }
 
+fn missing(tab: BrowserTab, keys: Str) -> List<Text> {
+  held = tab.texts(css("#avl .key"))
+  keys.words().list().map(key => "{key}").filter(key => not held.has(key))
+}
+
 // The first entries are the very key that a click has just put in the field.
 test "a typed key stays in the field until it's in the trees, whatever is clicked or left out" {
   set_time_limit(120s)
@@ -49,10 +54,11 @@ test "a typed key stays in the field until it's in the trees, whatever is clicke
     for key in [1, 2] { tab.click(node("red_black", key)) }
     expect tab.value("Keys") == "{typed.trim_end()} 1 2"
 
+    // An entry that has no new key stays as it is, to be mended.
+    (entry, has_new_key) = (tab.value("Keys"), not missing(tab, keys).is_empty())
     tab.click("Add")
-    if tab.is_visible("Skip to the end") { tab.click("Skip to the end") }
-    held = tab.texts(css("#avl .key"))
-    owed: List<Text> = keys.words().list().map(key => "{key}").filter(key => not held.has(key))
+    if tab.is_visible("Skip to the end") { tab.click("Skip to the end") } else { settle() }
+    owed: List<Text> = if has_new_key { missing(tab, keys) } else { [entry] }
     expect tab.value("Keys") == owed.join(" ")
     tab.click(node("avl", 3))
     expect tab.value("Keys") == (owed + ["3"]).join(" ")

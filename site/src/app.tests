@@ -1,5 +1,5 @@
 import test_tabs { BoundingBox, BrowserTab, css, open_tab, wait }
-import ./reading { choose, enter, is_inside, node, open_with, settle, shape }
+import ./reading { card, choose, enter, is_inside, node, open_with, settle, shape }
 
 with test_tabs
 
@@ -130,6 +130,27 @@ test "every button that starts something in a panel shows its whole tree, and fo
     expect is_inside(tab.bounding_box(css("#{tree} .tree")), window(width, height))
     expect tab.is_focused(css("#{tree} .caption"))
   }
+}
+
+fn expect_question_in_view(tab: BrowserTab, tree: Str, shown: BoundingBox) {
+  expect card(tab, tree)[0] == "Which node will rise?"
+  parts = tab.bounding_boxes(css("#{tree} :is(.tree, h3, .trouble, .choice)"))
+  expect parts.filter(part => not is_inside(part, shown)) == []
+  expect tab.is_focused(css("#{tree} .caption"))
+  expect tab.texts(css(".score")) == ["13 cases to learn"]
+}
+
+test "on a phone, a button leads from the finished tree to the question that's waiting" {
+  tab = open_tab("/?done=2_1_3")
+  tab.resize(390, 800)
+  enter(tab, "Add", "4")
+  settle()
+  choose(tab, "avl", "Go to its question")
+  expect_question_in_view(tab, "red_black", window(390, 800))
+  expect shape(tab, "red_black") == "(1* 2 (. 3* 4*))"
+
+  tab.click("Skip to the end")
+  expect not tab.is_visible("Go to its question")
 }
 
 test "whatever the page has to say about a step is in the window" {

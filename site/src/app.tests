@@ -153,6 +153,46 @@ test "on a phone, a button leads from the finished tree to the question that's w
   expect not tab.is_visible("Go to its question")
 }
 
+test "either tree's button leads to the other's question, whatever that panel was showing" {
+  set_time_limit(120s)
+  (width, height) = each((1280, 600), (360, 600))
+  (address, finished, waiting, earlier) = each(
+    ("/?done=2_1_3&next=4", "avl", "red_black", "Replay Red root of Add 2"),
+    ("/?done=3_6_5_7_2_1_4&next=-7", "red_black", "avl", "Replay Right-Left of Add 5"),
+  )
+  tab = open_tab(address)
+  tab.set_frame_rate(4)
+  tab.resize(width, height)
+  settle()
+  for detour in ["Keys", earlier, "Just show me"] {
+    tab.click(detour)
+    settle()
+    choose(tab, finished, "Go to its question")
+    expect_question_in_view(tab, waiting, window(width, height))
+  }
+}
+
+test "a double click on that button can't answer the question that it brings under the pointer" {
+  tab = open_tab("/?done=2_1_3&next=4")
+  tab.resize(390, 800)
+  settle()
+  tab.click("Go to its question")
+  wait(100ms)
+  (panel, answer) = (
+    tab.bounding_box(css(".panels")),
+    tab.bounding_box(each(node("red_black", 3), css(".choice", text: "3"))),
+  )
+  tab.point_at(css(".panels"), answer.x - panel.x + 20.0, answer.y - panel.y + 20.0)
+  tab.pointer_down()
+  tab.pointer_up()
+  settle()
+  expect card(tab, "red_black")[0] == "Which node will rise?"
+
+  tab.pointer_down()
+  tab.pointer_up()
+  expect card(tab, "red_black") == ["Red uncle case", "Not 3: nothing rises."]
+}
+
 test "whatever the page has to say about a step is in the window" {
   set_time_limit(120s)
   (width, height) = each((1280, 720), (844, 390), (320, 480))

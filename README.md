@@ -15,6 +15,7 @@ It's a web page with no server, written in Stet. Stet's pages are experimental, 
 - **Keys that don't fit** stay in the field, in the order typed and separated by spaces, even if none fitted. A run such as `40-42` is written out.
 - **Click a node** of a tree that has no question to put its key in the field, after what you typed. It replaces the last click's key if that's alone there, and you haven't edited the field since.
 - **Predict** by clicking a node, or its button below the tree. A red-black repair may only change colors, and then the answer is "None". *Just watch* plays on without asking.
+- **Go to its question,** on a finished tree's card, shows the other tree and the question that's waiting there, and moves the focus. It leaves any repair that that panel was showing. In a window too short for both, the tree comes first.
 - **Replay** a repair backward or forward, or drag through it. The history has every earlier one.
 - **Practice** any of the 13 cases from the field guide.
 - **Scores** are kept in the browser. Every prediction is scored, even one that's asked again after Undo or a reload, since this is practice. A count stops at 4,294,967,295.
@@ -64,7 +65,7 @@ The files here are in site/src.
 - The levels and colors in the middle of a slide, a repair's edges, and the picture of a key going in or out.
 - That no node, height or "−1" tag is cut off or covered while a tree is at rest. drawing/labels.tests fills and empties the trees in many orders, and views/tree_drawing.tests measures the fullest in Chromium, 1280 and 390 wide.
 - That the address always opens the trees on screen, even after Back or Forward.
-- That every card fits its panel from 320 pixels up, and that Replay, Practice and the page's notes are in view.
+- That every card fits its panel from 320 pixels up, and that Replay, Practice, the question that a button goes to and the page's notes are in view.
 - The explanations, the rings and highlights, the history, scores, practice, Undo, and the reading of typed keys and links, with their limit of 31 keys.
 
 A page test can't read the style sheets' colors. So test/colors.py checks in screenshots that red nodes are red and black ones are black, in both themes. Nothing checks the other colors, so look at the page after you change one.

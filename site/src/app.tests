@@ -158,7 +158,7 @@ test "either tree's button leads to the other's question, whatever that panel wa
   (width, height) = each((1280, 600), (360, 600))
   (address, finished, waiting, earlier) = each(
     ("/?done=2_1_3&next=4", "avl", "red_black", "Replay Red root of Add 2"),
-    ("/?done=3_6_5_7_2_1_4&next=-7", "red_black", "avl", "Replay Right-Left of Add 5"),
+    ("/?done=3_6_5_7_2_1_4&next=-7", "red_black", "avl", "Replay Left-Left of Add 1"),
   )
   tab = open_tab(address)
   tab.set_frame_rate(4)

@@ -5,6 +5,7 @@ import ../lesson/playhead { Scene }
 import ../lesson/round { Lane }
 import ../lesson/wording
 import ../rules/pair { Species }
+import ./panel
 import ./repair_card { RepairCard }
 
 pub view Card(species: Species, scene: Scene) {
@@ -37,7 +38,7 @@ pub view Card(species: Species, scene: Scene) {
         <h3>"Searching for {round.operation.key}…"</h3>
         <p>{change}</p>
       } else if lane.is_finished() {
-        <Finished lane={lane} change={change}/>
+        <Finished species={species} lane={lane} change={change}/>
       } else {
         <Question species={species} lane={lane} change={change}/>
       }
@@ -70,7 +71,7 @@ view Question(species: Species, lane: Lane, change: Str) {
   </div>
 }
 
-view Finished(lane: Lane, change: Str) {
+view Finished(species: Species, lane: Lane, change: Str) {
   repairs = lane.trace.repairs.size
 
   <h3 class="balanced">
@@ -84,5 +85,10 @@ view Finished(lane: Lane, change: Str) {
   <p>{change}</p>
   if lab.session.is_asking() {
     <p class="muted">"The other tree is waiting for your prediction."</p>
+    <div>
+      <button on.click={panel.go_to_question(if species == :avl { :red_black } else { :avl })}>
+        "Go to its question"
+      </button>
+    </div>
   }
 }

@@ -32,6 +32,20 @@ pub fn go_to_panel(species: Species) {
   Window.scroll_to(species.name)
 }
 
+pub action go_to_question(species: Species) {
+  restart if running
+
+  // The panel may still be showing a repair, which hides its question.
+  if lab.playheads.get(species).scene is :repair(_) { lab.resume(species) }
+
+  // If the whole panel won't fit, its heading is the first thing to go, and its tree the last.
+  go_to_panel(species)
+  for part in ["card", "tree"] { Window.scroll_into_view("{part}-{species.name}") }
+
+  // The panels ignore the pointer meanwhile, or a double click could answer the question.
+  await sleep(300ms)
+}
+
 pub view Panel(species: Species) {
   live playhead = lab.playheads.get(species)
   live scene = @playhead.scene
@@ -44,7 +58,7 @@ pub view Panel(species: Species) {
   live rotations = lab.session.rotations_shown(species)
   live is_asking = @scene == :pause and lab.session.question(species) is not none
 
-  <section class="panel" id={species.name} aria-label={title(species)}>
+  <section class="panel" class.arriving={go_to_question.running} id={species.name} aria-label={title(species)}>
     <header>
       <h2>{title(species)}</h2>
       <p class="figures">

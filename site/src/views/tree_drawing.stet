@@ -18,6 +18,7 @@ pub view TreeDrawing(
   on.pick: Int,
 ) {
   <svg
+    id="tree-{species.name}"
     class.asking={is_asking}
     class="tree {species.name}"
     viewBox="0 0 {frame.width} {frame.bottom + ruler_gap + ruler_height}"

@@ -68,7 +68,7 @@ The files here are in site/src.
 - That every card fits its panel from 320 pixels up, and that Replay, Practice, the question that a button goes to and the page's notes are in view.
 - The explanations, the rings and highlights, the history, scores, practice, Undo, and the reading of typed keys and links, with their limit of 31 keys.
 
-A page test can't read the style sheets' colors. So test/colors.py checks in screenshots that red nodes are red and black ones are black, in both themes. Nothing checks the other colors, so look at the page after you change one.
+A page test can't read the style sheets' colors. So test/colors.py checks in screenshots that red nodes are red and black ones are black, and that the trees' keys, heights and "−1" tag have a contrast of at least 3 to 1 with what's behind them, in both themes. Nothing checks the other colors, so look at the page after you change one.
 
 ## The code
 

@@ -4,13 +4,40 @@ import re
 import struct
 import subprocess
 import zlib
+from collections import Counter
+
+# At 1, the strokes of the smallest text are thinner than a pixel, and lose their color.
+PIXEL_RATIO = 2.0
+
+# These windows are just tall enough for both trees.
+WIDE, NARROW = (1280, 560), (390, 1300)
 
 
-# Returns each row of a PNG as a list of (red, green, blue).
+# Undoes the filter on one row of a PNG. Both rows begin with a blank pixel of `step` bytes.
+def unfilter(method, row, above, step):
+    for start in range(step, len(row), 32):
+        end = min(start + 32, len(row))
+        # Most of a picture repeats the row above, which is far quicker to copy.
+        is_like_above = row[start - step : start] == above[start - step : start]
+        if method in (2, 4) and is_like_above and not any(row[start:end]):
+            row[start:end] = above[start:end]
+            continue
+
+        for i in range(start, end):
+            left, up, corner = row[i - step], above[i], above[i - step]
+            if method < 4:
+                guess = (0, left, up, (left + up) // 2)[method]
+            else:
+                guess = min(left, up, corner, key=lambda it: abs(left + up - corner - it))
+            row[i] = (row[i] + guess) % 256
+    return row
+
+
+# Returns a function that gives the (red, green, blue) at an x and a y.
 def read_pixels(path):
     with open(path, "rb") as file:
         png = file.read()
-    width, height, depth, kind = struct.unpack_from(">IIBB", png, 16)
+    width, _, depth, kind = struct.unpack_from(">IIBB", png, 16)
     step = {(8, 2): 3, (8, 6): 4}[depth, kind]
 
     packed, at = b"", 8
@@ -20,39 +47,86 @@ def read_pixels(path):
             packed += png[at + 8 : at + 8 + size]
         at += size + 12
 
-    stream, rows, above = iter(zlib.decompress(packed)), [], [0] * (width + 1) * step
-    for _ in range(height):
-        method, row = next(stream), [0] * step
-        for i in range(width * step):
-            left, up, corner = row[i], above[i + step], above[i]
-            nearest = min(left, up, corner, key=lambda it: abs(left + up - corner - it))
-            row.append((next(stream) + (0, left, up, (left + up) // 2, nearest)[method]) % 256)
-        rows.append([tuple(row[i : i + 3]) for i in range(step, len(row), step)])
-        above = row
-    return rows
+    stream, rows, above = zlib.decompress(packed), [], bytes((width + 1) * step)
+    for at in range(1, len(stream), width * step + 1):
+        row = bytearray(step) + stream[at : at + width * step]
+        above = unfilter(stream[at - 1], row, above, step)
+        rows.append(above[step:])
+    return lambda x, y: tuple(rows[y][x * step : x * step + 3])
 
 
-def color_name(red, green, blue):
+# Gives each selector's matches in the page's order, each as the rows of pixels in its box.
+def look(address, theme, selectors, window=WIDE):
+    steps = [
+        f'tab = open_tab("{address}")',
+        "tab.set_frame_rate(4)",
+        f"tab.resize({window[0]}, {window[1]}, pixel_ratio: {PIXEL_RATIO})",
+        f"tab.set_dark_mode({str(theme == 'dark').lower()})",
+        "wait(4s)",
+        'tab.screenshot("colors")',
+        " + ".join(
+            f'tab.bounding_boxes(css("{selector}"))'
+            f'.map(it => "@{index},{{it.x}},{{it.y}},{{it.x + it.width}},{{it.y + it.height}}")'
+            for index, selector in enumerate(selectors)
+        ),
+    ]
+    command = ["stet", "eval", "-v", "--for", "2m", "site/src/app.stet", "; ".join(steps)]
+    printed = subprocess.check_output(command, text=True)
+    pixel, found = read_pixels("tmp/screenshots/colors.png"), [[] for _ in selectors]
+    for index, edges in re.findall(r"@(\d+),([\d.,]+)", printed):
+        left, top, right, bottom = [round(float(edge) * PIXEL_RATIO) for edge in edges.split(",")]
+        box = [[pixel(x, y) for x in range(left, right)] for y in range(top, bottom)]
+        found[int(index)].append(box)
+    return dict(zip(selectors, found))
+
+
+def pixel_at(box, across, down):
+    return box[int(len(box) * down)][int(len(box[0]) * across)]
+
+
+# Reads a point in a node's disc, just below its key.
+def color_name(disc):
+    red, green, blue = pixel_at(disc, 0.5, 0.85)
     if max(red, green, blue) < 60:
         return "black"
     return "red" if red > 180 and max(green, blue) < 90 else "neither"
 
 
-# The colors of the AVL tree's nodes and then of the red-black tree's, from left to right.
-def node_colors(theme):
-    steps = [
-        'tab = open_tab("/?done=2_1_3_4")',
-        f"tab.set_dark_mode({str(theme == 'dark').lower()})",
-        f'tab.screenshot("colors-{theme}")',
-        # A point in each disc, just below its key.
-        'tab.bounding_boxes(css(".disc"))'
-        '.map(it => "@{(it.x + it.width * 0.5).round()},{(it.y + it.height * 0.85).round()}")',
-    ]
-    printed = subprocess.check_output(["stet", "eval", "site/src/app.stet", "; ".join(steps)])
-    pixels = read_pixels(f"tmp/screenshots/colors-{theme}.png")
-    return [color_name(*pixels[int(y)][int(x)]) for x, y in re.findall(rb"@(\d+),(\d+)", printed)]
+# These two are as WCAG defines them. They ignore hue, and a contrast goes from 1 to 21.
+def luminance(color):
+    linear = [it / 3294.6 if it <= 10 else ((it / 255 + 0.055) / 1.055) ** 2.4 for it in color]
+    return 0.2126 * linear[0] + 0.7152 * linear[1] + 0.0722 * linear[2]
+
+
+def contrast(one, other):
+    darker, lighter = sorted([luminance(one), luminance(other)])
+    return (lighter + 0.05) / (darker + 0.05)
+
+
+# Only the middle half of the rows counts, so that the rim of a node or a badge can't pass for ink.
+def stands_out(text):
+    margin = len(text) // 4
+    pixels = [pixel for row in text[margin:-margin] for pixel in row]
+    [(background, _)] = Counter(pixels).most_common(1)
+    return sum(contrast(pixel, background) >= 3 for pixel in pixels) >= len(pixels) / 12
+
+
+# `counts` says how many texts each selector should find.
+def check_texts(address, theme, counts, window=WIDE):
+    for selector, texts in look(address, theme, counts, window).items():
+        found = [stands_out(text) for text in texts]
+        assert found == [True] * counts[selector], f"can't read {selector}, {theme}: {found}"
 
 
 for theme in ["light", "dark"]:
-    found = node_colors(theme)
+    found = [color_name(disc) for disc in look("/?done=2_1_3_4", theme, [".disc"])[".disc"]]
     assert found == ["neither"] * 4 + ["black", "black", "black", "red"], (theme, found)
+
+    # The keys are 20, 30 and 40, of which 40 is red. Their heights are an amber 3, 2 and 1.
+    labels = {".key": 6, ".ruler text": 6, ".height text": 3, ".shortage text": 1}
+    check_texts("/?done=20_10_30_40&next=-10", theme, labels)
+
+    # Keys of three digits have a style of their own.
+    fullest = "/?done=" + "_".join(str(key) for key in range(969, 1000))
+    for window in [WIDE, NARROW]:
+        check_texts(fullest, theme, {".key": 62, ".height text": 31}, window)

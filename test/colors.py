@@ -111,6 +111,12 @@ def stands_out(text):
     return sum(contrast(pixel, background) >= 3 for pixel in pixels) >= len(pixels) / 12
 
 
+# A red node's mark is that it's square, so it fills the corners of its box, where a disc doesn't.
+def has_mark(node):
+    corners = [pixel_at(node, across, down) for across in [0.08, 0.92] for down in [0.08, 0.92]]
+    return all(contrast(corner, pixel_at(node, 0.5, 0.85)) < 1.1 for corner in corners)
+
+
 # `counts` says how many texts each selector should find.
 def check_texts(address, theme, counts, window=WIDE):
     for selector, texts in look(address, theme, counts, window).items():
@@ -119,8 +125,10 @@ def check_texts(address, theme, counts, window=WIDE):
 
 
 for theme in ["light", "dark"]:
-    found = [color_name(disc) for disc in look("/?done=2_1_3_4", theme, [".disc"])[".disc"]]
+    discs = look("/?done=2_1_3_4", theme, [".disc"])[".disc"]
+    found = [color_name(disc) for disc in discs]
     assert found == ["neither"] * 4 + ["black", "black", "black", "red"], (theme, found)
+    assert [has_mark(disc) for disc in discs] == [False] * 7 + [True], f"wrong marks, {theme}"
 
     # The keys are 20, 30 and 40, of which 40 is red. Their heights are an amber 3, 2 and 1.
     labels = {".key": 6, ".ruler text": 6, ".height text": 3, ".shortage text": 1}

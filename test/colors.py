@@ -117,24 +117,49 @@ def has_mark(node):
     return all(contrast(corner, pixel_at(node, 0.5, 0.85)) < 1.1 for corner in corners)
 
 
-# `counts` says how many texts each selector should find.
-def check_texts(address, theme, counts, window=WIDE):
-    for selector, texts in look(address, theme, counts, window).items():
-        found = [stands_out(text) for text in texts]
-        assert found == [True] * counts[selector], f"can't read {selector}, {theme}: {found}"
+def check_nodes(nodes, colors, theme):
+    found = [(color_name(node), has_mark(node)) for node in nodes]
+    assert found == [(color, color == "red") for color in colors], f"wrong nodes, {theme}: {found}"
+
+
+# `counts` says how many texts each selector should have found.
+def check_texts(seen, counts, theme):
+    for selector, count in counts.items():
+        found = [stands_out(text) for text in seen[selector]]
+        assert found == [True] * count, f"can't read {selector}, {theme}: {found}"
+
+
+# The keys are 20, 30 and 40. Their heights are an amber 3, 2 and 1.
+def check_questions(theme):
+    texts = {".key": 6, ".ruler text": 6, ".height text": 3, ".shortage text": 1}
+    seen = look("/?done=20_10_30_40&next=-10", theme, [".disc", *texts])
+    check_nodes(seen[".disc"], ["neither"] * 3 + ["black", "black", "red"], theme)
+    check_texts(seen, texts, theme)
+
+
+def check_fullest_trees(theme, window):
+    keys, texts = range(969, 1000), {".key": 62, ".height text": 31}
+    seen = look("/?done=" + "_".join(map(str, keys)), theme, [".disc", *texts], window)
+    colors = ["red" if key in [984, 992, 996, 997, 999] else "black" for key in keys]
+    check_nodes(seen[".disc"], ["neither"] * 31 + colors, theme)
+    check_texts(seen, texts, theme)
+
+
+def check_field_guide(theme):
+    nodes = {
+        ".glyph.avl :is(circle, rect)": "neither",
+        ".glyph:not(.avl) :is(circle, rect):not(.is-red)": "black",
+        ".glyph .is-red": "red",
+    }
+    keys, tags = ".glyph text:not(.short)", ".glyph .short"
+    seen = look("/?done=", theme, [*nodes, keys, tags], (1280, 1850))
+    for selector, color in nodes.items():
+        check_nodes(seen[selector], [color] * len(seen[selector]), theme)
+    check_texts(seen, {keys: sum(len(seen[selector]) for selector in nodes), tags: 5}, theme)
 
 
 for theme in ["light", "dark"]:
-    discs = look("/?done=2_1_3_4", theme, [".disc"])[".disc"]
-    found = [color_name(disc) for disc in discs]
-    assert found == ["neither"] * 4 + ["black", "black", "black", "red"], (theme, found)
-    assert [has_mark(disc) for disc in discs] == [False] * 7 + [True], f"wrong marks, {theme}"
-
-    # The keys are 20, 30 and 40, of which 40 is red. Their heights are an amber 3, 2 and 1.
-    labels = {".key": 6, ".ruler text": 6, ".height text": 3, ".shortage text": 1}
-    check_texts("/?done=20_10_30_40&next=-10", theme, labels)
-
-    # Keys of three digits have a style of their own.
-    fullest = "/?done=" + "_".join(str(key) for key in range(969, 1000))
-    for window in [WIDE, NARROW]:
-        check_texts(fullest, theme, {".key": 62, ".height text": 31}, window)
+    check_questions(theme)
+    check_fullest_trees(theme, WIDE)
+    check_fullest_trees(theme, NARROW)
+    check_field_guide(theme)

@@ -1,5 +1,6 @@
 import test_tabs { BoundingBox, BrowserTab, css, open_tab }
-import ../reading { choose, enter, is_inside, open_with, position, settle }
+import ../lesson/topics { Topic }
+import ../reading { choose, enter, is_inside, node, open_with, position, settle }
 
 with test_tabs
 
@@ -45,6 +46,44 @@ test "the ruler lists the keys in order, and the card's inset keeps the shape th
   // there.
   expect tab.texts(css("#red_black .glyph text[y='68']")) == ["30", "40"]
   expect tab.count(css("#red_black .glyph .is-red[cy='68']")) == 2
+}
+
+fn drawn_keys(tab: BrowserTab, tree: Str) -> List<Int> {
+  tab.texts(css("#{tree} .key")).map(text => text.to_int() else panic("a key is a number"))
+}
+
+// A node is square if its corners are only a little rounded.
+fn square_keys(tab: BrowserTab, tree: Str) -> List<Int> {
+  drawn_keys(tab, tree).filter(key => {
+    disc = css("#{tree} .node[data-key='{key}'] .disc")
+    tab.attribute(disc, "rx")?.to_float() is some(corner)
+      and tab.attribute(disc, "width")?.to_float() is some(side)
+      and corner < side / 6.0
+  })
+}
+
+test "the red nodes' square follows their color through a repair, played either way" {
+  tab = open_tab("/?done=2_1_3_4&next=5")
+  settle()
+  expect square_keys(tab, "red_black") == [4, 5] and square_keys(tab, "avl") == []
+  choose(tab, "red_black", "4")
+  expect square_keys(tab, "red_black") == [3, 5]
+  choose(tab, "red_black", "Replay backward")
+  expect square_keys(tab, "red_black") == [4, 5]
+}
+
+test "in every red-black case, a node at rest is square if it's red, and only then" {
+  set_time_limit(120s)
+  topic = each(Topic.all.filter(it => it.group != :avl))
+  tab = open_tab("/?done={topic.done}&next={topic.next}")
+  tab.set_frame_rate(4)
+  settle()
+  for button in ["", "Just show me", "Replay backward", "Forward"] {
+    if not button.is_empty() { choose(tab, "red_black", button) }
+    reds = drawn_keys(tab, "red_black")
+      .filter(key => tab.name_of(node("red_black", key)).contains(", red,"))
+    expect square_keys(tab, "red_black") == reds and square_keys(tab, "avl") == []
+  }
 }
 
 // A disc doesn't reach the corners of its box.

@@ -1,6 +1,6 @@
 # Balancing Search Trees
 
-An AVL tree and a red-black tree take the same keys, side by side. Before each repair, the page asks which node will rise. Then it slides the subtrees into place and names the case. Each key has a column of its own, so you can see that a rotation only moves nodes up and down.
+An AVL tree and a red-black tree take the same keys, side by side. Before each repair, the page asks which node will rise. Then it slides the subtrees into place and names the case. Each key has a column of its own, so you can see that a rotation only moves nodes up and down. Red nodes are square as well as red, wherever they're drawn, and all others are round.
 
 It's a web page with no server, written in Stet. Stet's pages are experimental, and this one has only been tried in Chromium.
 
@@ -63,12 +63,14 @@ The files here are in site/src.
 - That a question waits until the learner answers, skips or turns on *Just watch*, and that a skipped one isn't marked right or wrong.
 - That the repairs are the textbook's own, in its order and with its changes of color. The claims would allow any others that fit their shapes and end in balance.
 - The levels and colors in the middle of a slide, a repair's edges, and the picture of a key going in or out.
+- That a node at rest is square if it's red, and only then, at both ends of each red-black case.
+- That an AVL question explains any amber node below its ring.
 - That no node, height or "−1" tag is cut off or covered while a tree is at rest. drawing/labels.tests fills and empties the trees in many orders, and views/tree_drawing.tests measures the fullest in Chromium, 1280 and 390 wide.
 - That the address always opens the trees on screen, even after Back or Forward.
 - That every card fits its panel from 320 pixels up, and that Replay, Practice, the question that a button goes to and the page's notes are in view.
 - The explanations, the rings and highlights, the history, scores, practice, Undo, and the reading of typed keys and links, with their limit of 31 keys.
 
-A page test can't read the style sheets' colors. So test/colors.py checks in screenshots that red nodes are red and black ones are black, and that the trees' keys, heights and "−1" tag have a contrast of at least 3 to 1 with what's behind them, in both themes. Nothing checks the other colors, so look at the page after you change one.
+A page test can't read the style sheets' colors. So test/colors.py takes screenshots, in both themes, of two questions, the fullest trees at 1280 and 390 wide, and the field guide. It checks that red nodes are red and square, that black ones are black and round, and that each key, height and "−1" has a contrast of at least 3 to 1 with what's behind it. Nothing checks the other colors, so look at the page after you change one.
 
 ## The code
 

@@ -3,6 +3,7 @@ import ../lesson/entry { most_keys }
 import ../lesson/session { Session }
 import ../rules/pair { Operation, Species, Verb }
 import ./layout { narrow_width, wide_width }
+import ./outline { Outline }
 import ./shot { Shot }
 
 // A rectangle that's been widened all round by `radius`, so a disc is one with no width or height.
@@ -22,7 +23,12 @@ fn Patch.is_in(self, frame: Frame) -> Bool {
 fn expect_legible(shown: Shot, species: Species, width: F64, progress: F64) {
   frame = Frame.for_panel(width, F64(shown.levels))
   drawn = Picture.between(shown.before, shown.after, progress, frame)
-  discs = drawn.nodes.map(node => Patch { at: node.at, radius: drawn.radius })
+  discs = drawn.nodes.map(node => {
+    Outline { side, corner } = Outline.of(drawn.radius, node.redness)
+    straight = side - 2.0 * corner
+    Patch { at: node.at, width: straight, height: straight, radius: corner }
+  })
+
   expect discs.all(disc => disc.is_in(frame) and discs.count(other => other.touches(disc)) == 1)
 
   if species == :avl {

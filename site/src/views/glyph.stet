@@ -4,6 +4,7 @@ import ../drawing/marks { Shortage, cast_of }
 import ../drawing/picture { Picture }
 import ../rules/trace { Repair }
 import ../rules/tree { Tree }
+import ./node_shape { NodeShape }
 
 pub view Glyph(repair: Repair) {
   keys = cast_of(repair)
@@ -28,7 +29,7 @@ view Miniature(tree: Tree, shortage: Shortage?) {
     <line x1={edge.from.x} y1={edge.from.y} x2={edge.to.x} y2={edge.to.y}/>
   }
   for node in drawn.nodes key node.spot.key {
-    <circle class.is-red={node.spot.is_red} cx={node.at.x} cy={node.at.y} r="10"/>
+    <NodeShape class="bead" class.is-red={node.spot.is_red} radius={10.0} redness={node.redness} at={node.at}/>
     <text x={node.at.x} y={node.at.y}>"{node.spot.key}"</text>
     if shortage is some(short) and short.parent == node.spot.key {
       <text

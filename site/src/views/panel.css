@@ -17,4 +17,4 @@
 header { display: grid; grid-template-columns: 1fr auto; align-items: baseline; align-content: start; padding: 0.8rem 1.1rem 0; }
 .figures, .rule { margin: 0; color: var(--muted-foreground); font-size: 0.85rem; }
 .figures { font-variant-numeric: tabular-nums; }
-.rule { grid-column: 1 / -1; }
+.subtitle { grid-column: 1 / -1; display: flex; flex-wrap: wrap; align-items: center; justify-content: space-between; gap: 0 0.6rem; }

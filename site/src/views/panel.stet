@@ -5,6 +5,7 @@ import ../drawing/shot { Shot }
 import ../lab
 import ../rules/pair { Species }
 import ./card { Card }
+import ./legend { Legend }
 import ./tree_drawing { TreeDrawing }
 
 pub table title(species: Species) -> Str {
@@ -64,7 +65,10 @@ pub view Panel(species: Species) {
       <p class="figures">
         "height {@height} · {@rotations.with_noun("rotation", "rotations")} so far"
       </p>
-      <p class="rule">{rule(species)}</p>
+      <div class="subtitle">
+        <p class="rule">{rule(species)}</p>
+        if species == :red_black { <Legend/> }
+      </div>
     </header>
     <TreeDrawing
       species={species}

@@ -4,6 +4,7 @@ import ../drawing/layout { Frame }
 import ../drawing/marks { Marks }
 import ../drawing/picture { Node, Picture }
 import ../rules/pair { Species }
+import ./node_shape { NodeShape }
 
 const ruler_gap = 44.0
 const ruler_height = 34.0
@@ -125,9 +126,9 @@ view Disc(species: Species, node: Node, radius: F64, on.click) {
     on.click={on.click()}
   >
     <circle class="reach" r="25"/>
-    <circle class="disc" r={node_radius}/>
+    <NodeShape class="disc" radius={node_radius} redness={node.redness}/>
     if species == :red_black {
-      <circle class="red" r={node_radius} opacity={node.redness}/>
+      <NodeShape class="red" radius={node_radius} redness={node.redness} opacity={node.redness}/>
     }
     <text class="key" class.long={node.spot.key > 99}>"{node.spot.key}"</text>
     if species == :avl {

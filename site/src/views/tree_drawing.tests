@@ -43,9 +43,9 @@ test "the ruler lists the keys in order, and the card's inset keeps the shape th
   expect tab.texts(css("#red_black .ruler text")) == ["20", "30", "40"]
 
   // Before the rotation 30 is on the bottom level, and afterward 40 is. Each is red while it's
-  // there.
+  // there, and a square's top is 9 above its middle.
   expect tab.texts(css("#red_black .glyph text[y='68']")) == ["30", "40"]
-  expect tab.count(css("#red_black .glyph .is-red[cy='68']")) == 2
+  expect tab.count(css("#red_black .glyph .is-red[y='59']")) == 2
 }
 
 fn drawn_keys(tab: BrowserTab, tree: Str) -> List<Int> {
@@ -70,6 +70,13 @@ test "the red nodes' square follows their color through a repair, played either 
   expect square_keys(tab, "red_black") == [3, 5]
   choose(tab, "red_black", "Replay backward")
   expect square_keys(tab, "red_black") == [4, 5]
+}
+
+test "the red-black panel alone has a legend, whose red sample is the square one" {
+  tab = open_tab("/?done=")
+  expect tab.count(css("#avl .legend")) == 0
+  expect tab.texts(css("#red_black .legend span:has(.is-red:not([rx='7']))")) == ["Square is red"]
+  expect tab.texts(css("#red_black .legend span:has([rx='7']:not(.is-red))")) == ["Round is black"]
 }
 
 test "in every red-black case, a node at rest is square if it's red, and only then" {
@@ -131,5 +138,6 @@ test "in the fullest trees, nothing is cut off, and no height, tag or key is cov
     tag = tab.bounding_box(css(".shortage rect"))
     expect tab.bounding_box(css(".shortage text")).width < tag.width
     expect not tab.bounding_boxes(css("#red_black .disc")).any(disc => touches_disc(tag, disc))
+    expect not tab.bounding_boxes(css(".red[opacity='1']")).any(square => square.overlaps(tag))
   }
 }

@@ -155,7 +155,7 @@ test "on a phone, a button leads from the finished tree to the question that's w
 
 test "either tree's button leads to the other's question, whatever that panel was showing" {
   set_time_limit(120s)
-  (width, height) = each((1280, 600), (360, 600))
+  (width, height) = each((1280, 600), (360, 600), (360, 520))
   (address, finished, waiting, earlier) = each(
     ("/?done=2_1_3&next=4", "avl", "red_black", "Replay Red root of Add 2"),
     ("/?done=3_6_5_7_2_1_4&next=-7", "red_black", "avl", "Replay Left-Left of Add 1"),

@@ -26,8 +26,8 @@ pub fn Field.pick(edit self, key: Int) {
   }
 }
 
-// `crowded_out` is the keys that there's no room for, in the order typed. `notice` says why anything
-// was left out, and is empty if nothing was.
+// `crowded_out` is the keys that there's no room for, in the order typed. `notice` says why
+// anything was left out, and is empty if nothing was.
 pub data Plan { operations: List<Operation> = [], crowded_out: List<Int> = [], notice: Text = "" }
 
 // Reads keys such as "5, 3 8" or "1-7". `held` is the keys that the trees will have by then, which

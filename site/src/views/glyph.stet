@@ -29,7 +29,13 @@ view Miniature(tree: Tree, shortage: Shortage?) {
     <line x1={edge.from.x} y1={edge.from.y} x2={edge.to.x} y2={edge.to.y}/>
   }
   for node in drawn.nodes key node.spot.key {
-    <NodeShape class="bead" class.is-red={node.spot.is_red} radius={10.0} redness={node.redness} at={node.at}/>
+    <NodeShape
+      class="bead"
+      class.is-red={node.spot.is_red}
+      radius={10.0}
+      redness={node.redness}
+      at={node.at}
+    />
     <text x={node.at.x} y={node.at.y}>"{node.spot.key}"</text>
     if shortage is some(short) and short.parent == node.spot.key {
       <text

@@ -10,6 +10,11 @@ pub view Legend() {
 
 view Sample(is_red: Bool) {
   <svg viewBox="-8 -8 16 16" aria-hidden="true">
-    <NodeShape class="sample" class.is-red={is_red} radius={7.0} redness={if is_red { 1.0 } else { 0.0 }}/>
+    <NodeShape
+      class="sample"
+      class.is-red={is_red}
+      radius={7.0}
+      redness={if is_red { 1.0 } else { 0.0 }}
+    />
   </svg>
 }

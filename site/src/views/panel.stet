@@ -59,7 +59,12 @@ pub view Panel(species: Species) {
   live rotations = lab.session.rotations_shown(species)
   live is_asking = @scene == :pause and lab.session.question(species) is not none
 
-  <section class="panel" class.arriving={go_to_question.running} id={species.name} aria-label={title(species)}>
+  <section
+    class="panel"
+    class.arriving={go_to_question.running}
+    id={species.name}
+    aria-label={title(species)}
+  >
     <header>
       <h2>{title(species)}</h2>
       <p class="figures">

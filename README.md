@@ -13,9 +13,9 @@ It's a web page with no server, written in Stet. Stet's pages are experimental, 
 
 - **Add or remove keys:** `42`, `5 3 8` or `1-7`. A comma always separates keys, so `1,000` is 1 and 0. Keys go from 0 to 999, and the trees hold 31 at most, so that they stay readable. *Surprise me* picks a key that causes a rotation, when it can, but removes none while there are fewer than 10. Keys that are entered during a question wait their turn.
 - **Keys that don't fit** stay in the field, in the order typed and separated by spaces, even if none fitted. A run such as `40-42` is written out.
-- **Click a node** of a tree that has no question to put its key in the field, after what you typed. It replaces the last click's key if that's alone there, and you haven't edited the field since.
+- **Click a node** of a tree whose card says that it's balanced, to put its key in the field, after what you typed. It replaces the last click's key if that's alone there, and you haven't edited the field since.
 - **Predict** by clicking a node, or its button below the tree. A red-black repair may only change colors, and then the answer is "None". *Just watch* plays on without asking.
-- **Go to its question,** on a finished tree's card, shows the other tree and the question that's waiting there, and moves the focus. It leaves any repair that that panel was showing. In a window too short for both, the tree comes first.
+- **Go to its question,** on a finished tree's card, shows the other tree and the question that's waiting there, and moves the focus. If that panel was showing a repair, it goes on to the question. In a window too short for both, the tree comes first.
 - **Replay** a repair backward or forward, or drag through it. The history has every earlier one.
 - **Practice** any of the 13 cases from the field guide.
 - **Scores** are kept in the browser. Every prediction is scored, even one that's asked again after Undo or a reload, since this is practice. A count stops at 4,294,967,295.
@@ -44,7 +44,7 @@ The files here are in site/src.
 | The case recorded for a repair matches the shape of the tree that the repair starts from, and belongs to that kind of tree. | `Repair`, by `fits` in rules/cases.stet, and `Pair.apply` |
 | A prediction is marked right if it says what happens to the tree, and only then. The key that rises is among those offered, never alone, and in the AVL tree one always does rise. | `mark` and `Lane.candidates` in lesson/round.stet, and `Repair.riser` |
 | Scoring a prediction never panics, whatever the scores were. It adds one to its own count, unless that's at its ceiling, and changes no other. | `Scores.record` in lesson/topics.stet |
-| Putting a clicked key in the field keeps the text that was typed. Each key that's to be added is in the trees already, counting those that wait, or is planned, or is listed as not fitting. Reading the keys, and putting that list back in the field, are only tested. | `Field.pick` and `plan_for_keys` in lesson/entry.stet |
+| Putting a clicked key in the field keeps the text that was typed. Each key that's to be added is in the trees already, counting those that wait, or is planned, or is listed as not fitting. Telling typed text from a click's, reading the keys, and putting that list back in the field in order are only tested. | `Field.pick` and `plan_for_keys` in lesson/entry.stet |
 | A question's picture is of the tree that its repair starts from, and doesn't pick out the answer. A repair's picture goes from that tree to the repaired one. | `Shot.of` in drawing/shot.stet |
 | At a question, and at both ends of a repair, the picture has just that tree's nodes, each with its own column, level, parent, height and color. At a question, its edges join each node to its parent, and there are no others. | `Picture.between` in drawing/picture.stet, `spots` in drawing/layout.stet |
 | At every moment of a repair, played either way, each key is in its own column. | `Picture.between` |
@@ -54,7 +54,7 @@ The files here are in site/src.
 
 - **At the picture.** That's a list of positions and colors. No claim covers the views that ask for it and turn it into SVG, or the handlers in lab.stet that decide when to answer or skip.
 - **At the machine's limits.** "Without a panic" leaves out running out of memory or stack, and a tree so tall that its height overflows 64 bits. The page's trees have 31 keys at most.
-- **At calls that return,** for the claims about marking and drawing. That code's indexes and sums are checked at run time, and so are those in the wording and the views.
+- **At calls that return,** for the claims about marking, drawing and the key field. That code's indexes and sums are checked at run time, and so are those in the wording and the views.
 - **At a few definitions that the claims share with the code,** such as `Tree.child`, `Tree.is_red` and `Cursor.whole`. Read them as part of the claims.
 
 ### Only tested

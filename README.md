@@ -19,10 +19,37 @@ It's a web page with no server, written in Stet. Stet's pages are experimental, 
 - **Replay** a repair backward or forward, or drag through it. The history has every earlier one.
 - **Practice** any of the 13 cases from the field guide.
 - **Scores** are kept in the browser. Every prediction is scored, even one that's asked again after Undo or a reload, since this is practice. A count stops at 4,294,967,295.
-- **Undo** takes back the last entry, skip, practice or clearing, up to 30 times, but not the scores. Its steps end at a reload. Trees are kept only in the address, so those that Clear or Practice replaced are then gone.
-- **Share** the address. It holds your operations, so a link or a reload gives the same trees, and asks an unfinished operation again from its start. It doesn't hold your answers. It isn't shortened, so a host may refuse it at about 2,000 operations, and Clear starts it afresh. A damaged link opens the example, with a notice that says so.
+- **Undo** takes back the last entry, skip, practice, start or clearing, up to 30 times, but not the scores. Its steps end at a reload. Trees are kept only in the address, so those that Start, Clear or Practice replaced are then gone.
+- **Share** the address. It holds any tree that you gave and your operations since, so a link or a reload gives the same trees, and asks an unfinished operation again from its start. It doesn't hold your answers. It isn't shortened, so a host may refuse it at about 2,000 operations, and Clear starts it afresh. A damaged link opens the example, with a notice that says so.
 
 Textbooks differ, and these are the choices here. A leaf has height 1. A node with two children is replaced by the next larger key, which takes its color too. The red-black cases are those of *Introduction to Algorithms*. A double rotation is two questions, each named for the shape that it starts from, so Left-Right is followed by Left-Left. If the node that rose first is then out of balance too, the second question says that it gets no repair of its own.
+
+## Starting from a tree
+
+*Start from a tree* lets you copy in a tree from your homework. Choose AVL or red-black, and list the keys, each after its parent, separated by spaces or commas. Each hangs where a plain search tree would put it, with no repair. In a red-black tree, a key with `r` or `R` straight after it is red, and the others are black: `20 10 40r 30 50`.
+
+The preview draws what you've typed, balanced or not, up to 10 levels. Clicking a node of a red-black preview flips its color, in the text too. From the keyboard, type or delete the `r`. The form keeps its text and choice until a reload, and Cancel or Escape changes nothing else.
+
+**Start is off while there's a problem,** and the form explains the first. An empty field just asks for keys. The earliest mistake in the text comes first, with no preview: a word that isn't a key from 0 to 999 (there are no runs here), a red key in an AVL tree, a repeated key, or a 32nd key. A word that makes several of those mistakes is refused for the first in that list. Then comes the first of these:
+
+1. An AVL node is out of balance.
+2. The root is red.
+3. A red node has a red parent.
+4. The paths down a node's two sides have different numbers of black nodes, counting neither the node itself nor empty places.
+
+Where several nodes break that rule, the deepest is named and ringed, and of those the leftmost.
+
+**Start** puts the given tree in its own panel. The other panel gets what adding those keys to an empty tree gives, taking the given tree row by row from the top, each row left to right. Nothing is asked or scored, and both counts of rotations are 0. The old history, any open question and the waiting keys go, and one Undo brings them back. As with Clear, the key field and *Just watch* stay as they were. The history begins with a row for the start, which says which tree was given.
+
+### Writing a link by hand
+
+    /?tree=red-black_20_10_40r_30_50&next=-10
+    /?tree=avl_50_30_70_20&done=40&next=10_-70
+
+- `tree` is `avl` or `red-black`, and then the keys as in the form, with `_` before each.
+- `done` is the operations that are already finished, and `next` is those to be asked. `10` adds 10, `-70` removes 70, and `_` separates them.
+
+Any of the three can be left out. A link is damaged if the form would refuse its tree, or if its operations would ever make more than 31 keys, counting the tree's.
 
 ## The rules that it keeps
 

@@ -1,10 +1,13 @@
 // The operations that have been done, the one that's under way, and those that are waiting.
+import ../rules/given { Given }
 import ../rules/pair { Both, Operation, Pair, Species, is_sound, unrepaired }
 import ../rules/trace { Repair }
 import ../rules/tree { Tree, keys_of }
 import ./round { Answer, Lane, Round, answered_tree }
 
 pub type Session {
+  // What the first round starts from, if that isn't two empty trees.
+  pub readonly given: Given?,
   // The trees as they'll be once the latest round is finished.
   pair: Pair,
   pub readonly rounds: List<Round>,
@@ -18,13 +21,17 @@ pub type Session {
       latest.lanes.get(species).trace.tree() == @pair.trees.get(species)
     }
   } else {
-    @pair.trees.avl is :empty and @pair.trees.red_black is :empty
+    every species: Species { @pair.trees.get(species) == first_tree(@given, species) }
   }
   // Each round starts from the trees that the one before it left.
   claim every i, round in @rounds {
     every species: Species {
       round.lanes.get(species).start
-        == if i == 0 { :empty } else { @rounds[i - 1].lanes.get(species).trace.tree() }
+        == if i == 0 {
+          first_tree(@given, species)
+        } else {
+          @rounds[i - 1].lanes.get(species).trace.tree()
+        }
     }
   }
   // A round's key goes in or comes out with no rotation, so every rotation is one of its repairs.
@@ -45,7 +52,18 @@ pub type Session {
     }
   }
 
-pub fn Session.new() -> Session { Session { pair: Pair(), rounds: [], queue: [] } }
+pub fn first_tree(given: Given?, species: Species) -> Tree {
+  if given is some(start) { start.pair.trees.get(species) } else { :empty }
+}
+
+pub fn Session.new(given: Given? = none) -> Session {
+  claim result.given == given and result.rounds.is_empty() and result.queue.is_empty()
+
+  Session { given, pair: given?.pair else Pair(), rounds: [], queue: [] }
+}
+
+// Whether there's neither a given tree nor any history.
+pub fn Session.is_blank(self) -> Bool { @given is none and @rounds.is_empty() }
 
 pub fn Session.is_asking(self) -> Bool {
   claim result == (@question(:avl) is not none or @question(:red_black) is not none)
@@ -99,6 +117,7 @@ pub fn Session.rotations_shown(self, species: Species) -> Int {
 pub fn Session.enqueue(edit self, operations: [Operation]) {
   // Nothing jumps the queue or is dropped from it, and no question is disturbed.
   claim @queue == old @queue + operations and @rounds == old @rounds
+  claim @given == old @given
 
   @queue.extend(operations)
 }
@@ -117,6 +136,7 @@ pub fn Session.start_next(edit self) -> Bool {
       and round.lanes.red_black.answers.is_empty()
   }
 
+  claim @given == old @given
   claim terminates
   claim never panics except ["deep recursion", Tree.height]
 
@@ -148,6 +168,7 @@ pub fn Session.answer(edit self, species: Species, answer: Answer) -> RepairId? 
   }
 
   claim @queue == old @queue and @rounds.size == old @rounds.size
+  claim @given == old @given
   claim terminates
   claim never panics
 
@@ -177,6 +198,7 @@ pub fn Session.skip_to_end(edit self) {
   claim @is_done()
   claim @rounds.map(round => round.operation)
     == (old @rounds).map(round => round.operation) + old @queue
+  claim @given == old @given
   claim terminates
   claim never panics except ["deep recursion", Tree.height]
 
@@ -196,6 +218,7 @@ fn Session.skip_questions(edit self, species: Species) {
   claim every other: Species { @unanswered(other) <= old @unanswered(other) }
   claim @queue == old @queue
     and @rounds.map(round => round.operation) == (old @rounds).map(round => round.operation)
+  claim @given == old @given
 
   while @answer(species, :watch) is not none {
     decreases @unanswered(species)

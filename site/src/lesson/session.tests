@@ -1,4 +1,5 @@
 import ../rules/sketch { sketch }
+import ../rules/tree { leaf }
 import ./round { mark }
 
 fn adding(keys: [Int]) -> Session {
@@ -33,4 +34,18 @@ test "a repair that only paints is predicted by saying that nothing rises" {
   expect mark(:nothing_rises, repair) == :right
   expect mark(:rises(1), repair) == :wrong
   expect mark(:watch, repair) == :watched
+}
+
+test "a session starts from a given tree with nothing to ask, and its first round starts there" {
+  tree: Tree = :node(leaf(1, :black), 2, :black, leaf(3, :black))
+  var session = Session(given: Given.of(:red_black, tree))
+  expect session.is_done() and not session.is_blank() and Session().is_blank()
+  expect session.tree(:red_black) == tree and session.final_pair().keys() == [1, 2, 3]
+
+  // If 1 had been added it would be red, and could go with no repair.
+  session.enqueue([Operation { verb: :remove, key: 1 }])
+  expect session.start_next()
+  expect session.question(:red_black)?.case == :black_nephews(:left)
+  session.skip_to_end()
+  expect sketch(session.tree(:red_black)) == "(. 2 3*)"
 }

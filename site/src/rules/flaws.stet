@@ -1,6 +1,6 @@
 // Checks a tree that was written by hand, and finds what keeps it from being balanced.
-import ./balance { black_height, is_avl, is_red_black, is_well_colored }
-import ./pair { Species }
+import ./balance { black_height }
+import ./pair { Species, is_balanced }
 import ./tree { Tree }
 
 // `left` and `right` measure the node's two sides, without the node itself.
@@ -19,7 +19,7 @@ pub fn Flaw.key(self) -> Int {
 
 // The first rule that's broken, at the deepest node that breaks it, and of those the leftmost.
 pub fn flaw_in(species: Species, tree: Tree) -> Flaw? {
-  claim (result is none) == if species == :avl { is_avl(tree) } else { is_red_black(tree) }
+  claim (result is none) == is_balanced(species, tree)
 
   if species == :avl { return deepest(:heights, tree)?.flaw }
   if tree is :node(_, key, :red, _) { return :red_root(key) }

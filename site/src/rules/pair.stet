@@ -33,6 +33,23 @@ pub spec fn is_sound(avl_tree: Tree, red_black_tree: Tree) -> Bool {
 
 pub fn Pair.new() -> Pair { Pair { trees: Both { avl: :empty, red_black: :empty } } }
 
+pub spec fn is_balanced(species: Species, tree: Tree) -> Bool {
+  if species == :avl { is_avl(tree) } else { is_red_black(tree) }
+}
+
+// Has this very tree, beside what adding its keys row by row makes of the other kind.
+pub fn Pair.around(species: Species, tree: Tree) -> Pair {
+  proved require is_ascending(keys_of(tree)) and is_balanced(species, tree)
+  claim result.trees.get(species) == tree
+
+  var grown = Pair()
+  for key in tree.keys_by_row() { _ = grown.apply(Operation { verb: :add, key }) }
+
+  var trees = grown.trees
+  trees.get(species) = tree
+  Pair { trees }
+}
+
 pub fn Pair.keys(self) -> List<Int> { @trees.avl.keys() }
 
 // Carries out the operation on both trees, and returns how each was repaired.

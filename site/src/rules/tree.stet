@@ -36,6 +36,13 @@ pub fn Tree.keys(self) -> List<Int> {
   left.keys() + [key] + right.keys()
 }
 
+// The keys row by row from the top, each row from left to right.
+pub fn Tree.keys_by_row(self) -> List<Int> {
+  claim is_permutation(result, keys_of(self))
+
+  @keys().sorted_by(key => @search_path(key).size)
+}
+
 // The number of nodes on the longest path down, so a leaf's height is 1.
 pub fn Tree.height(self) -> Int {
   claim result == height_of(self)

@@ -34,16 +34,18 @@ pub data Plan { operations: List<Operation> = [], crowded_out: List<Int> = [], n
 // aren't those on screen if others are waiting.
 pub fn plan(verb: Verb, typed: Str, held: [Int], are_others_waiting: Bool = false) -> Plan {
   var keys = Set<Int>()
-  for word in unicode.words(typed.replace(",", " ")) {
-    run = read_run(word) else return Plan {
-      notice: "“{word}” isn't a key. Use whole numbers from 0 to {largest_key}.",
-    }
+  for word in words_in(typed) {
+    run = read_run(word) else return Plan { notice: not_a_key(word) }
 
     for key in run { keys.add(key) }
   }
 
   if keys.size == 0 { return Plan { notice: "Type a key first, such as 42." } }
   plan_for_keys(verb, keys, held, are_others_waiting)
+}
+
+pub fn words_in(typed: Str) -> List<Text> {
+  unicode.words(typed.replace(",", " ")).map(word => Text(word))
 }
 
 fn read_run(word: Str) -> List<Int>? {
@@ -55,6 +57,10 @@ fn read_run(word: Str) -> List<Int>? {
 }
 
 pub fn read_key(word: Str) -> Int? { Int(try Key.of(try word.parse_digits(10))) }
+
+pub fn not_a_key(word: Str) -> Text {
+  "“{word}” isn't a key. Use whole numbers from 0 to {largest_key}."
+}
 
 fn plan_for_keys(verb: Verb, keys: Set<Int>, held: [Int], are_others_waiting: Bool) -> Plan {
   // No key that's to be added goes missing.

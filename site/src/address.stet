@@ -1,4 +1,5 @@
-// Keeps the operations in the page's address, so that a reload or a link shows the same trees.
+// Keeps any given tree and the operations in the page's address, so that a reload or a link shows
+// the same trees.
 import router
 import ./lesson/script { Script }
 import ./lesson/session { Session }
@@ -7,9 +8,9 @@ import ./lesson/session { Session }
 const opening = Script { done: "45_55_50_60_40_25_65_30_10_35_15", next: "20" }
 
 pub fn linked() -> Script {
-  (done, next) = (router.query("done"), router.query("next"))
-  if done is none and next is none { return opening }
-  Script { done: done else "", next: next else "" }
+  (tree, done, next) = (router.query("tree"), router.query("done"), router.query("next"))
+  if tree is none and done is none and next is none { return opening }
+  Script { tree, done: done else "", next: next else "" }
 }
 
 pub fn first_session() -> Session {
@@ -20,4 +21,9 @@ pub fn first_notice() -> Text {
   if linked().is_valid() { "" } else { "That link couldn't be read, so here is the usual example." }
 }
 
-pub fn show(current: Script) { router.replace("?done={current.done}&next={current.next}") }
+pub fn show(current: Script) {
+  match current.tree {
+    some(tree) => router.replace("?tree={tree}&done={current.done}&next={current.next}")
+    none => router.replace("?done={current.done}&next={current.next}")
+  }
+}

@@ -59,6 +59,24 @@ test "a reload keeps the trees after a trip to the field guide and back" {
   expect shape(tab, "avl") == "(1 2 3)"
 }
 
+test "a link can give a tree, with or without operations" {
+  tab = open_tab("/?tree=red-black_20_40R_50_30_10")
+  expect trees(tab) == ("(10 20 (30 40 50))", "(10 20 (30 40* 50))")
+  expect tab.address() == "/?tree=red-black_20_10_40r_30_50&done=&next="
+
+  tab.visit("/?tree=avl_50_30_70_20&done=40&next=10_-70")
+  settle()
+  expect shape(tab, "avl") == "(((10 20 .) 30 40) 50 70)"
+  expect tab.texts(css(".now, .waiting")) == ["Add 10", "then remove 70"]
+}
+
+test "a link whose tree the form would refuse is damaged" {
+  tab = open_tab("/?tree={each("", "avl_", "avl_1_2_3", "avl_2_1r_3", "red-black_2_1")}&done=5")
+  settle()
+  expect tab.is_visible("That link couldn't be read, so here is the usual example.")
+  expect tab.address() == "/?done=45_55_50_60_40_25_65_30_10_35_15&next=20"
+}
+
 type Step = surprise | skip | practice | clear | undo | back_or_forward | reload
 
 fn trees(tab: BrowserTab) -> (Text, Text) { (shape(tab, "avl"), shape(tab, "red_black")) }

@@ -1,6 +1,6 @@
 // What a scene shows, apart from how far along it is.
 import ../lesson/playhead { Scene }
-import ../lesson/session { Session }
+import ../lesson/session { Session, first_tree }
 import ../rules/pair { Species, unrepaired }
 import ../rules/search { is_ascending }
 import ../rules/tree { Tree, height_of, keys_of }
@@ -81,8 +81,12 @@ const fewest_levels = 4
 // Both trees are drawn to one scale all through a round, so that their heights can be compared.
 fn levels_for(session: Session, round: Int) -> Int {
   var levels = fewest_levels
-  if round < 0 { return levels }
   for species in Species.all {
+    if round < 0 {
+      levels = max(levels, first_tree(session.given, species).height())
+      continue
+    }
+
     lane = session.lane(species, round)
     levels = max(levels, max(lane.start.height(), lane.trace.edited.height()))
     for repair in lane.trace.repairs { levels = max(levels, repair.after.height()) }

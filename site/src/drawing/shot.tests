@@ -1,4 +1,5 @@
 import random
+import ../lesson/script { Script }
 import ../lesson/topics { Topic, topic_of }
 import ../lesson/wording
 import ../rules/pair { Operation, Verb }
@@ -35,4 +36,13 @@ test "over a long session, every case comes up, can be answered and explained, a
   }
 
   expect seen.size == Topic.all.size
+}
+
+test "both trees are drawn to a given tree's scale, at the start and as the first key goes in" {
+  tree = "red-black_4_2_8r_1_3_6_10_5_7_9_12r_11_13_14r"
+  var played = Script { tree, done: "", next: "0" }.session() else panic("a good script")
+  species = each(Species.all)
+  expect Shot.of(played, species, :pause).levels == 6
+  expect played.start_next()
+  expect Shot.of(played, species, :search(3)).levels_before == 6
 }

@@ -14,6 +14,13 @@ pub type Mistake = no_keys | not_a_key(word: Text) | red_in_avl(Int) | repeated(
 
 pub type Verdict = unreadable(Mistake) | flawed(Tree, Flaw) | accepted(Given)
 
+// Lists the tree row by row.
+pub fn Draft.of(given: Given) -> Draft {
+  tree = given.tree()
+  words = tree.keys_by_row().map(key => if find(tree, key).subtree.is_red() { "{key}r" } else { "{key}" })
+  Draft { species: given.species, text: words.join(" ") }
+}
+
 pub fn Draft.verdict(self) -> Verdict { judge(@species, words_in(@text)) }
 
 pub fn Verdict.tree(self) -> Tree? {

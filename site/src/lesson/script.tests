@@ -1,5 +1,13 @@
+import ../rules/sketch { all_trees }
+import ../rules/tree { Color }
+
 test "a script reads back from its session" {
-  script = each(Script { done: "" }, Script { done: "0_999_-0", next: "5_-999" })
+  script = each(
+    Script { done: "" },
+    Script { done: "0_999_-0", next: "5_-999" },
+    Script { tree: "avl_50_30_70_20", done: "" },
+    Script { tree: "red-black_20_10_40r_30_50", done: "-10", next: "5" },
+  )
   expect script.session().map(restored => Script.of(restored)) == script
 }
 
@@ -9,4 +17,40 @@ test "a script with a bad word or too many keys is refused" {
   full = List.filled_by(31, key => "{key}").join("_")
   expect Script { done: full, next: "-3_40" }.is_valid()
   expect not Script { done: full, next: "40_-3" }.is_valid()
+}
+
+test "every tree of up to 8 keys that can be given comes back from its script" {
+  (species, colors): (Species, List<Color>) = each((:avl, [:black]), (:red_black, [:red, :black]))
+  for tree in all_trees(0, each(1..=8), colors) {
+    given = Given.of(species, tree) catch _ { continue }
+    expect Script.of(Session(given: given)).session()?.given == given
+  }
+}
+
+test "a script is refused if the form would refuse its tree, or it doesn't say which kind it is" {
+  tree = each(
+    "",
+    "avl",
+    "avl_",
+    "2_1_3",
+    "splay_2_1_3",
+    "avl_1_2_3",
+    "avl_2_1r_3",
+    "avl_2_2",
+    "avl_1-7",
+    "avl_1000",
+    "red-black_2r",
+    "red-black_2_1",
+    "red-black_3_2r_1r",
+  )
+  expect Script { tree, done: "" }.session() is none
+}
+
+test "a given tree's keys count toward a script's limit" {
+  rows = [16, 8, 4, 2, 1].flat_map(step => List.filled_by(16 / step, i => "{step + 2 * step * i}"))
+  tree = "avl_{rows.join("_")}"
+  expect Script { tree, done: "5_-3", next: "40" }.is_valid()
+  expect not Script { tree, done: "40_-3" }.is_valid()
+  expect not Script { tree, done: "", next: "40" }.is_valid()
+  expect not Script { tree: "{tree}_32", done: "-3" }.is_valid()
 }

@@ -51,7 +51,7 @@ pub fn set_up(topic: Topic) {
   @is_autoplaying = false
   choices = practice.exercises(@session.final_pair(), topic)
   if choices.is_empty() {
-    if not @session.rounds.is_empty() {
+    if not @session.is_blank() {
       toasts.show("That case needed other trees. Undo brings yours back.")
     }
 

@@ -230,3 +230,42 @@ test "Undo brings back the questions that were skipped" {
   expect shape(tab, "avl") == "(. 1 (. 2 3))"
   expect tab.texts(css(".now, .waiting")) == ["Add 3", "then add 4"]
 }
+
+test "after a start, the cards say which tree was given, and how the other was made" {
+  (kind, given, other) = each(("avl", "avl", "red_black"), ("red-black", "red_black", "avl"))
+  tab = open_tab("/?tree={kind}_2_1_3")
+  expect card(tab, given) == ["Balanced, as it was given"]
+  expect card(tab, other) == ["Balanced, with the same keys"]
+  expect tab.has_text(
+    css("#{other} .caption"),
+    "to an empty one, row by row from the top, each row",
+  )
+  tab.click(node(each(given, other), 3))
+  expect tab.value("Keys") == "3"
+}
+
+test "Clear empties a given tree, even before any operation, and Undo brings it back" {
+  tab = open_tab("/?tree=red-black_2_1_3")
+  tab.click("Clear")
+  expect shape(tab, "avl") == "." and shape(tab, "red_black") == "."
+  expect tab.is_disabled("Clear") and tab.is_visible("Nothing has been added yet.")
+  tab.click("Undo")
+  expect shape(tab, "red_black") == "(1 2 3)"
+}
+
+test "Surprise me and Practice go on from a given tree" {
+  tab = open_tab("/?tree=red-black_20_10_40r_30_50")
+  tab.click(each("Surprise me", "Practice Red sibling"))
+  settle()
+  expect tab.texts(css(".panel h3")).has("Which node will rise?")
+  expect tab.address().starts_with("/?tree=red-black_20_10_40r_30_50&done=&next=")
+}
+
+test "Practice says so when it replaces a given tree, and Undo brings that back" {
+  tab = open_tab("/?tree=avl_7")
+  tab.click("Practice Red sibling")
+  expect tab.is_visible("That case needed other trees. Undo brings yours back.")
+  expect tab.address() == "/?done=10_20_30_40_50_60&next=-10"
+  tab.click("Undo")
+  expect shape(tab, "avl") == "7" and tab.address() == "/?tree=avl_7&done=&next="
+}

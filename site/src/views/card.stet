@@ -42,11 +42,28 @@ pub view Card(species: Species, scene: Scene) {
       } else {
         <Question species={species} lane={lane} change={change}/>
       }
+    } else if lab.session.given is some(given) {
+      <Origin is_given={species == given.species}/>
     } else {
       <h3>"No keys yet"</h3>
       <p>"Type a few above. Adding 1-7 is a good way to start."</p>
     }
   </div>
+}
+
+view Origin(is_given: Bool) {
+  <h3 class="balanced">
+    <Icon name={icons.check}/>
+    if is_given { "Balanced, as it was given" } else { "Balanced, with the same keys" }
+  </h3>
+  <p>
+    if is_given {
+      "This is the given tree. Add or remove a key to go on from here."
+    } else {
+      "This tree was made by adding the given tree's keys to an empty one, row by row from the top, "
+      "each row from left to right."
+    }
+  </p>
 }
 
 view Question(species: Species, lane: Lane, change: Str) {

@@ -11,20 +11,24 @@ import ./panel { go_to_panel, title }
 
 const page_size = 5
 
-pub data Entry { round: Int, operation: Text }
+// The row for a start from a given tree has no round.
+pub data Entry { round: Int?, operation: Text }
 pub Entry is fields.Fields
+
+fn Entry.id(self) -> Text { @round.map(round => "{round}") else "start" }
 
 pub view History() {
   var query = Query { page_size }
   live columns = [data_table.column("operation", "Operation", sortable: false, width: 120)]
     + Species.all.map(it => data_table.column(it.name, title(it), sortable: false, has_data: false))
   live entries = List
-    .filled_by(lab.session.rounds.size, round => {
-      Entry { round, operation: wording.operation_name(lab.session.rounds[round].operation) }
-    })
-    .reversed()
+      .filled_by(lab.session.rounds.size, round => {
+        Entry { round, operation: wording.operation_name(lab.session.rounds[round].operation) }
+      })
+      .reversed()
+    + if lab.session.given is none { [] } else { [Entry { round: none, operation: "Start" }] }
   live table =
-    data_table.table(@entries, entry => "{entry.round}", @columns, @query, on.query: @query = value)
+    data_table.table(@entries, entry => entry.id(), @columns, @query, on.query: @query = value)
 
   <section class="chapter" id="history">
     <hgroup>
@@ -34,10 +38,10 @@ pub view History() {
     <div class="ledger">
       <data_table.Table table={@table} label="History" empty="Nothing has been added yet.">
         view cell(entry, field) {
-          if Species.from_name(field) is some(species) {
-            <Repairs species={species} entry={entry}/>
-          } else {
-            {entry.operation}
+          match (Species.from_name(field), entry.round) {
+            (some(species), some(round)) => <Repairs species={species} round={round}/>
+            (some(species), none) => <Origin species={species}/>
+            (none, _) => "{entry.operation}"
           }
         }
       </data_table.Table>
@@ -46,21 +50,31 @@ pub view History() {
   </section>
 }
 
-view Repairs(species: Species, entry: Entry) {
+view Origin(species: Species) {
+  <div class="repairs muted">
+    if lab.session.given?.species == species {
+      "Given"
+    } else {
+      "Made from the given keys, row by row"
+    }
+  </div>
+}
+
+view Repairs(species: Species, round: Int) {
   fn replay(index: Int) {
-    lab.replay(species, RepairId { round: entry.round, index })
+    lab.replay(species, RepairId { round, index })
     go_to_panel(species)
   }
 
-  round = lab.session.rounds.get(entry.round) else return
-  lane = round.lanes.get(species)
+  played = lab.session.rounds.get(round) else return
+  lane = played.lanes.get(species)
 
   <div class="repairs">
     for index, repair in lane.shown_repairs() key index {
       (name, outcome) = (wording.case_name(repair.case), mark(lane.answers[index], repair))
       <button
         class="small {outcome.name}"
-        aria-label="Replay {name} of {entry.operation}{remark(outcome)}"
+        aria-label="Replay {name} of {wording.operation_name(played.operation)}{remark(outcome)}"
         on.click={replay(index)}
       >
         match outcome {

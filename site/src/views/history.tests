@@ -1,4 +1,4 @@
-import test_tabs { css, wait }
+import test_tabs { css, open_tab, wait }
 import ../reading { card, choose, enter, node, open_with, position, settle, shape }
 
 with test_tabs
@@ -80,4 +80,17 @@ test "a replay that's started from the keyboard has its controls next" {
   settle()
   tab.press("tab")
   expect tab.is_focused("Replay backward")
+}
+
+test "the history begins with the start, which says which tree was given and has no repairs" {
+  tab = open_tab("/?tree=avl_2_1_3")
+  expect tab.texts(css("#history .repairs")) == ["Given", "Made from the given keys, row by row"]
+  expect tab.has_text(css("#history"), "Start") and tab.count(css("#history .repairs button")) == 0
+
+  tab.visit("/?tree=red-black_2_1_3&done=-1")
+  expect tab.texts(css("#history .repairs"))
+    == ["No repair", "Black nephews", "Made from the given keys, row by row", "Given"]
+  tab.click("Replay Black nephews of Remove 1")
+  settle()
+  expect shape(tab, "red_black") == "(. 2 3)"
 }

@@ -16,7 +16,7 @@ pub view SessionButtons() {
     <button class="ghost" disabled={not lab.can_undo} on.click={lab.take_back()}>
       <Icon name={icons.undo_2}/>"Undo"
     </button>
-    <button class="ghost" disabled={lab.session.rounds.is_empty()} on.click={lab.start_over()}>
+    <button class="ghost" disabled={lab.session.is_blank()} on.click={lab.start_over()}>
       <Icon name={icons.eraser}/>"Clear"
     </button>
   </div>

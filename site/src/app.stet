@@ -6,6 +6,7 @@ import ./views/key_form { KeyForm }
 import ./views/panel { Panel }
 import ./views/queue_strip { QueueStrip }
 import ./views/session_buttons { SessionButtons }
+import ./views/start_form { StartForm }
 
 view Page() {
   <main class="lab">
@@ -24,5 +25,6 @@ view Page() {
     <History/>
     <FieldGuide/>
   </main>
+  <StartForm/>
   <toasts.ToastList/>
 }

@@ -10,6 +10,7 @@ import ./lesson/script { Script }
 import ./lesson/session { RepairId, Session }
 import ./lesson/topics { Topic, topic_of }
 import ./record
+import ./rules/given { Given }
 import ./rules/pair { Both, Operation, Species, Verb }
 
 const both_paused = Both { avl: Playhead {}, red_black: Playhead {} }
@@ -119,9 +120,10 @@ pub fn skip_to_end() {
   show_afresh()
 }
 
-pub fn start_over() {
+// With no tree given, both are empty.
+pub fn start_over(given: Given? = none) {
   @history.record(@session)
-  @session = Session()
+  @session = Session(given: given)
   show_afresh()
 }
 

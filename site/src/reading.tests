@@ -1,5 +1,5 @@
 // Helpers that work the page, and read it back.
-import test_tabs { BoundingBox, BrowserTab, css, open_tab, wait }
+import test_tabs { BoundingBox, BrowserTab, css, open_tab, role, wait }
 import ./rules/sketch { sketch }
 import ./rules/tree { Color, Tree }
 
@@ -45,6 +45,21 @@ pub fn open_with(keys: Str) -> BrowserTab {
   enter(tab, "Add", keys)
   tab.click("Skip to the end")
   tab
+}
+
+pub const draft_field = "Keys, each after its parent"
+
+// Opens the form for a given tree, and fills it in.
+pub fn type_draft(tab: BrowserTab, kind: Str, keys: Str) {
+  tab.click(role(:button, "Start from a tree"))
+  tab.click(kind)
+  tab.type(draft_field, keys)
+}
+
+pub fn start_from(tab: BrowserTab, kind: Str, keys: Str) {
+  type_draft(tab, kind, keys)
+  tab.click(role(:button, "Start"))
+  wait(1s)
 }
 
 // Waits for longer than any animation takes.

@@ -33,6 +33,12 @@ pub fn go_to_panel(species: Species) {
   Window.scroll_to(species.name)
 }
 
+// Scrolls no further than it has to, so that the key field stays in view if there's room for it.
+pub fn reveal_panel(species: Species) {
+  Window.focus("card-{species.name}")
+  for part in ["card", "tree"] { Window.scroll_into_view("{part}-{species.name}") }
+}
+
 pub action go_to_question(species: Species) {
   restart if running
 

@@ -1,0 +1,165 @@
+import test_tabs { BrowserTab, css, open_tab, role, wait }
+import ../reading { card, choose, draft_field, drawn_tree, enter, settle, start_from, type_draft }
+import ../rules/tree { Tree }
+
+with test_tabs
+
+// The tree that's drawn, written row by row as in the form.
+fn rows(tab: BrowserTab, tree: Str) -> Text {
+  var words = List<Text>(), queue: List<Tree> = [drawn_tree(tab, tree)]
+  while not queue.is_empty() {
+    :node(left, key, color, right) = queue.remove(0) else continue
+    words.push(if color == :red { "{key}r" } else { "{key}" })
+    queue.extend([left, right])
+  }
+
+  words.join(" ")
+}
+
+fn trees(tab: BrowserTab) -> (Text, Text) { (rows(tab, "avl"), rows(tab, "red_black")) }
+
+fn said(tab: BrowserTab) -> Text { tab.texts(css("#start-verdict")).join("") }
+
+fn can_start(tab: BrowserTab) -> Bool { tab.is_enabled(role(:button, "Start")) }
+
+fn open_at(address: Str, browser: Str = "tab") -> BrowserTab {
+  tab = open_tab(address, browser: browser)
+  tab.set_frame_rate(4)
+  settle()
+  tab
+}
+
+test "a red-black tree from homework starts as given, and its removal is asked and replayed" {
+  tab = open_at("/")
+  start_from(tab, "Red-black", "20 10 40r 30 50")
+  expect trees(tab) == ("20 10 40 30 50", "20 10 40r 30 50")
+  expect tab.texts(css(".figures")) == List.filled(2, Text("height 3 · 0 rotations so far"))
+
+  enter(tab, "Remove", "10")
+  settle()
+  choose(tab, "avl", "40")
+  expect card(tab, "avl") == ["Right-Right case", "Yes, 40 rises."]
+  choose(tab, "red_black", "40")
+  expect card(tab, "red_black") == ["Red sibling case", "Yes, 40 rises."]
+  for button in ["Next repair", "None, only colors change"] { choose(tab, "red_black", button) }
+  expect card(tab, "red_black") == ["Black nephews case", "Yes, nothing rises."]
+  expect trees(tab) == ("40 20 50 30", "40 20 50 30r")
+
+  tab.click("Replay Red sibling of Remove 10, predicted")
+  settle()
+  expect rows(tab, "red_black") == "20 40r 30 50"
+}
+
+test "the other tree doesn't depend on the order that the keys were typed in" {
+  tab = open_at("/?done=")
+  for keys in ["50 30 20 10 40 70 60", "50,30,70,20,40,60,10"] {
+    start_from(tab, "AVL", keys)
+    expect trees(tab) == ("50 30 70 20 40 60 10", "50 30r 70 20 40 60r 10r")
+  }
+}
+
+test "a start keeps the scores, and its address is an exercise that can be handed out" {
+  tab = open_at("/")
+  choose(tab, "avl", "30")
+  start_from(tab, "Red-black", "20 10 60R 40 80 30r")
+  expect rows(tab, "avl") == "40 20 60 10 30 80"
+  expect tab.texts(css("#avl .figures")) == ["height 3 · 0 rotations so far"]
+  expect tab.texts(css(".score")) == ["1 of 1 right · 1 of 13 cases"]
+
+  enter(tab, "Add", "35")
+  link = tab.address()
+  friend = open_at(link, browser: "friend")
+  for it in [tab, friend] {
+    expect trees(it) == ("40 20 60 10 30 80 35", "20 10 60r 40 80 30r 35r")
+    choose(it, "red_black", "35")
+    expect card(it, "red_black") == ["Left-Right triangle case", "Yes, 35 rises."]
+  }
+
+  friend.visit(link.replace("60r", "60"))
+  expect friend.is_visible("That link couldn't be read, so here is the usual example.")
+  expect friend.address() == "/?done=45_55_50_60_40_25_65_30_10_35_15&next=20"
+}
+
+fn written_out(last: Int) -> Text { List.filled_by(last, i => "{i + 1}").join(" ") }
+
+test "each mistake in the text is refused, with its own reason" {
+  tab = open_at("/?done=")
+  type_draft(tab, "AVL", "")
+  for (keys, reason) in [
+    ("", "Type the tree's keys, starting with its root."),
+    ("5 3 5", "5 is repeated. List each key once."),
+    ("5 x 5", "“x” isn't a key. Use whole numbers from 0 to 999."),
+    ("1-7", "“1-7” isn't a key. Use whole numbers from 0 to 999."),
+    ("1000", "“1000” isn't a key. Use whole numbers from 0 to 999."),
+    ("2 1r 3", "1 is marked red, but an AVL tree has no colors."),
+    (written_out(32), "32 is one too many, since there's only room for 31 keys."),
+    (written_out(31), "29 is out of balance: its left side has height 0, and its right side 2."),
+  ] {
+    tab.type(draft_field, keys)
+    expect said(tab) == reason and not can_start(tab)
+    tab.press_in(draft_field, "enter")
+    expect tab.address() == "/?done=&next="
+  }
+}
+
+test "the form keeps its text and choice until a reload, and leaving it changes nothing else" {
+  tab = open_at("/?done=2_1_3_4&next=5_6")
+  (before, address) = (tab.screen(), tab.address())
+  type_draft(tab, "Red-black", "2 1r")
+  if each(true, false) { tab.click("Cancel") } else { tab.press("escape") }
+  settle()
+  expect tab.screen() == before and tab.address() == address
+
+  tab.click(role(:button, "Start from a tree"))
+  expect tab.value(draft_field) == "2 1r" and tab.is_checked("Red-black") and can_start(tab)
+  tab.click("AVL")
+  expect not tab.is_checked("Red-black") and not can_start(tab)
+  tab.reload()
+  tab.click(role(:button, "Start from a tree"))
+  expect tab.value(draft_field) == ""
+}
+
+test "Start and Clear are a step each for Undo, which brings back the questions and the queue" {
+  tab = open_at("/?done=2_1_3_4&next=5_6")
+  (asked, history) = (trees(tab), tab.texts(css("#history .repairs")))
+  start_from(tab, "AVL", "7")
+  settle()
+  expect trees(tab) == ("7", "7") and tab.count(css(".waiting, .choice")) == 0
+  expect tab.texts(css("#history .repairs")) == ["Given", "Made from the given keys, row by row"]
+
+  tab.click("Clear")
+  expect trees(tab) == ("", "") and tab.address() == "/?done=&next="
+  tab.click("Undo")
+  expect trees(tab) == ("7", "7")
+  tab.click("Undo")
+  settle()
+  expect trees(tab) == asked and tab.texts(css("#history .repairs")) == history
+  expect tab.texts(css(".panel h3")) == ["Which node will rise?", "Which node will rise?"]
+  expect tab.texts(css(".now, .waiting")) == ["Add 5", "then add 6"]
+  expect tab.is_disabled("Undo")
+}
+
+test "a start ends whatever was playing, even with the history on a later page" {
+  tab = open_at("/?done=1_2_3_4_5_6_7&next=8_9_10_11")
+  tab.click("Page 2")
+  tab.click("Replay Right-Right of Add 3")
+  tab.click("Just watch")
+  start_from(tab, "AVL", "2 1")
+  wait(1m)
+  expect trees(tab) == ("2 1", "2 1r") and card(tab, "avl") == ["Balanced, as it was given"]
+  expect tab.texts(css("#history .repairs")) == ["Given", "Made from the given keys, row by row"]
+}
+
+test "the form works from the keyboard alone" {
+  tab = open_at("/?done=")
+  tab.press_in(role(:button, "Start from a tree"), "enter")
+  expect tab.is_focused(draft_field)
+  for key in ["2", ",", "1", "r", "shift+tab", "right", "tab", "tab"] { tab.press(key) }
+  expect tab.is_focused("Cancel")
+  tab.press("enter")
+  expect tab.is_focused(role(:button, "Start from a tree"))
+
+  for key in ["enter", "enter"] { tab.press(key) }
+  expect trees(tab) == ("2 1", "2 1r") and tab.count(css("dialog")) == 0
+  expect tab.is_focused(css("#red_black .caption"))
+}

@@ -76,7 +76,7 @@ fn between(before: Tree, after: Tree, levels: Int) -> Shot {
   Shot { before, after, levels_before: levels, levels }
 }
 
-const fewest_levels = 4
+pub const fewest_levels = 4
 
 // Both trees are drawn to one scale all through a round, so that their heights can be compared.
 fn levels_for(session: Session, round: Int) -> Int {

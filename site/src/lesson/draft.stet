@@ -17,11 +17,25 @@ pub type Verdict = unreadable(Mistake) | flawed(Tree, Flaw) | accepted(Given)
 // Lists the tree row by row.
 pub fn Draft.of(given: Given) -> Draft {
   tree = given.tree()
-  words = tree.keys_by_row().map(key => if find(tree, key).subtree.is_red() { "{key}r" } else { "{key}" })
+  words =
+    tree.keys_by_row().map(key => if find(tree, key).subtree.is_red() { "{key}r" } else { "{key}" })
   Draft { species: given.species, text: words.join(" ") }
 }
 
 pub fn Draft.verdict(self) -> Verdict { judge(@species, words_in(@text)) }
+
+// Adds or removes this key's r, and leaves the rest of the text as it was typed.
+pub fn Draft.flip(edit self, key: Int) {
+  var end = 0
+  for word in words_in(@text) {
+    end += (@text[end..].find_bytes(word) else panic("a word is in its text")) + word.size
+    if read_label(word) is some(label) and label.key == key {
+      head = if label.color == :red { "{@text[..end - 1]}" } else { "{@text[..end]}r" }
+      @text = head + @text[end..]
+      return
+    }
+  }
+}
 
 pub fn Verdict.tree(self) -> Tree? {
   match self {

@@ -59,3 +59,17 @@ test "of the nodes that break a rule, the deepest is named, and then the leftmos
   expect seen(:red_black, "20 10 30 15 25").1
     == "Paths down from 10 have 0 black nodes on the left, and 1 on the right."
 }
+
+fn flipped(text: Str, key: Int) -> Text {
+  var draft = Draft { species: :red_black, text }
+  draft.flip(key)
+  draft.text
+}
+
+test "a flip changes one key's r, and nothing else in the text" {
+  expect flipped("20 10 40 30 50", 40) == "20 10 40r 30 50"
+  expect flipped("11 111,1  0", 1) == "11 111,1r  0"
+  expect flipped(" 2r,\u{3000}01R ,3r ", 1) == " 2r,\u{3000}01 ,3r "
+  expect flipped("2 1", 2) == "2r 1" and flipped("2 1r", 1) == "2 1"
+  expect flipped("2 1", 3) == "2 1"
+}

@@ -18,7 +18,7 @@ table rule(species: Species) -> Str {
   :red_black => "Black root, no red under red, equal blacks on every path."
 }
 
-var drawing_width = wide_width
+pub var drawing_width = wide_width
 
 task follow_window {
   loop {
@@ -82,6 +82,7 @@ pub view Panel(species: Species) {
       </div>
     </header>
     <TreeDrawing
+      id="tree-{species.name}"
       species={species}
       picture={@picture}
       frame={@frame}

@@ -4,6 +4,7 @@ import ../lab
 import ../lesson/draft { Draft }
 import ../rules/pair { Species }
 import ./panel
+import ./preview { Preview }
 
 var is_open = false
 var entered = Draft {}
@@ -74,6 +75,7 @@ view Form() {
     >
       {@verdict.explanation()}
     </p>
+    <Preview species={@entered.species} verdict={@verdict} on.flip={@entered.flip(value)}/>
     <footer>
       <button type="button" on.click={@is_open = false}>"Cancel"</button>
       <button class="primary" disabled={@verdict is not :accepted(_)}>"Start"</button>

@@ -1,5 +1,7 @@
 import test_tabs { BrowserTab, css, open_tab, role, wait }
-import ../reading { card, choose, draft_field, drawn_tree, enter, settle, start_from, type_draft }
+import ../reading {
+  card, choose, draft_field, drawn_tree, enter, node, position, settle, start_from, type_draft,
+}
 import ../rules/tree { Tree }
 
 with test_tabs
@@ -97,6 +99,7 @@ test "each mistake in the text is refused, with its own reason" {
   ] {
     tab.type(draft_field, keys)
     expect said(tab) == reason and not can_start(tab)
+    expect tab.count(css("#preview .node")) == 0
     tab.press_in(draft_field, "enter")
     expect tab.address() == "/?done=&next="
   }
@@ -162,4 +165,67 @@ test "the form works from the keyboard alone" {
   for key in ["enter", "enter"] { tab.press(key) }
   expect trees(tab) == ("2 1", "2 1r") and tab.count(css("dialog")) == 0
   expect tab.is_focused(css("#red_black .caption"))
+}
+
+fn is_ringed(tab: BrowserTab, key: Int) -> Bool {
+  (x, y) = position(tab, "preview", key)
+  tab.count(css("#preview .fault")) == 1
+    and tab.count(css("#preview .fault[cx='{x}'][cy='{y}']")) == 1
+}
+
+test "a tree that isn't balanced is drawn and refused, with its flaw named and ringed" {
+  (kind, keys, ringed, reason) = each(
+    (
+      "AVL",
+      "50 20 80 10 90 5 95",
+      20,
+      "20 is out of balance: its left side has height 2, and its right side 0.",
+    ),
+    ("Red-black", "20r 10r 30", 20, "The root, 20, is red."),
+    ("Red-black", "20 10r 30 5r", 5, "5 is red, and so is its parent, 10."),
+    (
+      "Red-black",
+      "20 10 40 30",
+      40,
+      "Paths down from 40 have 1 black node on the left, and 0 on the right.",
+    ),
+  )
+  tab = open_at("/?done=")
+  type_draft(tab, kind, keys)
+  expect rows(tab, "preview") == keys and is_ringed(tab, ringed)
+  expect said(tab) == reason and not can_start(tab)
+}
+
+test "a click in a red-black preview flips a color, in the text too, and answers no question" {
+  tab = open_at("/")
+  (before, address) = (trees(tab), tab.address())
+  type_draft(tab, "Red-black", "20 10 40 30 50")
+  expect said(tab) == "Paths down from 20 have 1 black node on the left, and 2 on the right."
+  expect is_ringed(tab, 20)
+
+  tab.click(node("preview", 40))
+  expect tab.value(draft_field) == "20 10 40r 30 50" and rows(tab, "preview") == "20 10 40r 30 50"
+  expect can_start(tab) and tab.count(css("#preview .fault")) == 0
+  tab.click("Cancel")
+  settle()
+  expect trees(tab) == before and tab.address() == address
+  expect tab.texts(css(".score")) == ["13 cases to learn"] and tab.value("Keys") == ""
+
+  tab.click(role(:button, "Start from a tree"))
+  expect tab.value(draft_field) == "20 10 40r 30 50"
+  tab.click(node("preview", 40))
+  expect tab.value(draft_field) == "20 10 40 30 50" and not can_start(tab)
+}
+
+test "an AVL preview has heights, takes no clicks, and is drawn up to 10 levels" {
+  tab = open_at("/?done=")
+  type_draft(tab, "AVL", "1 2 3")
+  expect tab.texts(css("#preview .height")) == ["3", "2", "1"]
+  tab.click(node("preview", 2))
+  expect tab.value(draft_field) == "1 2 3"
+
+  tab.type(draft_field, written_out(10))
+  expect rows(tab, "preview") == written_out(10)
+  tab.type(draft_field, written_out(11))
+  expect tab.texts(css("#preview")) == ["A tree of over 10 levels is too tall to draw."]
 }

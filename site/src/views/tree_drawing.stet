@@ -10,6 +10,7 @@ const ruler_gap = 44.0
 const ruler_height = 34.0
 
 pub view TreeDrawing(
+  id: HtmlName,
   species: Species,
   picture: Picture,
   frame: Frame,
@@ -19,7 +20,7 @@ pub view TreeDrawing(
   on.pick: Int,
 ) {
   <svg
-    id="tree-{species.name}"
+    id={id}
     class.asking={is_asking}
     class="tree {species.name}"
     viewBox="0 0 {frame.width} {frame.bottom + ruler_gap + ruler_height}"

@@ -9,7 +9,7 @@ import ./views/session_buttons { SessionButtons }
 import ./views/start_form { StartForm }
 
 view Page() {
-  <main class="lab">
+  <main class="lab" class.uncovered={start_form.close.running}>
     <header class="masthead">
       <hgroup>
         <h1>"Balancing Search Trees"</h1>

@@ -36,6 +36,7 @@ pub fn go_to_panel(species: Species) {
 // Scrolls no further than it has to, so that the key field stays in view if there's room for it.
 pub fn reveal_panel(species: Species) {
   Window.focus("card-{species.name}")
+  Window.scroll_into_view(species.name)
   for part in ["card", "tree"] { Window.scroll_into_view("{part}-{species.name}") }
 }
 

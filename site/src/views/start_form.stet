@@ -11,11 +11,25 @@ var entered = Draft {}
 
 pub fn open() { @is_open = true }
 
+// The page ignores the pointer meanwhile, or a double click could press what was under the form.
+pub action close() {
+  restart if running
+
+  @is_open = false
+  await sleep(300ms)
+}
+
 pub view StartForm() {
+  // A plain Dialog closes at a click outside, such as the second of a double click on its button.
   if @is_open {
-    <dialog.Dialog class="start-form" aria-labelledby="start-title" on.close={@is_open = false}>
+    <dialog.AlertDialog
+      role="dialog"
+      class="start-form"
+      aria-labelledby="start-title"
+      on.close={@is_open = false}
+    >
       <Form/>
-    </dialog.Dialog>
+    </dialog.AlertDialog>
   }
 }
 
@@ -35,7 +49,7 @@ view Form() {
   fn start() {
     :accepted(given) = @verdict else return
     lab.start_over(given: given)
-    @is_open = false
+    close()
     panel.reveal_panel(@entered.species)
   }
 
@@ -77,7 +91,7 @@ view Form() {
     </p>
     <Preview species={@entered.species} verdict={@verdict} on.flip={@entered.flip(value)}/>
     <footer>
-      <button type="button" on.click={@is_open = false}>"Cancel"</button>
+      <button type="button" on.click={close()}>"Cancel"</button>
       <button class="primary" disabled={@verdict is not :accepted(_)}>"Start"</button>
     </footer>
   </form>

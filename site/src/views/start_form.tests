@@ -1,6 +1,7 @@
-import test_tabs { BrowserTab, css, open_tab, role, wait }
+import test_tabs { BoundingBox, BrowserTab, css, open_tab, role, wait }
 import ../reading {
-  card, choose, draft_field, drawn_tree, enter, node, position, settle, start_from, type_draft,
+  card, choose, draft_field, drawn_tree, enter, is_inside, node, position, settle, start_from,
+  type_draft,
 }
 import ../rules/tree { Tree }
 
@@ -228,4 +229,61 @@ test "an AVL preview has heights, takes no clicks, and is drawn up to 10 levels"
   expect rows(tab, "preview") == written_out(10)
   tab.type(draft_field, written_out(11))
   expect tab.texts(css("#preview")) == ["A tree of over 10 levels is too tall to draw."]
+}
+
+fn click_twice(tab: BrowserTab) {
+  for _ in 0..2 {
+    tab.pointer_down()
+    tab.pointer_up()
+    wait(100ms)
+  }
+
+  settle()
+}
+
+test "a double click on the form's button leaves it open" {
+  tab = open_at("/")
+  tab.resize(1920, 1080)
+  tab.point_at(role(:button, "Start from a tree"), 10.0, 10.0)
+  click_twice(tab)
+  expect tab.count(role(:dialog)) == 1
+}
+
+test "a double click on Cancel can't answer the question that was under it" {
+  tab = open_at("/")
+  tab.resize(1280, 800)
+  type_draft(tab, "Red-black", "")
+  (cancel, answer) =
+    (tab.bounding_box("Cancel"), tab.bounding_box(css("#red_black .choice:last-child")))
+  expect cancel.overlaps(answer)
+  tab.point_at("Cancel", max(answer.x - cancel.x, 0.0) + 10.0, max(answer.y - cancel.y, 0.0) + 3.0)
+  click_twice(tab)
+  expect card(tab, "red_black")[0] == "Which node will rise?"
+
+  tab.pointer_down()
+  tab.pointer_up()
+  expect card(tab, "red_black")[1] == "Colors aren't enough: 15 rises."
+}
+
+test "the form fits any window, and Start shows the given tree, with its heading if there's room" {
+  set_time_limit(120s)
+  (width, height, part) = each((1280, 720, ""), (320, 568, ""), (844, 390, ".tree"))
+  window = BoundingBox { x: 0.0, y: 0.0, width: F64(width), height: F64(height) }
+  tab = open_at("/")
+  tab.resize(width, height)
+  type_draft(tab, "Red-black", "")
+  for keys in ["x".repeat(80), written_out(31), "20 10 40 30", "20 10 40r 30 50"] {
+    tab.type(draft_field, keys)
+    expect is_inside(tab.bounding_box(css("dialog")), window)
+    expect not tab.overflows_horizontally(css("html, dialog, dialog :is(form, header, div, p)"))
+    parts = tab.bounding_boxes(css("dialog form > *"))
+    for i, box in parts { expect not parts[..i].any(other => other.overlaps(box)) }
+  }
+
+  tab.click(role(:button, "Start"))
+  settle()
+  expect is_inside(tab.bounding_box(css("#red_black {part}")), window)
+  expect tab.is_focused(css("#red_black .caption"))
+  expect not tab.overflows_horizontally(css("html, .panel, .panel :is(header, div), .ledger"))
+  if width == 1280 { expect is_inside(tab.bounding_box("Keys"), window) }
 }

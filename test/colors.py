@@ -56,14 +56,16 @@ def read_pixels(path):
 
 
 # Gives each selector's matches in the page's order, each as the rows of pixels in its box.
-def look(address, theme, selectors, window=WIDE):
+# Scripts run side by side, so each needs a `name` of its own for its picture.
+def look(address, theme, selectors, window=WIDE, actions=(), name="colors"):
     steps = [
         f'tab = open_tab("{address}")',
         "tab.set_frame_rate(4)",
         f"tab.resize({window[0]}, {window[1]}, pixel_ratio: {PIXEL_RATIO})",
         f"tab.set_dark_mode({str(theme == 'dark').lower()})",
+        *actions,
         "wait(4s)",
-        'tab.screenshot("colors")',
+        f'tab.screenshot("{name}")',
         " + ".join(
             f'tab.bounding_boxes(css("{selector}"))'
             f'.map(it => "@{index},{{it.x}},{{it.y}},{{it.x + it.width}},{{it.y + it.height}}")'
@@ -72,7 +74,7 @@ def look(address, theme, selectors, window=WIDE):
     ]
     command = ["stet", "eval", "-v", "--for", "2m", "site/src/app.stet", "; ".join(steps)]
     printed = subprocess.check_output(command, text=True)
-    pixel, found = read_pixels("tmp/screenshots/colors.png"), [[] for _ in selectors]
+    pixel, found = read_pixels(f"tmp/screenshots/{name}.png"), [[] for _ in selectors]
     for index, edges in re.findall(r"@(\d+),([\d.,]+)", printed):
         left, top, right, bottom = [round(float(edge) * PIXEL_RATIO) for edge in edges.split(",")]
         box = [[pixel(x, y) for x in range(left, right)] for y in range(top, bottom)]
@@ -158,8 +160,9 @@ def check_field_guide(theme):
     check_texts(seen, {keys: sum(len(seen[selector]) for selector in nodes), tags: 5}, theme)
 
 
-for theme in ["light", "dark"]:
-    check_questions(theme)
-    check_fullest_trees(theme, WIDE)
-    check_fullest_trees(theme, NARROW)
-    check_field_guide(theme)
+if __name__ == "__main__":
+    for theme in ["light", "dark"]:
+        check_questions(theme)
+        check_fullest_trees(theme, WIDE)
+        check_fullest_trees(theme, NARROW)
+        check_field_guide(theme)

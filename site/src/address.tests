@@ -1,6 +1,6 @@
 import random
 import test_tabs { BrowserTab, css, open_tab, wait }
-import ./reading { card, choose, enter, open_with, settle, shape }
+import ./reading { card, choose, enter, open_with, settle, shape, start_from }
 
 with test_tabs
 
@@ -77,7 +77,7 @@ test "a link whose tree the form would refuse is damaged" {
   expect tab.address() == "/?done=45_55_50_60_40_25_65_30_10_35_15&next=20"
 }
 
-type Step = surprise | skip | practice | clear | undo | back_or_forward | reload
+type Step = start | surprise | skip | practice | clear | undo | back_or_forward | reload
 
 fn trees(tab: BrowserTab) -> (Text, Text) { (shape(tab, "avl"), shape(tab, "red_black")) }
 
@@ -88,8 +88,9 @@ test "however the learner got here, the address opens the trees on screen" {
   tab.click("13 cases to learn")
 
   var rng = random.new(1), is_at_guide = true
-  for _ in 0..50 {
+  for _ in 0..57 {
     match Step.all[rng.below(Step.all.size)] {
+      :start => start_from(tab, "Red-black", "20 10 40r 30 {50 + rng.below(9)}")
       :surprise => tab.click("Surprise me")
       :skip => if tab.is_visible("Skip to the end") { tab.click("Skip to the end") }
       :practice => tab.click("Practice Line")

@@ -1,7 +1,9 @@
 import random
 import ../lesson/entry { most_keys }
 import ../lesson/session { Session }
+import ../rules/given { Given }
 import ../rules/pair { Operation, Species, Verb }
+import ../rules/sketch { random_tree }
 import ./layout { narrow_width, wide_width }
 import ./outline { Outline }
 import ./shot { Shot }
@@ -55,8 +57,14 @@ fn expect_legible(shown: Shot, species: Species, width: F64, progress: F64) {
 }
 
 // Adds each key that's missing and removes each that isn't, and looks at both ends of every repair.
-fn expect_legible_throughout(keys: [Int]) {
-  var played = Session()
+fn expect_legible_throughout(keys: [Int], given: Given? = none) {
+  var played = Session(given: given)
+  for species in Species.all {
+    for width in [narrow_width, wide_width] {
+      expect_legible(Shot.of(played, species, :pause), species, width, 0.0)
+    }
+  }
+
   for key in keys {
     verb = if played.tree(:avl).keys().has(key) { Verb.remove } else { :add }
     played.enqueue([Operation { verb, key }])
@@ -84,4 +92,11 @@ test "labels stay clear as the trees are filled and emptied in any order" {
   added = copy keys
   rng.shuffle(edit keys)
   expect_legible_throughout(added + keys)
+}
+
+test "labels stay clear after a start from a given tree" {
+  (species, seed) = (each(Species.all), u64(each(0..20)))
+  var rng = random.new(seed), keys = List.filled_by(most_keys, key => key)
+  rng.shuffle(edit keys)
+  expect_legible_throughout(keys, given: Given.of(species, random_tree(species, seed)))
 }

@@ -2,11 +2,14 @@ import random
 import ../lesson/script { Script }
 import ../lesson/topics { Topic, topic_of }
 import ../lesson/wording
+import ../rules/given { Given }
 import ../rules/pair { Operation, Verb }
+import ../rules/sketch { random_tree }
 
-test "over a long session, every case comes up, can be answered and explained, and fits its frame" {
-  var rng = random.new(1), played = Session(), seen = Set<Topic>()
-  for _ in 0..1500 {
+// Adds and removes keys at random, checks each repair, and returns the cases that came up.
+fn play_at_random(take start: Session, seed: u64, count: Int) -> Set<Topic> {
+  var rng = random.new(seed), played = start, seen = Set<Topic>()
+  for _ in 0..count {
     key = Int(rng.below(31))
     verb = if played.tree(:avl).keys().has(key) { Verb.remove } else { :add }
     played.enqueue([Operation { verb, key }])
@@ -32,6 +35,22 @@ test "over a long session, every case comes up, can be answered and explained, a
         expect wording.explanation(lane, id.index).contains("rises") == (repair.riser() is not none)
         seen.add(topic_of(repair.case))
       }
+    }
+  }
+
+  seen
+}
+
+test "over a long session, every case comes up, can be answered and explained, and fits its frame" {
+  expect play_at_random(Session(), 1, 1500).size == Topic.all.size
+}
+
+test "so does every case in the first few operations after a start from a given tree" {
+  var seen = Set<Topic>()
+  for seed in u64(0)..100 {
+    for species in Species.all {
+      start = Session(given: Given.of(species, random_tree(species, seed)))
+      for topic in play_at_random(start, seed, 5) { seen.add(topic) }
     }
   }
 

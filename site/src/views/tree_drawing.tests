@@ -1,6 +1,8 @@
-import test_tabs { BoundingBox, BrowserTab, css, open_tab }
+import test_tabs { BoundingBox, BrowserTab, css, open_tab, role }
 import ../lesson/topics { Topic }
-import ../reading { choose, enter, is_inside, node, open_with, position, settle }
+import ../reading {
+  choose, drawn_tree, enter, is_inside, node, open_with, position, settle, type_draft,
+}
 
 with test_tabs
 
@@ -140,4 +142,44 @@ test "in the fullest trees, nothing is cut off, and no height, tag or key is cov
     expect not tab.bounding_boxes(css("#red_black .disc")).any(disc => touches_disc(tag, disc))
     expect not tab.bounding_boxes(css(".red[opacity='1']")).any(square => square.overlaps(tag))
   }
+}
+
+fn expect_keys_clear(tab: BrowserTab, tree: Str, holder: Str) {
+  (drawing, outer) = (tab.bounding_box(css("#{tree} .tree")), tab.bounding_box(css(holder)))
+  expect is_inside(drawing, outer)
+  expect tab.bounding_boxes(css("#{tree} .tree :is(rect, text)")).all(it => is_inside(it, drawing))
+
+  (discs, keys) =
+    (tab.bounding_boxes(css("#{tree} .disc")), tab.bounding_boxes(css("#{tree} .key")))
+  badges = if tree == "avl" { tab.bounding_boxes(css("#avl .height circle")) } else { [] }
+  expect keys.size == 31
+  for i, key in keys {
+    expect discs.filter(disc => disc.overlaps(key)) == [discs[i]] and is_inside(key, discs[i])
+    expect not badges.any(badge => touches_disc(key, badge))
+  }
+}
+
+test "the tallest tree that can be given has no key cut off or covered, and leaves no room" {
+  set_time_limit(120s)
+  tab = open_tab("/?done=")
+  tab.set_frame_rate(4)
+  tab.resize(each(1280, 390), 800)
+  type_draft(
+    tab,
+    "Red-black",
+    "976 972 984r 970 974 980 988 969 971 973 975 978 982 986 992r 977 979 981 983 985 987 990 994 "
+      + "989 991 993 996r 995 998 997r 999r",
+  )
+  settle()
+  expect_keys_clear(tab, "preview", "dialog")
+
+  tab.click(role(:button, "Start"))
+  settle()
+  for tree in ["avl", "red_black"] { expect_keys_clear(tab, tree, "#{tree}") }
+  expect tab.texts(css(".figures"))
+    == ["height 5 · 0 rotations so far", "height 8 · 0 rotations so far"]
+  expect drawn_tree(tab, "avl").top() == 984
+
+  enter(tab, "Add", "5")
+  expect tab.texts(css(".notice")) == ["5 is left out, since there's only room for 31 keys."]
 }

@@ -15,7 +15,9 @@ pub view KeyForm() {
     <button class="primary"><Icon name={icons.plus}/>"Add"</button>
     <button type="button" on.click={lab.submit(:remove)}><Icon name={icons.minus}/>"Remove"</button>
     <button type="button" on.click={lab.surprise()}><Icon name={icons.dices}/>"Surprise me"</button>
-    <button type="button" on.click={start_form.open()}><Icon name={icons.network}/>"Start from a tree"</button>
+    <button type="button" on.click={start_form.open()}>
+      <Icon name={icons.network}/>"Start from a tree"
+    </button>
     <p class="notice" role="alert">{lab.notice}</p>
   </form>
 }

@@ -15,8 +15,9 @@ pub view Preview(species: Species, verdict: Verdict, on.flip: Int) {
   <div id="preview" class="preview" role="group" aria-label="Preview">
     match verdict.tree() {
       none => <p class="muted">"The preview appears here."</p>
-      some(tree) if tree.height() > most_levels =>
-        <p class="muted">"A tree of over {most_levels} levels is too tall to draw."</p>
+      some(tree) if tree.height() > most_levels => <p class="muted">
+        "A tree of over {most_levels} levels is too tall to draw."
+      </p>
       some(tree) => {
         frame = Frame.for_panel(panel.drawing_width, F64(max(tree.height(), fewest_levels)))
         <TreeDrawing
@@ -33,6 +34,8 @@ pub view Preview(species: Species, verdict: Verdict, on.flip: Int) {
     }
   </div>
   if species == :red_black {
-    <div class="key-to-colors"><small class="muted">"Click a node to flip its color."</small><Legend/></div>
+    <div class="key-to-colors">
+      <small class="muted">"Click a node to flip its color."</small><Legend/>
+    </div>
   }
 }

@@ -56,10 +56,14 @@ fn judge(species: Species, words: [Text]) -> Verdict {
 
   var tree = Tree.empty
   for count, word in words {
+    invariant tree == listed(words[..count]) and is_ascending(keys_of(tree))
+    invariant count == 0 or is_within_limits(species, words[..count])
+
     Label { key, color } = read_label(word) else return :unreadable(:not_a_key(word))
     if species == :avl and color == :red { return :unreadable(:red_in_avl(key)) }
 
     place = find(tree, key)
+    prove keys_of(tree).has(key) == (place.subtree is not :empty)
     if place.subtree is not :empty { return :unreadable(:repeated(key)) }
     if count == most_keys { return :unreadable(:no_room(key)) }
     tree = place.trail.around(leaf(key, color))

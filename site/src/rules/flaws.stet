@@ -1,7 +1,7 @@
 // Checks a tree that was written by hand, and finds what keeps it from being balanced.
-import ./balance { black_height }
+import ./balance { black_height, is_avl, is_well_colored }
 import ./pair { Species, is_balanced }
-import ./tree { Tree }
+import ./tree { Tree, height_of }
 
 // `left` and `right` measure the node's two sides, without the node itself.
 pub type Flaw =
@@ -21,6 +21,7 @@ pub fn Flaw.key(self) -> Int {
 pub fn flaw_in(species: Species, tree: Tree) -> Flaw? {
   claim (result is none) == is_balanced(species, tree)
 
+  proof rules_are_balance(tree)
   if species == :avl { return deepest(:heights, tree)?.flaw }
   if tree is :node(_, key, :red, _) { return :red_root(key) }
   if deepest(:reds, tree) is some(found) { return found.flaw }
@@ -31,6 +32,8 @@ type Rule = heights | reds | blacks
 data Found { flaw: Flaw, depth: Int }
 
 fn deepest(rule: Rule, tree: Tree, depth: Int = 0) -> Found? {
+  claim (result is none) == holds_throughout(rule, tree)
+
   :node(left, _, _, right) = tree else return none
   match (deepest(rule, left, depth + 1), deepest(rule, right, depth + 1)) {
     (some(first), some(second)) => if second.depth > first.depth { second } else { first }
@@ -58,4 +61,25 @@ fn count_blacks(tree: Tree) -> Int {
 
   :node(left, _, color, _) = tree else return 0
   count_blacks(left) + if color == :black { 1 } else { 0 }
+}
+
+spec fn holds_throughout(rule: Rule, tree: Tree) -> Bool {
+  :node(left, _, color, right) = tree else return true
+  holds_at_top = match rule {
+    :heights => -1 <= height_of(left) - height_of(right) <= 1
+    :reds => color == :black or not (left.is_red() or right.is_red())
+    :blacks => black_height(left) == black_height(right)
+  }
+
+  holds_at_top and holds_throughout(rule, left) and holds_throughout(rule, right)
+}
+
+// Checking one rule at a time comes to the same thing as the definitions of balance.
+proof fn rules_are_balance(tree: Tree) {
+  claim is_avl(tree) == holds_throughout(:heights, tree)
+  claim is_well_colored(tree) == (holds_throughout(:reds, tree) and holds_throughout(:blacks, tree))
+
+  :node(left, _, _, right) = tree else return
+  rules_are_balance(left)
+  rules_are_balance(right)
 }

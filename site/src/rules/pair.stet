@@ -43,8 +43,16 @@ pub fn Pair.around(species: Species, tree: Tree) -> Pair {
   claim result.trees.get(species) == tree
 
   var grown = Pair()
-  for key in tree.keys_by_row() { _ = grown.apply(Operation { verb: :add, key }) }
+  keys = tree.keys_by_row()
+  for done, key in keys {
+    invariant every other: Int {
+      keys_of(grown.trees.avl).has(other) == keys[..done].has(other)
+    }
 
+    _ = grown.apply(Operation { verb: :add, key })
+  }
+
+  proof same_members_sorted(keys_of(grown.trees.avl), keys_of(tree), (a, b) => a < b)
   var trees = grown.trees
   trees.get(species) = tree
   Pair { trees }

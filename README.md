@@ -6,7 +6,7 @@ It's a web page with no server, written in Stet. Stet's pages are experimental, 
 
     stet run --watch    # serves it at http://127.0.0.1:8080
     stet prove          # proves the claims
-    stet test           # runs the tests, and with --scripts test/colors.py too
+    stet test           # runs the tests, and with --scripts those in test/ too
     stet release        # writes the site to site/dist
 
 ## Using it
@@ -20,7 +20,7 @@ It's a web page with no server, written in Stet. Stet's pages are experimental, 
 - **Practice** any of the 13 cases from the field guide.
 - **Scores** are kept in the browser. Every prediction is scored, even one that's asked again after Undo or a reload, since this is practice. A count stops at 4,294,967,295.
 - **Undo** takes back the last entry, skip, practice, start or clearing, up to 30 times, but not the scores. Its steps end at a reload. Trees are kept only in the address, so those that Start, Clear or Practice replaced are then gone.
-- **Share** the address. It holds any tree that you gave and your operations since, so a link or a reload gives the same trees, and asks an unfinished operation again from its start. It doesn't hold your answers. It isn't shortened, so a host may refuse it at about 2,000 operations, and Clear starts it afresh. A damaged link opens the example, with a notice that says so.
+- **Share** the address. It holds any tree that you gave and your operations since, so a link or a reload gives the same trees, and asks an unfinished operation again from its start. It doesn't hold your answers. It isn't shortened, so a host may refuse it at about 2,000 operations, and Clear or Start begins it afresh. A damaged link opens the example, with a notice that says so.
 
 Textbooks differ, and these are the choices here. A leaf has height 1. A node with two children is replaced by the next larger key, which takes its color too. The red-black cases are those of *Introduction to Algorithms*. A double rotation is two questions, each named for the shape that it starts from, so Left-Right is followed by Left-Left. If the node that rose first is then out of balance too, the second question says that it gets no repair of its own.
 
@@ -28,7 +28,7 @@ Textbooks differ, and these are the choices here. A leaf has height 1. A node wi
 
 *Start from a tree* lets you copy in a tree from your homework. Choose AVL or red-black, and list the keys, each after its parent, separated by spaces or commas. Each hangs where a plain search tree would put it, with no repair. In a red-black tree, a key with `r` or `R` straight after it is red, and the others are black: `20 10 40r 30 50`.
 
-The preview draws what you've typed, balanced or not, up to 10 levels. Clicking a node of a red-black preview flips its color, in the text too. From the keyboard, type or delete the `r`. The form keeps its text and choice until a reload, and Cancel or Escape changes nothing else.
+The preview draws what you've typed, balanced or not, up to 10 levels. Clicking a node of a red-black preview flips its color, in the text too. From the keyboard, type or delete the `r`. The form keeps its text and choice until a reload, and Cancel or Escape changes nothing else. A click outside doesn't close it. After Start or Cancel the page ignores the pointer for 300 ms, so that a double click can't press what was under the form.
 
 **Start is off while there's a problem,** and the form explains the first. An empty field just asks for keys. The earliest mistake in the text comes first, with no preview: a word that isn't a key from 0 to 999 (there are no runs here), a red key in an AVL tree, a repeated key, or a 32nd key. A word that makes several of those mistakes is refused for the first in that list. Then comes the first of these:
 
@@ -39,7 +39,7 @@ The preview draws what you've typed, balanced or not, up to 10 levels. Clicking 
 
 Where several nodes break that rule, the deepest is named and ringed, and of those the leftmost.
 
-**Start** puts the given tree in its own panel. The other panel gets what adding those keys to an empty tree gives, taking the given tree row by row from the top, each row left to right. Nothing is asked or scored, and both counts of rotations are 0. The old history, any open question and the waiting keys go, and one Undo brings them back. As with Clear, the key field and *Just watch* stay as they were. The history begins with a row for the start, which says which tree was given.
+**Start** puts the given tree in its own panel, and moves the focus there. The other panel gets what adding those keys to an empty tree gives, taking the given tree row by row from the top, each row left to right. Nothing is asked or scored, and both counts of rotations are 0. The old history, any open question and the waiting keys go, and one Undo brings them back. As with Clear, the key field and *Just watch* stay as they were. The history begins with a row for the start, which says which tree was given.
 
 ### Writing a link by hand
 
@@ -62,7 +62,10 @@ The files here are in site/src.
 | After each finished operation, both trees hold the same keys, in ascending order. The operation's key has come or gone, and no other has. | `Pair` and `Pair.apply` in rules/pair.stet |
 | By then, the two sides of every AVL node differ in height by at most 1. The red-black tree has a black root, no red under red, and the same number of black nodes on every path. | `Pair`, by the definitions in rules/balance.stet |
 | Working out an operation, recording an answer and skipping to the end always finish, without a panic. | `Pair.apply`, and `start_next`, `answer` and `skip_to_end` in lesson/session.stet |
-| Each operation starts from the trees that the one before it left. Before its first repair, at most one leaf is hung or one node unlinked, and nothing is rotated. The only key that can change color is one that replaces a node with two children. | `Session`, by the definitions in rules/moves.stet |
+| A draft of 1 to 31 different keys, with no red one in an AVL tree, is accepted if it meets its kind's balance conditions. No other draft is. Splitting the text into words, reading a word's key and color, and passing the form's or a link's text to that check are only tested. | `judge` in lesson/draft.stet, `flaw_in` in rules/flaws.stet |
+| The tree that's accepted is exactly the one listed, in shape and colors, with each key hung where a plain search tree would put it. The other holds the same keys, and is balanced. That it's made row by row is only tested. | `judge`, `Given.of` in rules/given.stet, and `Pair` |
+| A session that's given a tree begins with those two trees, no history and nothing waiting. Queuing, starting, answering or skipping an operation never changes what was given. | `Session`, and its `new` and those methods |
+| Each operation starts from the trees that the one before it left, and the first from the given or empty ones. Before its first repair, at most one leaf is hung or one node unlinked, and nothing is rotated. The only key that can change color is one that replaces a node with two children. | `Session`, by the definitions in rules/moves.stet |
 | Each repair starts from the tree that the one before it left, and the last leaves the finished tree. | `Trace` in rules/trace.stet |
 | A repair is exactly one rotation, of the node that's said to rise, or else it only changes colors. So every rotation has a question of its own. | `Repair.riser` in rules/trace.stet |
 | An answer moves one tree on by one repair. Operations start in the order that they were queued, and none starts until every repair of the one before has been answered or skipped. | `Session`, and its `answer`, `tree`, `enqueue` and `start_next` |
@@ -81,8 +84,8 @@ The files here are in site/src.
 
 - **At the picture.** That's a list of positions and colors. No claim covers the views that ask for it and turn it into SVG, or the handlers in lab.stet that decide when to answer or skip.
 - **At the machine's limits.** "Without a panic" leaves out running out of memory or stack, and a tree so tall that its height overflows 64 bits. The page's trees have 31 keys at most.
-- **At calls that return,** for the claims about marking, drawing and the key field. That code's indexes and sums are checked at run time, and so are those in the wording and the views.
-- **At a few definitions that the claims share with the code,** such as `Tree.child`, `Tree.is_red` and `Cursor.whole`. Read them as part of the claims.
+- **At calls that return,** for the claims about marking, drawing, the key field and checking a given tree. That code's indexes and sums are checked at run time, and so are those in the wording and the views.
+- **At a few definitions that the claims share with the code,** such as `Tree.child`, `Tree.is_red`, `Cursor.whole` and a draft's `read_label`. Read them as part of the claims.
 
 ### Only tested
 
@@ -92,19 +95,21 @@ The files here are in site/src.
 - The levels and colors in the middle of a slide, a repair's edges, and the picture of a key going in or out.
 - That a node at rest is square if it's red, and only then, at both ends of each red-black case.
 - That an AVL question explains any amber node below its ring.
-- That no node, height or "−1" tag is cut off or covered while a tree is at rest. drawing/labels.tests fills and empties the trees in many orders, and views/tree_drawing.tests measures the fullest in Chromium, 1280 and 390 wide.
-- That the address always opens the trees on screen, even after Back or Forward.
+- That no node, height or "−1" tag is cut off or covered while a tree is at rest. drawing/labels.tests fills and empties the trees in many orders, from empty and from given trees, and views/tree_drawing.tests measures the fullest in Chromium, 1280 and 390 wide.
+- That the address always opens the trees on screen, even after Back or Forward. Every tree of up to 8 keys that can be given is written as a link and read back.
+- Which problem the form names, and which node it rings. rules/flaws.tests compares the rule, the node and its numbers with a slow model's, for every AVL draft of up to 9 keys and every red-black one of up to 7.
+- The preview and its flips, and that the form works by keyboard and fits from 320 pixels up.
 - That every card fits its panel from 320 pixels up, and that Replay, Practice, the question that a button goes to and the page's notes are in view.
 - The explanations, the rings and highlights, the history, scores, practice, Undo, and the reading of typed keys and links, with their limit of 31 keys.
 
-A page test can't read the style sheets' colors. So test/colors.py takes screenshots, in both themes, of two questions, the fullest trees at 1280 and 390 wide, and the field guide. It checks that red nodes are red and square, that black ones are black and round, and that each key, height and "−1" has a contrast of at least 3 to 1 with what's behind it. Nothing checks the other colors, so look at the page after you change one.
+A page test can't read the style sheets' colors. So test/colors.py takes screenshots, in both themes, of two questions, the fullest trees at 1280 and 390 wide, and the field guide. It checks that red nodes are red and square, that black ones are black and round, and that each key, height and "−1" has a contrast of at least 3 to 1 with what's behind it. test/preview_colors.py does the same for a red-black preview. Nothing checks the other colors, so look at the page after you change one.
 
 ## The code
 
 | In site/src | What it has |
 |-|-|
-| rules/ | The two trees, their repairs and their proofs |
-| lesson/ | Questions, the queue, playback, wording and practice, as plain values |
+| rules/ | The two trees, their repairs, the check of a given tree, and their proofs |
+| lesson/ | Questions, the queue, playback, wording, drafts and practice, as plain values |
 | drawing/ | Where each thing is drawn at each moment |
 | views/ | The markup, with a style sheet beside each view |
 | lab.stet, record.stet, address.stet | The page's state, the saved scores and the address |

@@ -22,7 +22,13 @@ It's a web page with no server, written in Stet. Stet's pages are experimental, 
 - **Undo** takes back the last entry, skip, practice, start or clearing, up to 30 times, but not the scores. Its steps end at a reload. Trees are kept only in the address, so those that Start, Clear or Practice replaced are then gone.
 - **Share** the address. It holds any tree that you gave and your operations since, so a link or a reload gives the same trees, and asks an unfinished operation again from its start. It doesn't hold your answers. It isn't shortened, so a host may refuse it at about 2,000 operations, and Clear or Start begins it afresh. A damaged link opens the example, with a notice that says so.
 
-Textbooks differ, and these are the choices here. A leaf has height 1. A node with two children is replaced by the next larger key, which takes its color too. The red-black cases are those of *Introduction to Algorithms*. A double rotation is two questions, each named for the shape that it starts from, so Left-Right is followed by Left-Left. If the node that rose first is then out of balance too, the second question says that it gets no repair of its own.
+Textbooks differ, and these are the choices here. A leaf has height 1. A node with two children is replaced by the next larger key, unless you choose the next smaller, and that key takes its color too. The red-black cases are those of *Introduction to Algorithms*. A double rotation is two questions, each named for the shape that it starts from, so Left-Right is followed by Left-Left. If the node that rose first is then out of balance too, the second question says that it gets no repair of its own.
+
+## Replacing a node that has two children
+
+*Replace by*, beside Remove, says which key takes the place of a node with two children, in both trees. *Next larger*, where it starts, is the smallest key on the node's right. *Next smaller* is the largest key on its left. That key's old node goes, the place keeps its color, and the card names the key. Adding a key, or removing one with fewer than two children, is the same either way.
+
+You can change it at any time, and no node moves. A removal goes by what's chosen when it begins, which is when the search for its key starts. So those that are waiting follow the new choice, and those that have begun keep theirs, even after Undo or a reload. *Surprise me* and Practice look ahead by the current choice. It isn't a step for Undo, and Undo, Clear, Start and Practice leave it alone. It's kept only in the address.
 
 ## Starting from a tree
 
@@ -41,15 +47,18 @@ Where several nodes break that rule, the deepest is named and ringed, and of tho
 
 **Start** puts the given tree in its own panel, and moves the focus there. The other panel gets what adding those keys to an empty tree gives, taking the given tree row by row from the top, each row left to right. Nothing is asked or scored, and both counts of rotations are 0. The old history, any open question and the waiting keys go, and one Undo brings them back. As with Clear, the key field and *Just watch* stay as they were. The history begins with a row for the start, which says which tree was given.
 
-### Writing a link by hand
+## Writing a link by hand
 
     /?tree=red-black_20_10_40r_30_50&next=-10
     /?tree=avl_50_30_70_20&done=40&next=10_-70
+    /?done=1_2_3_4_5_6_7&next=-4&replace=smaller
 
 - `tree` is `avl` or `red-black`, and then the keys as in the form, with `_` before each.
 - `done` is the operations that are already finished, and `next` is those to be asked. `10` adds 10, `-70` removes 70, and `_` separates them.
+- `replace=smaller` opens with *Next smaller* chosen, and does the link's removals that way. Alone, it opens the usual example. `replace=larger` is the same as leaving it out.
+- `-70larger` or `-70smaller` is a removal that has already begun that way, whatever `replace` says. It can be in `done`, or first in `next`. The page writes it when you've changed the choice since a node with two children was removed, so that the address still gives the trees on screen.
 
-Any of the three can be left out. A link is damaged if the form would refuse its tree, or if its operations would ever make more than 31 keys, counting the tree's.
+Any of the four parts can be left out. A link is damaged if the form would refuse its tree, if its operations would ever make more than 31 keys, counting the tree's, or if `replace` has any other value. Nothing is taken from a damaged link, so it opens with *Next larger* chosen.
 
 ## The rules that it keeps
 

@@ -1,5 +1,5 @@
 import ../rules/pair { Operation, Pair, Species, Verb }
-import ../rules/tree { leaf }
+import ../rules/tree { Neighbor, leaf }
 
 // With five keys, the columns are at x = 36, 76, 116, 156 and 196.
 const frame = Frame { width: 232.0, top: 0.0, bottom: 200.0, levels: 3.0 }
@@ -49,12 +49,13 @@ type SmallKey = Int where 0 <= it < 16
 test "every change starts and ends with exactly its trees' edges" (
   keys: List<SmallKey>,
   species: Species,
+  neighbor: Neighbor,
 ) {
   var pair = Pair()
   for key in keys {
     start = copy pair.trees.get(species)
     verb = if pair.keys().has(key) { Verb.remove } else { :add }
-    trace = pair.apply(Operation { verb, key }).get(species)
+    trace = pair.apply(Operation { verb, key }, neighbor).get(species)
     trees = [start, trace.edited] + trace.repairs.map(repair => repair.after)
     for i in 1..trees.size {
       (before, after) = (trees[i - 1], trees[i])

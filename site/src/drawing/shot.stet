@@ -21,8 +21,12 @@ pub fn Shot.of(session: Session, species: Species, scene: Scene) -> Shot {
     :search(_) => result.before == session.lane(species, session.rounds.size - 1).start
       and result.after == result.before
     :change => result.before == session.lane(species, session.rounds.size - 1).start
-      and result.after
-        == unrepaired(result.before, session.rounds[session.rounds.size - 1].operation, species)
+      and result.after == unrepaired(
+        result.before,
+        session.rounds[session.rounds.size - 1].operation,
+        :larger,
+        species,
+      )
     :pause => result.before == (session.question(species)?.before else session.tree(species))
       and result.after == result.before
     :repair(id) => session.lane(species, id.round).trace.repairs.get(id.index) is some(repair)

@@ -23,7 +23,7 @@ fn leading_to(trees: Pair, are_wanted: fn([Repair]) -> Bool) -> List<Operation> 
   keys = trees.keys()
   (additions(keys) + keys.map(key => Operation { verb: :remove, key })).filter(operation => {
     var trial = copy trees
-    traces = trial.apply(operation)
+    traces = trial.apply(operation, :larger)
     are_wanted(traces.avl.repairs) or are_wanted(traces.red_black.repairs)
   })
 }

@@ -1,6 +1,6 @@
 fn holding(keys: [Int]) -> Pair {
   var trees = Pair()
-  for key in keys { _ = trees.apply(Operation { verb: :add, key }) }
+  for key in keys { _ = trees.apply(Operation { verb: :add, key }, :larger) }
   trees
 }
 

@@ -38,7 +38,7 @@ pub type Session {
   claim every round in @rounds {
     every species: Species {
       round.lanes.get(species).trace.edited
-        == unrepaired(round.lanes.get(species).start, round.operation, species)
+        == unrepaired(round.lanes.get(species).start, round.operation, :larger, species)
     }
   }
   // Every round leaves the same keys in both trees, in order and in balance.
@@ -99,7 +99,7 @@ pub fn Session.final_pair(self) -> Pair {
   claim never panics except ["deep recursion", Tree.height]
 
   var ahead = copy @pair
-  for operation in @queue { _ = ahead.apply(operation) }
+  for operation in @queue { _ = ahead.apply(operation, :larger) }
   ahead
 }
 
@@ -144,7 +144,7 @@ pub fn Session.start_next(edit self) -> Bool {
 
   operation = @queue.remove(0)
   start = copy @pair.trees
-  traces = @pair.apply(operation)
+  traces = @pair.apply(operation, :larger)
   avl = Lane { start: start.avl, trace: traces.avl }
   red_black = Lane { start: start.red_black, trace: traces.red_black }
   @rounds.push(Round { operation, lanes: Both { avl, red_black } })

@@ -98,7 +98,7 @@ test "a key is said to change color before the first repair just when it does" (
   for key in keys {
     operation = Operation { verb: if pair.keys().has(key) { :remove } else { :add }, key }
     start = copy pair.trees.red_black
-    (said, edited) = (change(operation, start), pair.apply(operation).red_black.edited)
+    (said, edited) = (change(operation, start), pair.apply(operation, :larger).red_black.edited)
     for now in spots(edited) {
       has_turned = spots(start).any(was => was.key == now.key and was.is_red != now.is_red)
       expect said.contains(" {now.key} turns red") == (has_turned and now.is_red)

@@ -17,7 +17,10 @@ expect Given.of(:red_black, leaf(7, :red)) fails Flaw.red_root(7)
 fn grown_by_rows(tree: Tree) -> Pair {
   var pair = Pair(), row: List<Tree> = [tree]
   while not row.is_empty() {
-    for key in row.filter_map(it => it.top()) { _ = pair.apply(Operation { verb: :add, key }) }
+    for key in row.filter_map(it => it.top()) {
+      _ = pair.apply(Operation { verb: :add, key }, :larger)
+    }
+
     row = row.flat_map(it => [it.child(:left), it.child(:right)]).filter(it => it is not :empty)
   }
 

@@ -1,7 +1,7 @@
 // The only ways in which a tree may change. These are written from the root down, and share nothing
 // with the code that they check.
 import ./cursor { Trail, joined }
-import ./tree { Color, Tree, keys_of }
+import ./tree { Color, Neighbor, Tree, keys_of }
 
 // A new leaf hangs where the search for its key ends, and nothing else moves or changes color.
 pub spec fn with_leaf(tree: Tree, key: Int, leaf_color: Color) -> Tree {
@@ -18,20 +18,22 @@ pub spec fn with_leaf(tree: Tree, key: Int, leaf_color: Color) -> Tree {
 }
 
 // One node is unlinked, nothing is rotated, and every other node keeps its color.
-pub spec fn without_key(tree: Tree, key: Int) -> Tree {
+pub spec fn without_key(tree: Tree, key: Int, neighbor: Neighbor) -> Tree {
   :node(left, top, color, right) = tree else return :empty
-  if key < top { return :node(without_key(left, key), top, color, right) }
-  if key > top { return :node(left, top, color, without_key(right, key)) }
-  without_top(tree)
+  if key < top { return :node(without_key(left, key, neighbor), top, color, right) }
+  if key > top { return :node(left, top, color, without_key(right, key, neighbor)) }
+  without_top(tree, neighbor)
 }
 
-// A node with two children stays, and takes over the next larger key, which may so change color.
-pub spec fn without_top(tree: Tree) -> Tree {
+// A node with two children stays, and takes over its neighbor's key, which may so change color.
+pub spec fn without_top(tree: Tree, neighbor: Neighbor) -> Tree {
   match tree {
     :empty => :empty
     :node(:empty, _, _, only) | :node(only, _, _, :empty) => only
-    :node(left, top, color, right) =>
-      :node(left, first_key(right) else top, color, without_first(right))
+    :node(left, top, color, right) => match neighbor {
+      :larger => :node(left, first_key(right) else top, color, without_first(right))
+      :smaller => :node(without_last(left), last_key(left) else top, color, right)
+    }
   }
 }
 
@@ -45,6 +47,18 @@ pub spec fn first_key(tree: Tree) -> Int? {
 pub spec fn without_first(tree: Tree) -> Tree {
   :node(left, top, color, right) = tree else return :empty
   if left is :empty { right } else { :node(without_first(left), top, color, right) }
+}
+
+pub spec fn last_key(tree: Tree) -> Int? {
+  claim if result is some(key) { Int.min_value() <= key <= Int.max_value() }
+
+  :node(_, top, _, right) = tree else return none
+  last_key(right) else top
+}
+
+pub spec fn without_last(tree: Tree) -> Tree {
+  :node(left, top, color, right) = tree else return :empty
+  if right is :empty { left } else { :node(left, top, color, without_last(right)) }
 }
 
 // What one question is about: the rotation that raises `riser`, or else a change of colors.

@@ -6,7 +6,7 @@ import ./moves { with_leaf, without_key }
 import ./red_black
 import ./search { find, heir, is_ascending, node_to_unlink }
 import ./trace { Trace }
-import ./tree { Tree, keys_of, leaf }
+import ./tree { Neighbor, Tree, keys_of, leaf }
 
 pub type Verb = add | remove
 pub data Operation { verb: Verb, key: Int }
@@ -49,7 +49,7 @@ pub fn Pair.around(species: Species, tree: Tree) -> Pair {
       keys_of(grown.trees.avl).has(other) == keys[..done].has(other)
     }
 
-    _ = grown.apply(Operation { verb: :add, key })
+    _ = grown.apply(Operation { verb: :add, key }, :larger)
   }
 
   proof same_members_sorted(keys_of(grown.trees.avl), keys_of(tree), (a, b) => a < b)
@@ -60,14 +60,15 @@ pub fn Pair.around(species: Species, tree: Tree) -> Pair {
 
 pub fn Pair.keys(self) -> List<Int> { @trees.avl.keys() }
 
-// Carries out the operation on both trees, and returns how each was repaired.
-pub fn Pair.apply(edit self, operation: Operation) -> Both<Trace> {
+// Carries out the operation on both trees, and returns how each was repaired. `neighbor` only
+// matters where a node with two children is removed.
+pub fn Pair.apply(edit self, operation: Operation, neighbor: Neighbor) -> Both<Trace> {
   claim is_outcome(keys_of(old @trees.avl), operation, keys_of(@trees.avl))
   claim result.avl.tree() == @trees.avl and result.red_black.tree() == @trees.red_black
 
   // No node is rotated or repainted before a trace's first repair.
-  claim result.avl.edited == unrepaired(old @trees.avl, operation, :avl)
-  claim result.red_black.edited == unrepaired(old @trees.red_black, operation, :red_black)
+  claim result.avl.edited == unrepaired(old @trees.avl, operation, neighbor, :avl)
+  claim result.red_black.edited == unrepaired(old @trees.red_black, operation, neighbor, :red_black)
 
   // Neither tree is given one of the other's cases.
   claim result.avl.has_only_avl_cases() and result.red_black.has_no_avl_cases()
@@ -77,8 +78,8 @@ pub fn Pair.apply(edit self, operation: Operation) -> Both<Trace> {
   claim never panics except ["deep recursion", Tree.height]
 
   traces = Both {
-    avl: apply_to_avl(find(@trees.avl, operation.key), operation),
-    red_black: apply_to_red_black(find(@trees.red_black, operation.key), operation),
+    avl: apply_to_avl(find(@trees.avl, operation.key), operation, neighbor),
+    red_black: apply_to_red_black(find(@trees.red_black, operation.key), operation, neighbor),
   }
 
   proof outcome_at(find(@trees.avl, operation.key), operation)
@@ -100,25 +101,30 @@ pub spec fn is_outcome(before: [Int], operation: Operation, after: [Int]) -> Boo
 }
 
 // What a plain search tree would do. Only a red-black tree's new leaf is red.
-pub spec fn unrepaired(tree: Tree, operation: Operation, species: Species) -> Tree {
+pub spec fn unrepaired(
+  tree: Tree,
+  operation: Operation,
+  neighbor: Neighbor,
+  species: Species,
+) -> Tree {
   match operation.verb {
     :add => with_leaf(tree, operation.key, if species == :red_black { :red } else { :black })
-    :remove => without_key(tree, operation.key)
+    :remove => without_key(tree, operation.key, neighbor)
   }
 }
 
-fn apply_to_avl(found: Cursor, operation: Operation) -> Trace {
+fn apply_to_avl(found: Cursor, operation: Operation, neighbor: Neighbor) -> Trace {
   proved require found.subtree is :empty or found.subtree.top() == operation.key
   proved require is_avl(found.whole())
   claim is_avl(result.tree()) and keys_of(result.tree()) == edited_keys(found, operation)
-  claim result.edited == found.trail.around(unrepaired(found.subtree, operation, :avl))
+  claim result.edited == found.trail.around(unrepaired(found.subtree, operation, neighbor, :avl))
   claim result.has_only_avl_cases()
 
   proof avl_from_below(found.trail, found.subtree)
   match (operation.verb, found.subtree) {
     (:add, :empty) => avl.rebalance(Cursor { ..found, subtree: leaf(operation.key, :black) })
     (:remove, :node(..)) => {
-      gone = node_to_unlink(found)
+      gone = node_to_unlink(found, neighbor)
       proof avl_from_below(gone.trail, gone.subtree)
       avl.rebalance(Cursor { ..gone, subtree: heir(gone.subtree) })
     }
@@ -126,17 +132,18 @@ fn apply_to_avl(found: Cursor, operation: Operation) -> Trace {
   }
 }
 
-fn apply_to_red_black(found: Cursor, operation: Operation) -> Trace {
+fn apply_to_red_black(found: Cursor, operation: Operation, neighbor: Neighbor) -> Trace {
   proved require found.subtree is :empty or found.subtree.top() == operation.key
   proved require is_red_black(found.whole())
   claim is_red_black(result.tree()) and keys_of(result.tree()) == edited_keys(found, operation)
-  claim result.edited == found.trail.around(unrepaired(found.subtree, operation, :red_black))
+  claim result.edited
+    == found.trail.around(unrepaired(found.subtree, operation, neighbor, :red_black))
   claim result.has_no_avl_cases()
 
   proof red_black_from_below(found.trail, found.subtree)
   match (operation.verb, found.subtree) {
     (:add, :empty) => red_black.settle_red(Cursor { ..found, subtree: leaf(operation.key, :red) })
-    (:remove, :node(..)) => unlink_from_red_black(node_to_unlink(found))
+    (:remove, :node(..)) => unlink_from_red_black(node_to_unlink(found, neighbor))
     else => Trace(found)
   }
 }

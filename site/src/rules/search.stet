@@ -1,8 +1,10 @@
 // Finds where a key goes in or comes out. This part is the same for both kinds of tree.
 import ./balance { avl_from_below, is_avl, is_red_black, red_black_from_below }
 import ./cursor { Cursor, keys_after, keys_before }
-import ./moves { first_key, with_leaf, without_first, without_key, without_top }
-import ./tree { Color, Side, Tree, height_of, keys_of, path_to }
+import ./moves {
+  first_key, last_key, with_leaf, without_first, without_key, without_last, without_top,
+}
+import ./tree { Color, Neighbor, Side, Tree, height_of, keys_of, path_to }
 
 pub spec fn is_ascending(keys: [Int]) -> Bool {
   every later in 0..keys.size {
@@ -22,7 +24,10 @@ pub proof fn search_takes_the_way(tree: Tree, way: [Side], key: Int) {
 
 // Adding or removing the key in the subtree is the same as doing so in the whole tree.
 pub spec fn is_on_the_way(site: Cursor, key: Int) -> Bool {
-  without_key(site.whole(), key) == site.trail.around(without_key(site.subtree, key))
+  (every neighbor: Neighbor {
+    without_key(site.whole(), key, neighbor)
+      == site.trail.around(without_key(site.subtree, key, neighbor))
+  })
     and every color: Color {
       with_leaf(site.whole(), key, color) == site.trail.around(with_leaf(site.subtree, key, color))
     }
@@ -54,8 +59,8 @@ pub fn heir(tree: Tree) -> Tree {
 }
 
 // Goes to the node to unlink in order to remove the key at `found`. A node with two children can't
-// be unlinked, so it takes over the next larger key, and that key's old node goes instead.
-pub fn node_to_unlink(found: Cursor) -> Cursor {
+// be unlinked, so it takes over its neighbor's key, and that key's old node goes instead.
+pub fn node_to_unlink(found: Cursor, neighbor: Neighbor) -> Cursor {
   require found.subtree is not :empty
   claim result.subtree is :node(:empty, _, _, _) | :node(_, _, _, :empty)
   claim is_avl(result.whole()) == is_avl(found.whole())
@@ -65,40 +70,55 @@ pub fn node_to_unlink(found: Cursor) -> Cursor {
       + keys_of(found.subtree.child(:left))
       + keys_of(found.subtree.child(:right))
       + keys_after(found.trail)
-  claim result.trail.around(heir(result.subtree)) == found.trail.around(without_top(found.subtree))
+  claim result.trail.around(heir(result.subtree))
+    == found.trail.around(without_top(found.subtree, neighbor))
 
   :node(left, _, color, right) = found.subtree else never
   if left is :empty or right is :empty { return found }
 
-  successor = smallest(right)
-  var cursor = Cursor { subtree: :node(left, successor, color, right), trail: found.trail }
+  inward = neighbor.side.other()
+  key = last_toward(found.subtree.child(neighbor.side), inward).top() else never
+  var cursor = Cursor { subtree: :node(left, key, color, right), trail: found.trail }
   proof avl_from_below(found.trail, found.subtree)
   proof avl_from_below(found.trail, cursor.subtree)
   proof red_black_from_below(found.trail, found.subtree)
   proof red_black_from_below(found.trail, cursor.subtree)
-  cursor.descend(:right)
-  leftmost(cursor)
+  cursor.descend(neighbor.side)
+  outermost(cursor, inward)
 }
 
-fn smallest(tree: Tree) -> Int {
+// The last node that's reached by always turning to this side.
+pub fn last_toward(tree: Tree, side: Side) -> Tree {
   require tree is not :empty
-  claim keys_of(tree).first() == result and first_key(tree) == result
+  claim result is not :empty
+  claim if side == :left {
+    keys_of(tree).first() == result.top() and first_key(tree) == result.top()
+  } else {
+    keys_of(tree).last() == result.top() and last_key(tree) == result.top()
+  }
 
-  :node(left, key, _, _) = tree else never
-  if left is :empty { key } else { smallest(left) }
+  decreases height_of(tree)
+
+  if tree.child(side) is :empty { tree } else { last_toward(tree.child(side), side) }
 }
 
-fn leftmost(start: Cursor) -> Cursor {
+fn outermost(start: Cursor, side: Side) -> Cursor {
   require start.subtree is not :empty
   claim result.whole() == start.whole()
-  claim result.subtree is :node(:empty, _, _, _)
-  claim keys_before(result.trail) == keys_before(start.trail)
-  claim result.trail.around(heir(result.subtree))
-    == start.trail.around(without_first(start.subtree))
+  claim result.subtree is not :empty and result.subtree.child(side) is :empty
+  claim if side == :left {
+    keys_before(result.trail) == keys_before(start.trail)
+  } else {
+    keys_after(result.trail) == keys_after(start.trail)
+  }
+
+  claim result.trail.around(heir(result.subtree)) == start.trail.around(
+    if side == :left { without_first(start.subtree) } else { without_last(start.subtree) }
+  )
   decreases height_of(start.subtree)
 
-  if start.subtree.child(:left) is :empty { return start }
+  if start.subtree.child(side) is :empty { return start }
   var cursor = start
-  cursor.descend(:left)
-  leftmost(cursor)
+  cursor.descend(side)
+  outermost(cursor, side)
 }

@@ -3,6 +3,12 @@
 pub type Side = left | right
 pub type Color = red | black
 
+// Which key replaces a node that has two children, and the side of the node that it comes from.
+pub table Neighbor | side: Side {
+  larger           | :right
+  smaller          | :left
+}
+
 // An AVL tree leaves all of its nodes black, and pays no attention to that.
 pub type Tree = empty | node(left: Tree, key: Int, color: Color, right: Tree)
 

@@ -12,10 +12,13 @@ import ./lesson/topics { Topic, topic_of }
 import ./record
 import ./rules/given { Given }
 import ./rules/pair { Both, Operation, Species, Verb }
+import ./rules/tree { Neighbor }
 
 const both_paused = Both { avl: Playhead {}, red_black: Playhead {} }
 
 pub var session = address.first_session()
+// This is outside the session, so that Undo, Clear, Start and Practice leave it alone.
+pub var neighbor = Neighbor.larger
 pub var playheads = both_paused
 pub var field = Field {}
 pub var notice = address.first_notice()
@@ -31,7 +34,7 @@ live is_paused = Species.all.all(species => @playheads.get(species).scene == :pa
 pub fn set_typed(text: Str) { @field = Field { text } }
 
 pub fn submit(verb: Verb) {
-  held = @session.final_pair().keys()
+  held = @session.final_pair(@neighbor).keys()
   plan = entry.plan(verb, @field.text, held, are_others_waiting: not @session.queue.is_empty())
   @notice = plan.notice
   if plan.operations.is_empty() and plan.crowded_out.is_empty() { return }
@@ -41,7 +44,7 @@ pub fn submit(verb: Verb) {
 }
 
 pub fn surprise() {
-  choices = practice.surprises(@session.final_pair())
+  choices = practice.surprises(@session.final_pair(@neighbor), @neighbor)
   @notice = ""
   request([choices[Random.below(choices.size)]])
 }
@@ -50,7 +53,7 @@ pub fn surprise() {
 pub fn set_up(topic: Topic) {
   skip_to_end()
   @is_autoplaying = false
-  choices = practice.exercises(@session.final_pair(), topic)
+  choices = practice.exercises(@session.final_pair(@neighbor), @neighbor, topic)
   if choices.is_empty() {
     if not @session.is_blank() {
       toasts.show("That case needed other trees. Undo brings yours back.")
@@ -71,7 +74,7 @@ fn request(operations: [Operation]) {
 }
 
 pub fn start_next() {
-  if not @session.start_next() { return }
+  if not @session.start_next(@neighbor) { return }
 
   round = @session.rounds[@session.rounds.size - 1]
   for species in Species.all {
@@ -116,7 +119,7 @@ pub fn resume(species: Species) { @playheads.get(species) = Playhead {} }
 
 pub fn skip_to_end() {
   @history.record(@session)
-  @session.skip_to_end()
+  @session.skip_to_end(@neighbor)
   show_afresh()
 }
 

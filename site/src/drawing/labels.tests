@@ -4,6 +4,7 @@ import ../lesson/session { Session }
 import ../rules/given { Given }
 import ../rules/pair { Operation, Species, Verb }
 import ../rules/sketch { random_tree }
+import ../rules/tree { Neighbor }
 import ./layout { narrow_width, wide_width }
 import ./outline { Outline }
 import ./shot { Shot }
@@ -57,7 +58,7 @@ fn expect_legible(shown: Shot, species: Species, width: F64, progress: F64) {
 }
 
 // Adds each key that's missing and removes each that isn't, and looks at both ends of every repair.
-fn expect_legible_throughout(keys: [Int], given: Given? = none) {
+fn expect_legible_throughout(keys: [Int], neighbor: Neighbor, given: Given? = none) {
   var played = Session(given: given)
   for species in Species.all {
     for width in [narrow_width, wide_width] {
@@ -68,7 +69,7 @@ fn expect_legible_throughout(keys: [Int], given: Given? = none) {
   for key in keys {
     verb = if played.tree(:avl).keys().has(key) { Verb.remove } else { :add }
     played.enqueue([Operation { verb, key }])
-    expect played.start_next()
+    expect played.start_next(neighbor)
     for species in Species.all {
       while played.answer(species, :watch) is some(id) {
         shown = Shot.of(played, species, :repair(id))
@@ -83,7 +84,10 @@ fn expect_legible_throughout(keys: [Int], given: Given? = none) {
 test "labels stay clear as the trees are filled and emptied in order, which makes them tallest" {
   ascending = List.filled_by(most_keys, key => key)
   descending = ascending.reversed()
-  expect_legible_throughout(each(ascending, descending) + each(ascending, descending))
+  expect_legible_throughout(
+    each(ascending, descending) + each(ascending, descending),
+    each(Neighbor.all),
+  )
 }
 
 test "labels stay clear as the trees are filled and emptied in any order" {
@@ -91,12 +95,16 @@ test "labels stay clear as the trees are filled and emptied in any order" {
   rng.shuffle(edit keys)
   added = copy keys
   rng.shuffle(edit keys)
-  expect_legible_throughout(added + keys)
+  expect_legible_throughout(added + keys, each(Neighbor.all))
 }
 
 test "labels stay clear after a start from a given tree" {
   (species, seed) = (each(Species.all), u64(each(0..20)))
   var rng = random.new(seed), keys = List.filled_by(most_keys, key => key)
   rng.shuffle(edit keys)
-  expect_legible_throughout(keys, given: Given.of(species, random_tree(species, seed)))
+  expect_legible_throughout(
+    keys,
+    each(Neighbor.all),
+    given: Given.of(species, random_tree(species, seed)),
+  )
 }

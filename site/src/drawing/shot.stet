@@ -24,7 +24,7 @@ pub fn Shot.of(session: Session, species: Species, scene: Scene) -> Shot {
       and result.after == unrepaired(
         result.before,
         session.rounds[session.rounds.size - 1].operation,
-        :larger,
+        session.rounds[session.rounds.size - 1].neighbor,
         species,
       )
     :pause => result.before == (session.question(species)?.before else session.tree(species))

@@ -5,15 +5,16 @@ import ../lesson/wording
 import ../rules/given { Given }
 import ../rules/pair { Operation, Verb }
 import ../rules/sketch { random_tree }
+import ../rules/tree { Neighbor }
 
 // Adds and removes keys at random, checks each repair, and returns the cases that came up.
-fn play_at_random(take start: Session, seed: u64, count: Int) -> Set<Topic> {
+fn play_at_random(take start: Session, neighbor: Neighbor, seed: u64, count: Int) -> Set<Topic> {
   var rng = random.new(seed), played = start, seen = Set<Topic>()
   for _ in 0..count {
     key = Int(rng.below(31))
     verb = if played.tree(:avl).keys().has(key) { Verb.remove } else { :add }
     played.enqueue([Operation { verb, key }])
-    expect played.start_next()
+    expect played.start_next(neighbor)
 
     for species in Species.all {
       while copy played.question(species) is some(repair) {
@@ -42,15 +43,16 @@ fn play_at_random(take start: Session, seed: u64, count: Int) -> Set<Topic> {
 }
 
 test "over a long session, every case comes up, can be answered and explained, and fits its frame" {
-  expect play_at_random(Session(), 1, 1500).size == Topic.all.size
+  expect play_at_random(Session(), each(Neighbor.all), 1, 1500).size == Topic.all.size
 }
 
 test "so does every case in the first few operations after a start from a given tree" {
+  neighbor = each(Neighbor.all)
   var seen = Set<Topic>()
   for seed in u64(0)..100 {
     for species in Species.all {
       start = Session(given: Given.of(species, random_tree(species, seed)))
-      for topic in play_at_random(start, seed, 5) { seen.add(topic) }
+      for topic in play_at_random(start, neighbor, seed, 5) { seen.add(topic) }
     }
   }
 
@@ -62,6 +64,6 @@ test "both trees are drawn to a given tree's scale, at the start and as the firs
   var played = Script { tree, done: "", next: "0" }.session() else panic("a good script")
   species = each(Species.all)
   expect Shot.of(played, species, :pause).levels == 6
-  expect played.start_next()
+  expect played.start_next(:larger)
   expect Shot.of(played, species, :search(3)).levels_before == 6
 }

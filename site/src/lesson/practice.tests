@@ -5,19 +5,27 @@ fn holding(keys: [Int]) -> Pair {
 }
 
 test "a surprise causes a rotation when one can be had" {
-  expect surprises(holding([20, 40])).map(operation => operation.key) == [30, 70]
-  expect surprises(holding([])) == [Operation { verb: :add, key: 50 }]
+  expect surprises(holding([20, 40]), :larger).map(operation => operation.key) == [30, 70]
+  expect surprises(holding([]), :larger) == [Operation { verb: :add, key: 50 }]
 }
 
 test "a surprise stays within the page's limits" {
-  expect surprises(holding([0, 999])) == [Operation { verb: :add, key: 499 }]
-  from_full = surprises(holding(List.filled_by(31, i => i * 3)))
+  expect surprises(holding([0, 999]), :larger) == [Operation { verb: :add, key: 499 }]
+  from_full = surprises(holding(List.filled_by(31, i => i * 3)), each(Neighbor.all))
   expect not from_full.is_empty() and from_full.all(operation => operation.verb == :remove)
 }
 
 test "an exercise starts with its case when it can" {
   // Adding 30 would come to Right-Right too, but only after Right-Left.
-  expect exercises(holding([20, 40]), :right_right) == [Operation { verb: :add, key: 70 }]
-  expect exercises(holding([20, 10, 30]), :red_root).map(it => it.key) == [4, 15, 25, 65]
-  expect exercises(holding([20, 40]), :red_sibling).is_empty()
+  expect exercises(holding([20, 40]), :larger, :right_right) == [Operation { verb: :add, key: 70 }]
+  expect exercises(holding([20, 10, 30]), :larger, :red_root).map(it => it.key) == [4, 15, 25, 65]
+  expect exercises(holding([20, 40]), :larger, :red_sibling).is_empty()
+}
+
+test "looking ahead goes by the chosen neighbor" {
+  // Removing 40 rotates nothing if 50 replaces it, but 30 leaves the AVL tree's 20 leaning left.
+  trees = holding([40, 20, 60, 10, 30, 50, 70, 5, 45, 55, 80])
+  (removal, neighbor) = (Operation { verb: :remove, key: 40 }, each(Neighbor.all))
+  expect exercises(trees, neighbor, :left_left).has(removal) == (neighbor == :smaller)
+  expect surprises(trees, neighbor).has(removal) == (neighbor == :smaller)
 }

@@ -3,7 +3,7 @@ import ../rules/moves { has_one_answer, is_one_rotation, is_only_repainted }
 import ../rules/pair { Both, Operation }
 import ../rules/search { is_ascending, search_takes_the_way }
 import ../rules/trace { Repair, Trace }
-import ../rules/tree { Tree, keys_of }
+import ../rules/tree { Neighbor, Tree, keys_of }
 
 // The learner predicts that a key rises, or that nothing does, or else just watches.
 pub type Answer = rises(Int) | nothing_rises | watch
@@ -76,7 +76,8 @@ pub fn Lane.candidates(self) -> List<Int> {
 
 pub fn Lane.shown_repairs(self) -> [Repair] { @trace.repairs[..@answers.size] }
 
-pub data Round { operation: Operation, lanes: Both<Lane> }
+// `neighbor` is the one that was chosen when the round began.
+pub data Round { operation: Operation, neighbor: Neighbor, lanes: Both<Lane> }
 
 pub fn Round.is_finished(self) -> Bool {
   @lanes.avl.is_finished() and @lanes.red_black.is_finished()

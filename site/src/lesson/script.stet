@@ -77,7 +77,7 @@ pub fn Script.session(self) -> Session? {
 
   var restored = try @start()
   restored.enqueue(try parse(@done))
-  restored.skip_to_end()
+  restored.skip_to_end(:larger)
   restored.enqueue(try parse(@next))
   restored
 }

@@ -2,7 +2,7 @@
 import ../rules/given { Given }
 import ../rules/pair { Both, Operation, Pair, Species, is_sound, unrepaired }
 import ../rules/trace { Repair }
-import ../rules/tree { Tree, keys_of }
+import ../rules/tree { Neighbor, Tree, keys_of }
 import ./round { Answer, Lane, Round, answered_tree }
 
 pub type Session {
@@ -38,7 +38,7 @@ pub type Session {
   claim every round in @rounds {
     every species: Species {
       round.lanes.get(species).trace.edited
-        == unrepaired(round.lanes.get(species).start, round.operation, :larger, species)
+        == unrepaired(round.lanes.get(species).start, round.operation, round.neighbor, species)
     }
   }
   // Every round leaves the same keys in both trees, in order and in balance.
@@ -90,7 +90,7 @@ pub fn Session.tree(self, species: Species) -> Tree {
 }
 
 // The trees as they'll be when the queue has run out.
-pub fn Session.final_pair(self) -> Pair {
+pub fn Session.final_pair(self, neighbor: Neighbor) -> Pair {
   claim every key: Int {
     keys_of(result.trees.avl).has(key) == ends_up_in(key, keys_of(@pair.trees.avl), @queue)
   }
@@ -99,7 +99,7 @@ pub fn Session.final_pair(self) -> Pair {
   claim never panics except ["deep recursion", Tree.height]
 
   var ahead = copy @pair
-  for operation in @queue { _ = ahead.apply(operation, :larger) }
+  for operation in @queue { _ = ahead.apply(operation, neighbor) }
   ahead
 }
 
@@ -123,7 +123,7 @@ pub fn Session.enqueue(edit self, operations: [Operation]) {
 }
 
 // Returns false if a question is still open, or there's nothing to start.
-pub fn Session.start_next(edit self) -> Bool {
+pub fn Session.start_next(edit self, neighbor: Neighbor) -> Bool {
   claim result == (not old @is_asking() and not old @queue.is_empty())
   claim if not result { identical(self, old self) }
 
@@ -132,6 +132,7 @@ pub fn Session.start_next(edit self) -> Bool {
     @rounds.last() is some(round)
       and @rounds == old @rounds + [round]
       and [round.operation] + @queue == old @queue
+      and round.neighbor == neighbor
       and round.lanes.avl.answers.is_empty()
       and round.lanes.red_black.answers.is_empty()
   }
@@ -144,10 +145,10 @@ pub fn Session.start_next(edit self) -> Bool {
 
   operation = @queue.remove(0)
   start = copy @pair.trees
-  traces = @pair.apply(operation, :larger)
+  traces = @pair.apply(operation, neighbor)
   avl = Lane { start: start.avl, trace: traces.avl }
   red_black = Lane { start: start.red_black, trace: traces.red_black }
-  @rounds.push(Round { operation, lanes: Both { avl, red_black } })
+  @rounds.push(Round { operation, neighbor, lanes: Both { avl, red_black } })
   true
 }
 
@@ -186,15 +187,17 @@ spec fn has_one_more_answer(
   answer: Answer,
   after: Round,
 ) -> Bool {
-  after.operation == before.operation and every species: Species {
-    after.lanes.get(species).trace == before.lanes.get(species).trace
-      and after.lanes.get(species).answers
-        == before.lanes.get(species).answers + if species == answered { [answer] } else { [] }
-  }
+  after.operation == before.operation
+    and after.neighbor == before.neighbor
+    and every species: Species {
+      after.lanes.get(species).trace == before.lanes.get(species).trace
+        and after.lanes.get(species).answers
+          == before.lanes.get(species).answers + if species == answered { [answer] } else { [] }
+    }
 }
 
 // Finishes everything, without any predictions.
-pub fn Session.skip_to_end(edit self) {
+pub fn Session.skip_to_end(edit self, neighbor: Neighbor) {
   claim @is_done()
   claim @rounds.map(round => round.operation)
     == (old @rounds).map(round => round.operation) + old @queue
@@ -209,7 +212,7 @@ pub fn Session.skip_to_end(edit self) {
 
     @skip_questions(:avl)
     @skip_questions(:red_black)
-    if not @start_next() { return }
+    if not @start_next(neighbor) { return }
   }
 }
 

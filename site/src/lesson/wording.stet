@@ -1,8 +1,9 @@
 // What the page says about a repair. Every key that it mentions is read from the repair's own tree.
 import ../rules/cases { Case }
 import ../rules/pair { Operation }
+import ../rules/search { last_toward }
 import ../rules/trace { Repair }
-import ../rules/tree { Color, Side, Tree }
+import ../rules/tree { Neighbor, Side, Tree }
 import ./round { Answer, Lane, mark }
 
 pub fn operation_name(operation: Operation) -> Text {
@@ -10,37 +11,37 @@ pub fn operation_name(operation: Operation) -> Text {
 }
 
 // Says how the key goes in or comes out, before any repair.
-pub fn change(operation: Operation, start: Tree) -> Text {
+pub fn change(operation: Operation, neighbor: Neighbor, start: Tree) -> Text {
   key = operation.key
   path = start.search_path(key)
   way = path
     .filter(passed => passed != key)
     .map(passed => if key < passed { Side.left } else { :right })
-  match (operation.verb, start.below(way)) {
+  place = start.below(way)
+  match (operation.verb, place) {
     (:add, :empty) => {
       parent = path.last() else return "{key} becomes the root."
       "{key} joins as the {way[way.size - 1].name} child of {parent}."
     }
     (:add, _) => "{key} is already here."
     (:remove, :empty) => "{key} isn't here."
-    (:remove, :node(left, _, color, right)) => match (left.top(), right.top()) {
+    (:remove, :node(left, _, _, right)) => match (left.top(), right.top()) {
       (none, none) => "{key} has no children, so it just goes."
       (some(only), none) | (none, some(only)) => "{key} goes, and its only child, {only}, moves up."
-      else => "{key} goes, and {succession(right, color)}."
+      else => "{key} goes, and {succession(place, neighbor)}."
     }
   }
 }
 
-// The smallest of the `larger` keys moves to a place that keeps its color.
-fn succession(larger: Tree, place_color: Color) -> Text {
-  :node(left, key, color, _) = larger else panic("there's a larger key")
-  if left is not :empty { return succession(left, place_color) }
-
-  move = "the next larger key, {key}, takes its place"
-  if color == place_color {
+// The neighbor's key moves to the top of `place`, which keeps its color.
+fn succession(place: Tree, neighbor: Neighbor) -> Text {
+  :node(_, key, color, _) =
+    last_toward(place.child(neighbor.side), neighbor.side.other()) else never
+  move = "the next {neighbor.name} key, {key}, takes its place"
+  if color == place.color() {
     move
   } else {
-    "{move} and its color, so {key} turns {place_color.name}"
+    "{move} and its color, so {key} turns {place.color().name}"
   }
 }
 

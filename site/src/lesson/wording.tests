@@ -1,6 +1,8 @@
 import random
 import ../drawing/layout { spots }
+import ../rules/given { Given }
 import ../rules/pair { Pair, Species, Verb }
+import ../rules/sketch { random_tree }
 import ./script { Script }
 import ./session { Session }
 
@@ -76,7 +78,7 @@ expect story(:red_black, "20_10_40_30_-10") == [
 fn last_change(done: Str) -> Text {
   session = Script { done }.session() else panic("a good script")
   round = session.rounds[session.rounds.size - 1]
-  change(round.operation, round.lanes.avl.start)
+  change(round.operation, round.neighbor, round.lanes.avl.start)
 }
 
 test "each way of coming and going is described" {
@@ -93,12 +95,14 @@ type SmallKey = Int where 0 <= it < 12
 
 test "a key is said to change color before the first repair just when it does" (
   keys: List<SmallKey>,
+  neighbor: Neighbor,
 ) {
   var pair = Pair()
   for key in keys {
     operation = Operation { verb: if pair.keys().has(key) { :remove } else { :add }, key }
     start = copy pair.trees.red_black
-    (said, edited) = (change(operation, start), pair.apply(operation, :larger).red_black.edited)
+    (said, edited) =
+      (change(operation, neighbor, start), pair.apply(operation, neighbor).red_black.edited)
     for now in spots(edited) {
       has_turned = spots(start).any(was => was.key == now.key and was.is_red != now.is_red)
       expect said.contains(" {now.key} turns red") == (has_turned and now.is_red)
@@ -107,14 +111,40 @@ test "a key is said to change color before the first repair just when it does" (
   }
 }
 
+// Every subtree's way down from the top.
+fn ways_in(tree: Tree) -> List<List<Side>> {
+  if tree is :empty { return [] }
+  [List<Side>()] + Side.all.flat_map(side => ways_in(tree.child(side)).map(way => [side] + way))
+}
+
+test "the card names the key that takes the place, which is the next in order on the chosen side" {
+  (species, neighbor) = (each(Species.all), each(Neighbor.all))
+  for seed in u64(0)..20 {
+    given = Given.of(species, random_tree(species, seed))
+    for way in ways_in(given.tree()) {
+      :node(:node(..), key, color, :node(..)) = given.tree().below(way) else continue
+
+      // The tree's keys are numbered in order.
+      next = if neighbor == :smaller { key - 1 } else { key + 1 }
+      operation = Operation { verb: :remove, key }
+      var pair = copy given.pair
+      place = pair.apply(operation, neighbor).get(species).edited.below(way)
+      expect place.top() == next and place.color() == color
+      expect change(operation, neighbor, given.tree())
+        .starts_with("{key} goes, and the next {neighbor.name} key, {next}, takes its place")
+    }
+  }
+}
+
 // A learner is taught to repair the lowest node that's out of balance.
 test "an AVL question explains each amber node below its ring, and no other, and names no riser" {
+  neighbor = each(Neighbor.all)
   var rng = random.new(u64(each(0..10))), played = Session(), explained = 0
-  for _ in 0..200 {
+  for _ in 0..400 {
     key = rng.below(31)
     verb = if played.tree(:avl).keys().has(key) { Verb.remove } else { :add }
     played.enqueue([Operation { verb, key }])
-    played.skip_to_end()
+    played.skip_to_end(neighbor)
   }
 
   for round in played.rounds {

@@ -33,7 +33,7 @@ pub view Card(species: Species, scene: Scene) {
       <RepairCard species={species} id={id}/>
     } else if lab.session.rounds.last() is some(round) {
       lane = round.lanes.get(species)
-      change = wording.change(round.operation, lane.start)
+      change = wording.change(round.operation, round.neighbor, lane.start)
       if scene.is_opening() {
         <h3>"Searching for {round.operation.key}…"</h3>
         <p>{change}</p>

@@ -77,6 +77,38 @@ test "a link whose tree the form would refuse is damaged" {
   expect tab.address() == "/?done=45_55_50_60_40_25_65_30_10_35_15&next=20"
 }
 
+test "a link does its removals by the neighbor that it names" {
+  link = "/?done=1_2_3_4_5_6_7_-4"
+  tab = open_tab("{link}&replace=smaller")
+  expect trees(tab) == ("((1 2 .) 3 (5 6 7))", "(1 2 ((. 3 5*) 6* 7))")
+  expect tab.address() == "{link}&next=&replace=smaller"
+
+  tab.visit(each("{link}&replace=larger", link))
+  expect trees(tab) == ("((1 2 3) 5 (. 6 7))", "(1 2 (3 5* (. 6 7*)))")
+  expect tab.address() == "{link}&next="
+}
+
+test "a link that only names a neighbor opens the example, and a damaged one's is ignored" {
+  (query, is_damaged, kept) = each(
+    ("replace=smaller", false, "&replace=smaller"),
+    ("replace=larger", false, ""),
+    ("replace=", true, ""),
+    ("done=1_2_3_4_5_6_7_-4&replace=left", true, ""),
+    ("done=x&replace=smaller", true, ""),
+  )
+  tab = open_tab("/?{query}")
+  expect tab.has_text(css(".notice"), "couldn't be read") == is_damaged
+  expect tab.address() == "/?done=45_55_50_60_40_25_65_30_10_35_15&next=20{kept}"
+}
+
+test "a removal that had begun by the other neighbor is played again from its search" {
+  link = "/?tree=red-black_20_10_40r_30_50&done=&next=-20larger_-40&replace=smaller"
+  tab = open_tab(link)
+  expect card(tab, "red_black") == ["Searching for 20…"]
+  settle()
+  expect trees(tab) == ("(10 30 (. 40 50))", "(10 30 (. 40* 50))") and tab.address() == link
+}
+
 type Step = start | surprise | skip | practice | clear | undo | back_or_forward | reload
 
 fn trees(tab: BrowserTab) -> (Text, Text) { (shape(tab, "avl"), shape(tab, "red_black")) }

@@ -18,15 +18,15 @@ const both_paused = Both { avl: Playhead {}, red_black: Playhead {} }
 
 pub var session = address.first_session()
 // This is outside the session, so that Undo, Clear, Start and Practice leave it alone.
-pub var neighbor = Neighbor.larger
-pub var playheads = both_paused
+pub var neighbor = address.first_neighbor()
+pub var playheads = if @session.is_asking() { searches(@session) } else { both_paused }
 pub var field = Field {}
 pub var notice = address.first_notice()
 pub var is_autoplaying = false
 var history = undo.History<Session>.new(max_steps: 30)
 
 pub live can_undo = @history.can_undo()
-live script = Script.of(@session)
+live script = Script.of(@session, @neighbor)
 live is_moving = Species.all.any(species => @playheads.get(species).heading != :still)
 live is_opening = Species.all.any(species => @playheads.get(species).scene.is_opening())
 live is_paused = Species.all.all(species => @playheads.get(species).scene == :pause)
@@ -74,13 +74,19 @@ fn request(operations: [Operation]) {
 }
 
 pub fn start_next() {
-  if not @session.start_next(@neighbor) { return }
+  if @session.start_next(@neighbor) { @playheads = searches(@session) }
+}
 
-  round = @session.rounds[@session.rounds.size - 1]
+// Plays the latest round from its start.
+fn searches(begun: Session) -> Both<Playhead> {
+  round = begun.rounds[begun.rounds.size - 1]
+  var both = both_paused
   for species in Species.all {
     stops = round.lanes.get(species).start.search_path(round.operation.key).size
-    @playheads.get(species) = Playhead.playing(:search(stops))
+    both.get(species) = Playhead.playing(:search(stops))
   }
+
+  both
 }
 
 pub fn answer(species: Species, given: Answer) {

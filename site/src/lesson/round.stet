@@ -1,6 +1,6 @@
 // One operation, and how far the learner has got through each tree's repairs for it.
 import ../rules/moves { has_one_answer, is_one_rotation, is_only_repainted }
-import ../rules/pair { Both, Operation }
+import ../rules/pair { Both, Operation, Species }
 import ../rules/search { is_ascending, search_takes_the_way }
 import ../rules/trace { Repair, Trace }
 import ../rules/tree { Neighbor, Tree, keys_of }
@@ -81,4 +81,10 @@ pub data Round { operation: Operation, neighbor: Neighbor, lanes: Both<Lane> }
 
 pub fn Round.is_finished(self) -> Bool {
   @lanes.avl.is_finished() and @lanes.red_black.is_finished()
+}
+
+// Whether either tree had a node with two children to replace, so that the neighbor mattered.
+pub fn Round.uses_neighbor(self) -> Bool {
+  @operation.verb == :remove
+    and Species.all.any(it => @lanes.get(it).start.subtree_at(@operation.key).has_two_children())
 }

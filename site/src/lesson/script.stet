@@ -1,21 +1,25 @@
 // A session's operations as text, such as "20_10_-20", where a minus sign removes its key.
 import ../rules/given { Given }
 import ../rules/pair { Operation, Species }
+import ../rules/tree { Neighbor }
 import ./draft { Draft }
 import ./entry { most_keys, read_key }
+import ./round { Round }
 import ./session { Session }
 
-// `tree` is any tree that they start from, such as "red-black_20_10r".
-pub data Script { tree: Text? = none, done: Text, next: Text = "" }
+// `tree` is any tree that they start from, such as "red-black_20_10r". `replace` names the
+// neighbor that's chosen.
+pub data Script { tree: Text? = none, done: Text, next: Text = "", replace: Text = "larger" }
 
-// An operation that still has a question counts as not begun.
-pub fn Script.of(session: Session) -> Script {
-  begun = session.rounds.map(round => round.operation)
+// An operation that still has a question is listed in `next`, to be asked again.
+pub fn Script.of(session: Session, chosen: Neighbor) -> Script {
+  begun = session.rounds.map(round => spell_round(round, chosen))
   finished = begun.size - if session.is_asking() { 1 } else { 0 }
   Script {
     tree: session.given.map(given => spell_tree(given)),
-    done: spell(begun[..finished]),
-    next: spell(begun[finished..] + session.queue),
+    done: begun[..finished].join("_"),
+    next: (begun[finished..] + session.queue.map(it => spell(it))).join("_"),
+    replace: chosen.name,
   }
 }
 
@@ -42,28 +46,50 @@ fn Script.start(self) -> Session? {
   Session(given: try parse_tree(tree))
 }
 
-fn spell(operations: [Operation]) -> Text {
-  operations.map(it => if it.verb == :add { "{it.key}" } else { "-{it.key}" }).join("_")
+fn spell(operation: Operation) -> Text {
+  if operation.verb == :add { "{operation.key}" } else { "-{operation.key}" }
 }
 
-fn parse(text: Str) -> List<Operation>? {
-  var operations = List<Operation>()
-  if text.is_empty() { return operations }
+fn spell_round(round: Round, chosen: Neighbor) -> Text {
+  is_exception = round.neighbor != chosen and round.uses_neighbor()
+  spell(round.operation) + if is_exception { round.neighbor.name } else { "" }
+}
+
+// A removal that has begun can name its own neighbor, as "-20larger" does.
+data Word { operation: Operation, neighbor: Neighbor? = none }
+
+fn parse(text: Str) -> List<Word>? {
+  var words = List<Word>()
+  if text.is_empty() { return words }
   for word in text.split('_') {
-    operations.push(match word.strip_prefix("-") {
-      some(digits) => Operation { verb: :remove, key: try read_key(digits) }
-      none => Operation { verb: :add, key: try read_key(word) }
+    words.push(match word.strip_prefix("-") {
+      some(rest) => try parse_removal(rest)
+      none => Word { operation: Operation { verb: :add, key: try read_key(word) } }
     })
   }
 
-  operations
+  words
 }
+
+fn parse_removal(text: Str) -> Word? {
+  neighbor = Neighbor.all.first_where(it => text.ends_with(it.name))
+  digits = if neighbor is some(named) { try text.strip_suffix(named.name) } else { text }
+  Word { operation: Operation { verb: :remove, key: try read_key(digits) }, neighbor }
+}
+
+pub fn Script.neighbor(self) -> Neighbor? { Neighbor.from_name(@replace) }
 
 // A script may come from a link that was written by hand, so it's held to the page's limits.
 pub fn Script.is_valid(self) -> Bool {
   (some(start), some(done), some(next)) = (@start(), parse(@done), parse(@next)) else return false
+  if @neighbor() is none { return false }
+
+  // Only the first of those that are left can have begun.
+  if next.find_last_where(word => word.neighbor is not none) is some(at) and at > 0 { return false }
+
   var held = Set.of(start.tree(:avl).keys())
-  for operation in done + next {
+  for word in done + next {
+    operation = word.operation
     if operation.verb == :add { held.add(operation.key) } else { held.swap_remove(operation.key) }
     if held.size > most_keys { return false }
   }
@@ -71,13 +97,19 @@ pub fn Script.is_valid(self) -> Bool {
   true
 }
 
-// A session that has finished the operations in `done`, and has those in `next` waiting.
+// A session that has finished the operations in `done`, and has those in `next` waiting. If the
+// first of those names its own neighbor, it's under way instead.
 pub fn Script.session(self) -> Session? {
   if not @is_valid() { return none }
 
+  (chosen, next) = (try @neighbor(), try parse(@next))
   var restored = try @start()
-  restored.enqueue(try parse(@done))
-  restored.skip_to_end(:larger)
-  restored.enqueue(try parse(@next))
+  for word in try parse(@done) {
+    restored.enqueue([word.operation])
+    restored.skip_to_end(word.neighbor else chosen)
+  }
+
+  restored.enqueue(next.map(word => word.operation))
+  if next.first()?.neighbor is some(own) { _ = restored.start_next(own) }
   restored
 }

@@ -86,6 +86,15 @@ pub fn Tree.below(self, way: [Side]) -> Tree {
   @child(side).below(way[1..])
 }
 
+// The subtree that has this key at its top, which is empty if a search doesn't find the key.
+pub fn Tree.subtree_at(self, key: Int) -> Tree {
+  :node(left, top, _, right) = self else return :empty
+  if key == top { return self }
+  if key < top { left.subtree_at(key) } else { right.subtree_at(key) }
+}
+
+pub fn Tree.has_two_children(self) -> Bool { self is :node(:node(..), _, _, :node(..)) }
+
 pub fn Tree.with_child(self, side: Side, child: Tree) -> Tree {
   :node(left, key, color, right) = self else return :empty
   if side == :left { :node(child, key, color, right) } else { :node(left, key, color, child) }

@@ -1,6 +1,6 @@
 import random
 import test_tabs { BrowserTab, css, open_tab, wait }
-import ./reading { card, choose, enter, open_with, settle, shape, start_from }
+import ./reading { card, choose, enter, open_with, replace_by, settle, shape, start_from }
 
 with test_tabs
 
@@ -107,6 +107,29 @@ test "a removal that had begun by the other neighbor is played again from its se
   expect card(tab, "red_black") == ["Searching for 20…"]
   settle()
   expect trees(tab) == ("(10 30 (. 40 50))", "(10 30 (. 40* 50))") and tab.address() == link
+}
+
+test "a reload keeps what each removal did, though the choice has changed since it began" {
+  (first, second, asked) = each(
+    ("Next larger", "Next smaller", "(10 30 (. 40* 50))"),
+    ("Next smaller", "Next larger", "(. 10 (30 40* 50))"),
+  )
+  tab = open_tab("/?tree=red-black_20_10_40r_30_50")
+  tab.set_frame_rate(4)
+  replace_by(tab, first)
+  enter(tab, "Remove", "20 40")
+  replace_by(tab, second)
+  tab.reload()
+  settle()
+  expect shape(tab, "red_black") == asked
+
+  tab.click("Skip to the end")
+  finished = trees(tab)
+  for choice in [first, second] {
+    replace_by(tab, choice)
+    tab.reload()
+    expect trees(tab) == finished and "Next {tab.value("Replace by")}" == choice
+  }
 }
 
 type Step = start | surprise | skip | practice | clear | undo | back_or_forward | reload

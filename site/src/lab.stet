@@ -17,6 +17,7 @@ import ./rules/tree { Neighbor }
 const both_paused = Both { avl: Playhead {}, red_black: Playhead {} }
 
 pub var session = address.first_session()
+
 // This is outside the session, so that Undo, Clear, Start and Practice leave it alone.
 pub var neighbor = address.first_neighbor()
 pub var playheads = if @session.is_asking() { searches(@session) } else { both_paused }
@@ -101,6 +102,8 @@ pub fn pick(species: Species, key: Int) {
   if @playheads.get(species).scene != :pause { return }
   if @session.question(species) is none { @field.pick(key) } else { answer(species, :rises(key)) }
 }
+
+pub fn set_neighbor(chosen: Neighbor) { @neighbor = chosen }
 
 pub fn set_autoplaying(is_on: Bool) { @is_autoplaying = is_on }
 

@@ -33,6 +33,27 @@ fn assembled(nodes: [Drawn]) -> Tree {
   :node(assembled(left), top.key, top.color, assembled(right))
 }
 
+// The tree that's drawn, written row by row as in the form.
+pub fn rows(tab: BrowserTab, tree: Str) -> Text {
+  var words = List<Text>(), queue: List<Tree> = [drawn_tree(tab, tree)]
+  while not queue.is_empty() {
+    :node(left, key, color, right) = queue.remove(0) else continue
+    words.push(if color == :red { "{key}r" } else { "{key}" })
+    queue.extend([left, right])
+  }
+
+  words.join(" ")
+}
+
+pub fn trees(tab: BrowserTab) -> (Text, Text) { (rows(tab, "avl"), rows(tab, "red_black")) }
+
+pub fn open_at(address: Str, browser: Str = "tab") -> BrowserTab {
+  tab = open_tab(address, browser: browser)
+  tab.set_frame_rate(4)
+  settle()
+  tab
+}
+
 pub fn enter(tab: BrowserTab, button: Str, keys: Str) {
   tab.type("Keys", keys)
   tab.click(button)
@@ -61,6 +82,8 @@ pub fn start_from(tab: BrowserTab, kind: Str, keys: Str) {
   tab.click(role(:button, "Start"))
   wait(1s)
 }
+
+pub fn replace_by(tab: BrowserTab, choice: Str) { tab.type("Replace by", choice) }
 
 // Waits for longer than any animation takes.
 pub fn settle() { wait(4s) }

@@ -20,8 +20,14 @@ pub spec fn with_leaf(tree: Tree, key: Int, leaf_color: Color) -> Tree {
 // One node is unlinked, nothing is rotated, and every other node keeps its color.
 pub spec fn without_key(tree: Tree, key: Int, neighbor: Neighbor) -> Tree {
   :node(left, top, color, right) = tree else return :empty
-  if key < top { return :node(without_key(left, key, neighbor), top, color, right) }
-  if key > top { return :node(left, top, color, without_key(right, key, neighbor)) }
+  if key < top {
+    return :node(without_key(left, key, neighbor), top, color, right)
+  }
+
+  if key > top {
+    return :node(left, top, color, without_key(right, key, neighbor))
+  }
+
   without_top(tree, neighbor)
 }
 

@@ -1,6 +1,7 @@
 // The field and the buttons that add and remove keys.
 import icons { Icon }
 import ../lab
+import ../rules/tree { Neighbor }
 import ./start_form
 
 pub view KeyForm() {
@@ -14,6 +15,14 @@ pub view KeyForm() {
     />
     <button class="primary"><Icon name={icons.plus}/>"Add"</button>
     <button type="button" on.click={lab.submit(:remove)}><Icon name={icons.minus}/>"Remove"</button>
+    <label>
+      "Replace by"
+      <select value={lab.neighbor} on.change={lab.set_neighbor(value)}>
+        for neighbor in Neighbor.all {
+          <option value={neighbor.name}>"Next {neighbor.name}"</option>
+        }
+      </select>
+    </label>
     <button type="button" on.click={lab.surprise()}><Icon name={icons.dices}/>"Surprise me"</button>
     <button type="button" on.click={start_form.open()}>
       <Icon name={icons.network}/>"Start from a tree"

@@ -1,36 +1,14 @@
 import test_tabs { BoundingBox, BrowserTab, css, open_tab, role, wait }
 import ../reading {
-  card, choose, draft_field, drawn_tree, enter, is_inside, node, position, settle, start_from,
-  type_draft,
+  card, choose, draft_field, enter, is_inside, node, open_at, position, rows, settle, start_from,
+  trees, type_draft,
 }
-import ../rules/tree { Tree }
 
 with test_tabs
-
-// The tree that's drawn, written row by row as in the form.
-fn rows(tab: BrowserTab, tree: Str) -> Text {
-  var words = List<Text>(), queue: List<Tree> = [drawn_tree(tab, tree)]
-  while not queue.is_empty() {
-    :node(left, key, color, right) = queue.remove(0) else continue
-    words.push(if color == :red { "{key}r" } else { "{key}" })
-    queue.extend([left, right])
-  }
-
-  words.join(" ")
-}
-
-fn trees(tab: BrowserTab) -> (Text, Text) { (rows(tab, "avl"), rows(tab, "red_black")) }
 
 fn said(tab: BrowserTab) -> Text { tab.texts(css("#start-verdict")).join("") }
 
 fn can_start(tab: BrowserTab) -> Bool { tab.is_enabled(role(:button, "Start")) }
-
-fn open_at(address: Str, browser: Str = "tab") -> BrowserTab {
-  tab = open_tab(address, browser: browser)
-  tab.set_frame_rate(4)
-  settle()
-  tab
-}
 
 test "a red-black tree from homework starts as given, and its removal is asked and replayed" {
   tab = open_at("/")

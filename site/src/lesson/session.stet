@@ -201,6 +201,12 @@ pub fn Session.skip_to_end(edit self, neighbor: Neighbor) {
   claim @is_done()
   claim @rounds.map(round => round.operation)
     == (old @rounds).map(round => round.operation) + old @queue
+
+  // Those that had begun keep their neighbor, and those that were waiting get this one.
+  claim @rounds.size >= (old @rounds).size and every i, round in @rounds {
+    round.neighbor == ((old @rounds).get(i)?.neighbor else neighbor)
+  }
+
   claim @given == old @given
   claim terminates
   claim never panics except ["deep recursion", Tree.height]

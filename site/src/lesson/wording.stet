@@ -1,9 +1,10 @@
 // What the page says about a repair. Every key that it mentions is read from the repair's own tree.
 import ../rules/cases { Case }
+import ../rules/neighbors { finds_the_next, is_next }
 import ../rules/pair { Operation }
-import ../rules/search { last_toward }
+import ../rules/search { is_ascending, neighbor_of }
 import ../rules/trace { Repair }
-import ../rules/tree { Neighbor, Side, Tree }
+import ../rules/tree { Neighbor, Side, Tree, keys_of }
 import ./round { Answer, Lane, mark }
 
 pub fn operation_name(operation: Operation) -> Text {
@@ -12,16 +13,30 @@ pub fn operation_name(operation: Operation) -> Text {
 
 // Says how the key goes in or comes out, before any repair.
 pub fn change(operation: Operation, neighbor: Neighbor, start: Tree) -> Text {
+  // The key that's said to replace a node with two children is the next one on the chosen side.
+  claim if operation.verb == :remove
+      and is_ascending(keys_of(start))
+      and start.subtree_at(operation.key).has_two_children() {
+    any next in keys_of(start) {
+      is_next(keys_of(start), operation.key, neighbor, next)
+        and result.starts_with(
+          "{operation.key} goes, and the next {neighbor.name} key, {next}, takes its place"
+        )
+    }
+  }
+
   key = operation.key
-  path = start.search_path(key)
-  way = path
-    .filter(passed => passed != key)
-    .map(passed => if key < passed { Side.left } else { :right })
-  place = start.below(way)
+  place = start.subtree_at(key)
+  proof {
+    if is_ascending(keys_of(start)) and place.has_two_children() {
+      finds_the_next(start, key, neighbor)
+    }
+  }
+
   match (operation.verb, place) {
     (:add, :empty) => {
-      parent = path.last() else return "{key} becomes the root."
-      "{key} joins as the {way[way.size - 1].name} child of {parent}."
+      parent = start.search_path(key).last() else return "{key} becomes the root."
+      "{key} joins as the {if key < parent { "left" } else { "right" }} child of {parent}."
     }
     (:add, _) => "{key} is already here."
     (:remove, :empty) => "{key} isn't here."
@@ -35,8 +50,7 @@ pub fn change(operation: Operation, neighbor: Neighbor, start: Tree) -> Text {
 
 // The neighbor's key moves to the top of `place`, which keeps its color.
 fn succession(place: Tree, neighbor: Neighbor) -> Text {
-  :node(_, key, color, _) =
-    last_toward(place.child(neighbor.side), neighbor.side.other()) else never
+  :node(_, key, color, _) = neighbor_of(place, neighbor) else never
   move = "the next {neighbor.name} key, {key}, takes its place"
   if color == place.color() {
     move

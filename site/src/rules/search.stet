@@ -76,19 +76,25 @@ pub fn node_to_unlink(found: Cursor, neighbor: Neighbor) -> Cursor {
   :node(left, _, color, right) = found.subtree else never
   if left is :empty or right is :empty { return found }
 
-  inward = neighbor.side.other()
-  key = last_toward(found.subtree.child(neighbor.side), inward).top() else never
+  key = neighbor_of(found.subtree, neighbor).top() else never
   var cursor = Cursor { subtree: :node(left, key, color, right), trail: found.trail }
   proof avl_from_below(found.trail, found.subtree)
   proof avl_from_below(found.trail, cursor.subtree)
   proof red_black_from_below(found.trail, found.subtree)
   proof red_black_from_below(found.trail, cursor.subtree)
   cursor.descend(neighbor.side)
-  outermost(cursor, inward)
+  outermost(cursor, neighbor.side.other())
+}
+
+// The node whose key replaces this one's.
+pub fn neighbor_of(place: Tree, neighbor: Neighbor) -> Tree {
+  require place.has_two_children()
+
+  last_toward(place.child(neighbor.side), neighbor.side.other())
 }
 
 // The last node that's reached by always turning to this side.
-pub fn last_toward(tree: Tree, side: Side) -> Tree {
+fn last_toward(tree: Tree, side: Side) -> Tree {
   require tree is not :empty
   claim result is not :empty
   claim if side == :left {

@@ -143,7 +143,11 @@ test "however the learner got here, the address opens the trees on screen" {
   tab.click("13 cases to learn")
 
   var rng = random.new(1), is_at_guide = true
-  for _ in 0..57 {
+  for turn in 0..57 {
+    if turn % 3 == 0 {
+      replace_by(tab, if turn % 2 == 0 { "Next smaller" } else { "Next larger" })
+    }
+
     match Step.all[rng.below(Step.all.size)] {
       :start => start_from(tab, "Red-black", "20 10 40r 30 {50 + rng.below(9)}")
       :surprise => tab.click("Surprise me")
@@ -161,5 +165,6 @@ test "however the learner got here, the address opens the trees on screen" {
     friend.visit(tab.address())
     wait(1m)
     expect trees(friend) == trees(tab)
+    expect friend.value("Replace by") == tab.value("Replace by")
   }
 }

@@ -20,7 +20,7 @@ It's a web page with no server, written in Stet. Stet's pages are experimental, 
 - **Practice** any of the 13 cases from the field guide.
 - **Scores** are kept in the browser. Every prediction is scored, even one that's asked again after Undo or a reload, since this is practice. A count stops at 4,294,967,295.
 - **Undo** takes back the last entry, skip, practice, start or clearing, up to 30 times, but not the scores. Its steps end at a reload. Trees are kept only in the address, so those that Start, Clear or Practice replaced are then gone.
-- **Share** the address. It holds any tree that you gave and your operations since, so a link or a reload gives the same trees, and asks an unfinished operation again from its start. It doesn't hold your answers. It isn't shortened, so a host may refuse it at about 2,000 operations, and Clear or Start begins it afresh. A damaged link opens the example, with a notice that says so.
+- **Share** the address. It holds any tree that you gave, your operations since, and *Replace by*, so a link or a reload gives the same trees, and asks an unfinished operation again from its start. It doesn't hold your answers. It isn't shortened, so a host may refuse it at about 2,000 operations, and Clear or Start begins it afresh. A damaged link opens the example, with a notice that says so.
 
 Textbooks differ, and these are the choices here. A leaf has height 1. A node with two children is replaced by the next larger key, unless you choose the next smaller, and that key takes its color too. The red-black cases are those of *Introduction to Algorithms*. A double rotation is two questions, each named for the shape that it starts from, so Left-Right is followed by Left-Left. If the node that rose first is then out of balance too, the second question says that it gets no repair of its own.
 
@@ -28,7 +28,7 @@ Textbooks differ, and these are the choices here. A leaf has height 1. A node wi
 
 *Replace by*, beside Remove, says which key takes the place of a node with two children, in both trees. *Next larger*, where it starts, is the smallest key on the node's right. *Next smaller* is the largest key on its left. That key's old node goes, the place keeps its color, and the card names the key. Adding a key, or removing one with fewer than two children, is the same either way.
 
-You can change it at any time, and no node moves. A removal goes by what's chosen when it begins, which is when the search for its key starts. So those that are waiting follow the new choice, and those that have begun keep theirs, even after Undo or a reload. *Surprise me* and Practice look ahead by the current choice. It isn't a step for Undo, and Undo, Clear, Start and Practice leave it alone. It's kept only in the address.
+You can change it at any time, and no node moves. A removal goes by what's chosen when it begins, which is when the search for its key starts. So those that are waiting follow the new choice, and those that have begun keep theirs, even after a reload. One that Undo puts back in the queue is waiting again. *Surprise me* and Practice look ahead by the current choice. It isn't a step for Undo, and Undo, Clear, Start and Practice leave it alone. It's kept only in the address.
 
 ## Starting from a tree
 
@@ -75,6 +75,9 @@ The files here are in site/src.
 | The tree that's accepted is exactly the one listed, in shape and colors, with each key hung where a plain search tree would put it. The other holds the same keys, and is balanced. That it's made row by row is only tested. | `judge`, `Given.of` in rules/given.stet, and `Pair` |
 | A session that's given a tree begins with those two trees, no history and nothing waiting. Queuing, starting, answering or skipping an operation never changes what was given. | `Session`, and its `new` and those methods |
 | Each operation starts from the trees that the one before it left, and the first from the given or empty ones. Before its first repair, at most one leaf is hung or one node unlinked, and nothing is rotated. The only key that can change color is one that replaces a node with two children. | `Session`, by the definitions in rules/moves.stet |
+| In both trees, the key that replaces a node with two children is the next one in order, on the side that its removal began with, and the place keeps its color. | `next_takes_the_place` in rules/neighbors.stet, with `Pair.apply` and `Session` |
+| A removal begins with the side that it's started or skipped with, and answering or skipping never changes the side of one that has begun. Passing in what *Replace by* shows is only tested. | `start_next`, `answer` and `skip_to_end` in lesson/session.stet |
+| The sentence for such a removal names that side and that same key. Putting it on the card, and what it says of color, are only tested. | `change` in lesson/wording.stet |
 | Each repair starts from the tree that the one before it left, and the last leaves the finished tree. | `Trace` in rules/trace.stet |
 | A repair is exactly one rotation, of the node that's said to rise, or else it only changes colors. So every rotation has a question of its own. | `Repair.riser` in rules/trace.stet |
 | An answer moves one tree on by one repair. Operations start in the order that they were queued, and none starts until every repair of the one before has been answered or skipped. | `Session`, and its `answer`, `tree`, `enqueue` and `start_next` |
@@ -93,7 +96,7 @@ The files here are in site/src.
 
 - **At the picture.** That's a list of positions and colors. No claim covers the views that ask for it and turn it into SVG, or the handlers in lab.stet that decide when to answer or skip.
 - **At the machine's limits.** "Without a panic" leaves out running out of memory or stack, and a tree so tall that its height overflows 64 bits. The page's trees have 31 keys at most.
-- **At calls that return,** for the claims about marking, drawing, the key field and checking a given tree. That code's indexes and sums are checked at run time, and so are those in the wording and the views.
+- **At calls that return,** for the claims about marking, drawing, a removal's sentence, the key field and checking a given tree. That code's indexes and sums are checked at run time, and so are those in the wording and the views.
 - **At a few definitions that the claims share with the code,** such as `Tree.child`, `Tree.is_red`, `Cursor.whole` and a draft's `read_label`. Read them as part of the claims.
 
 ### Only tested
@@ -105,8 +108,9 @@ The files here are in site/src.
 - That a node at rest is square if it's red, and only then, at both ends of each red-black case.
 - That an AVL question explains any amber node below its ring.
 - That no node, height or "−1" tag is cut off or covered while a tree is at rest. drawing/labels.tests fills and empties the trees in many orders, from empty and from given trees, and views/tree_drawing.tests measures the fullest in Chromium, 1280 and 390 wide.
-- That the address always opens the trees on screen, even after Back or Forward. Every tree of up to 8 keys that can be given is written as a link and read back.
+- That the address always opens the trees on screen, even after Back or Forward, or a change of *Replace by*. Every tree of up to 8 keys that can be given is written as a link and read back.
 - Which problem the form names, and which node it rings. rules/flaws.tests compares the rule, the node and its numbers with a slow model's, for every AVL draft of up to 9 keys and every red-black one of up to 7.
+- That changing *Replace by* moves no node, that Undo, Clear, Start and Practice leave it alone, and that it works by keyboard and fits from 320 pixels up. rules/pair.tests checks that *Next smaller* is the mirror image of *Next larger*, through every repair.
 - The preview and its flips, and that the form works by keyboard and fits from 320 pixels up.
 - That every card fits its panel from 320 pixels up, and that Replay, Practice, the question that a button goes to and the page's notes are in view.
 - The explanations, the rings and highlights, the history, scores, practice, Undo, and the reading of typed keys and links, with their limit of 31 keys.
@@ -128,4 +132,5 @@ Of Stet's parts, it uses the look, icons, data_table, dialog, toasts and undo. I
 - tree_view draws a folding outline, which can't show left and right children or a rotation.
 - zoomable isn't needed, since a tree always fits its frame and the likely answers have full-size buttons.
 - toasts aren't used for a note about a mistyped key, which should stay beside its field.
+- menus and combobox aren't needed for *Replace by*, whose two plain options suit the browser's own select.
 - panes would let the trees be drawn at different sizes, and they're meant to be compared.

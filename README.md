@@ -66,38 +66,52 @@ The files here are in site/src.
 
 ### Proved
 
-| Rule | Where it's claimed |
+Read these with "Where the proofs stop", below.
+
+| The trees | Where it's claimed |
 |-|-|
 | After each finished operation, both trees hold the same keys, in ascending order. The operation's key has come or gone, and no other has. | `Pair` and `Pair.apply` in rules/pair.stet |
-| By then, the two sides of every AVL node differ in height by at most 1. The red-black tree has a black root, no red under red, and the same number of black nodes on every path. | `Pair`, by the definitions in rules/balance.stet |
-| Working out an operation, recording an answer and skipping to the end always finish, without a panic. | `Pair.apply`, and `start_next`, `answer` and `skip_to_end` in lesson/session.stet |
-| A draft of 1 to 31 different keys, with no red one in an AVL tree, is accepted if it meets its kind's balance conditions. No other draft is. Splitting the text into words, reading a word's key and color, and passing the form's or a link's text to that check are only tested. | `judge` in lesson/draft.stet, `flaw_in` in rules/flaws.stet |
-| The tree that's accepted is exactly the one listed, in shape and colors, with each key hung where a plain search tree would put it. The other holds the same keys, and is balanced. That it's made row by row is only tested. | `judge`, `Given.of` in rules/given.stet, and `Pair` |
-| A session that's given a tree begins with those two trees, no history and nothing waiting. Queuing, starting, answering or skipping an operation never changes what was given. | `Session`, and its `new` and those methods |
-| Each operation starts from the trees that the one before it left, and the first from the given or empty ones. Before its first repair, at most one leaf is hung or one node unlinked, and nothing is rotated. The only key that can change color is one that replaces a node with two children. | `Session`, by the definitions in rules/moves.stet |
-| In both trees, the key that replaces a node with two children is the next one in order, on the side that its removal began with, and the place keeps its color. | `next_takes_the_place` in rules/neighbors.stet, with `Pair.apply` and `Session` |
-| A removal begins with the side that it's started or skipped with, and answering or skipping never changes the side of one that has begun. Passing in what *Replace by* shows is only tested. | `start_next`, `answer` and `skip_to_end` in lesson/session.stet |
-| The sentence for such a removal names that side and that same key. Putting it on the card, and what it says of color, are only tested. | `change` in lesson/wording.stet |
-| Each repair starts from the tree that the one before it left, and the last leaves the finished tree. | `Trace` in rules/trace.stet |
-| A repair is exactly one rotation, of the node that's said to rise, or else it only changes colors. So every rotation has a question of its own. | `Repair.riser` in rules/trace.stet |
-| An answer moves one tree on by one repair. Operations start in the order that they were queued, and none starts until every repair of the one before has been answered or skipped. | `Session`, and its `answer`, `tree`, `enqueue` and `start_next` |
-| Looking ahead gives just the keys that the trees will have once the waiting operations are done. | `Session.final_pair` |
+| Both are balanced by then. The two sides of every AVL node differ in height by at most 1. The red-black tree has a black root, no red under red, and the same number of black nodes on every path. | `Pair`, by the definitions in rules/balance.stet |
+| Each operation starts from the trees that the one before it left, and the first from the given or empty ones. | `Session` in lesson/session.stet |
+| A key first goes in or comes out as in a plain search tree. Until the first repair, nothing is rotated and every remaining node keeps its color. | `Session`, by the definitions in rules/moves.stet |
+| In both trees, a node with two children is replaced by the next larger or next smaller key, whichever was chosen for that removal. That key takes the node's color. | `next_takes_the_place` in rules/neighbors.stet, with `Pair.apply` and `Session` |
+| The card's sentence for such a removal names that key, and says whether it's the next larger or smaller. What it says of color is only tested. | `change` in lesson/wording.stet |
+| A removal goes by the choice that it began with. Answering or skipping never changes that. | `start_next`, `answer` and `skip_to_end` in lesson/session.stet |
+| Working out an operation, moving on after an answer and skipping to the end always finish, without a panic. | `Pair.apply`, and those three methods |
+
+| Repairs and questions | Where it's claimed |
+|-|-|
 | No rotation or other repair changes the left-to-right order of the keys. | `Repair` in rules/trace.stet |
-| The case recorded for a repair matches the shape of the tree that the repair starts from, and belongs to that kind of tree. | `Repair`, by `fits` in rules/cases.stet, and `Pair.apply` |
-| A prediction is marked right if it says what happens to the tree, and only then. The key that rises is among those offered, never alone, and in the AVL tree one always does rise. | `mark` and `Lane.candidates` in lesson/round.stet, and `Repair.riser` |
-| Scoring a prediction never panics, whatever the scores were. It adds one to its own count, unless that's at its ceiling, and changes no other. | `Scores.record` in lesson/topics.stet |
-| Putting a clicked key in the field keeps the text that was typed. Each key that's to be added is in the trees already, counting those that wait, or is planned, or is listed as not fitting. Telling typed text from a click's, reading the keys, and putting that list back in the field in order are only tested. | `Field.pick` and `plan_for_keys` in lesson/entry.stet |
-| A question's picture is of the tree that its repair starts from, and doesn't pick out the answer. A repair's picture goes from that tree to the repaired one. | `Shot.of` in drawing/shot.stet |
-| At a question, and at both ends of a repair, the picture has just that tree's nodes, each with its own column, level, parent, height and color. At a question, its edges join each node to its parent, and there are no others. | `Picture.between` in drawing/picture.stet, `spots` in drawing/layout.stet |
-| At every moment of a repair, played either way, each key is in its own column. | `Picture.between` |
-| A later column is further right, and a deeper level is lower, for up to 1,000 keys. | `keeps_its_order` in drawing/layout.stet |
+| A repair's case matches the shape of the tree that it starts from, and is a case for that kind of tree. | `Repair`, by `fits` in rules/cases.stet, and `Pair.apply` |
+| Each repair starts from the tree that the one before it left, and the last leaves the finished tree. | `Trace` in rules/trace.stet |
+| Apart from colors, a repair is one rotation of the node that's said to rise, or no change at all. So every rotation has a question of its own. | `Repair.riser` in rules/trace.stet |
+| An answer moves one tree on by one repair. Operations start in the order that they were entered, and each waits until every repair of the one before has been answered or skipped. | `Session`, and its `answer`, `tree`, `enqueue` and `start_next` |
+| A prediction is marked right if it says what happens to the tree, and only then. | `mark` in lesson/round.stet |
+| The key that rises is among those offered, and is never the only one. In an AVL repair, some key always rises. | `Lane.candidates` in lesson/round.stet, and `Repair.riser` |
+| Scoring a prediction adds one to a case's count of right or wrong answers, unless that's at its ceiling, and changes no other count. It never panics, whatever the scores were. | `Scores.record` in lesson/topics.stet |
+
+| What you enter | Where it's claimed |
+|-|-|
+| A tree that you list is accepted if it has 1 to 31 different keys, has no red key if it's AVL, and is balanced. No other is. | `judge` in lesson/draft.stet, `flaw_in` in rules/flaws.stet |
+| The accepted tree is exactly the one listed, in shape and colors, with each key hung where a plain search tree would put it. The other tree holds the same keys, and is balanced. That it's made row by row is only tested. | `judge`, `Given.of` in rules/given.stet, and `Pair` |
+| Starting from a tree gives those two trees, no history and nothing waiting. Later operations never change the record of what was given. | `Session.new`, and `enqueue`, `start_next`, `answer` and `skip_to_end` |
+| The page knows which keys the trees will hold once the waiting operations are done. It isn't proved to foresee their shapes, which *Surprise me* and Practice go by. | `Session.final_pair` |
+| No key that you add is dropped in silence: it's queued, or it's there already, or it's listed as not fitting. That a key is turned away only when the trees are full is only tested. | `plan_for_keys` in lesson/entry.stet |
+| Clicking a node keeps what you typed in the key field. Telling your typing from an earlier click's key is only tested. | `Field.pick` in lesson/entry.stet |
+
+| The picture | Where it's claimed |
+|-|-|
+| A question's picture is of the tree that its repair starts from, and doesn't point out the answer. A repair's picture goes from that tree to the repaired one. | `Shot.of` in drawing/shot.stet |
+| At a question, and at both ends of a repair, the picture has just that tree's nodes, each with the right column, level, parent, height and color. At a question, its edges join each node to its parent, and there are no others. | `Picture.between` in drawing/picture.stet, `spots` in drawing/layout.stet |
+| All through a repair, played either way, each key stays in its own column. | `Picture.between` |
+| A larger key's column is further right, and a deeper level is lower. | `keeps_its_order` in drawing/layout.stet, with `Picture.between` |
 
 ### Where the proofs stop
 
-- **At the picture.** That's a list of positions and colors. No claim covers the views that ask for it and turn it into SVG, or the handlers in lab.stet that decide when to answer or skip.
-- **At the machine's limits.** "Without a panic" leaves out running out of memory or stack, and a tree so tall that its height overflows 64 bits. The page's trees have 31 keys at most.
-- **At calls that return,** for the claims about marking, drawing, a removal's sentence, the key field and checking a given tree. That code's indexes and sums are checked at run time, and so are those in the wording and the views.
-- **At a few definitions that the claims share with the code,** such as `Tree.child`, `Tree.is_red`, `Cursor.whole` and a draft's `read_label`. Read them as part of the claims.
+- **At what goes in.** No claim covers reading keys and colors from what you type or from a link. Nor does one cover the handlers in lab.stet, which decide when to answer or skip, which case to score, and what to pass on, such as *Replace by*.
+- **At what comes out.** The proved picture is a list of positions and colors. No claim covers drawing it, naming its case in English, putting text on a card or back in the key field, writing the address or saving the scores.
+- **At panics,** except where a rule says that there are none. Elsewhere, indexes and sums are checked as the page runs, and a rule holds if its code finishes. Even "without a panic" leaves out running out of memory or stack, and a height that overflows 64 bits. The page's trees have 31 keys at most.
+- **At a few definitions that the claims share with the code,** such as `Tree.child`, `Tree.is_red`, `Cursor.whole` and a draft's `read_label`. A slip in one would change both, so read them as part of the claims.
 
 ### Only tested
 
@@ -113,6 +127,7 @@ The files here are in site/src.
 - That changing *Replace by* moves no node, that Undo, Clear, Start and Practice leave it alone, and that it works by keyboard and fits from 320 pixels up. rules/pair.tests checks that *Next smaller* is the mirror image of *Next larger*, through every repair.
 - The preview and its flips, and that the form works by keyboard and fits from 320 pixels up.
 - That every card fits its panel from 320 pixels up, and that Replay, Practice, the question that a button goes to and the page's notes are in view.
+- That *Surprise me* and Practice find a suitable key under either choice. No test checks that the page passes them *Replace by*.
 - The explanations, the rings and highlights, the history, scores, practice, Undo, and the reading of typed keys and links, with their limit of 31 keys.
 
 A page test can't read the style sheets' colors. So test/colors.py takes screenshots, in both themes, of two questions, the fullest trees at 1280 and 390 wide, and the field guide. It checks that red nodes are red and square, that black ones are black and round, and that each key, height and "−1" has a contrast of at least 3 to 1 with what's behind it. test/preview_colors.py does the same for a red-black preview. Nothing checks the other colors, so look at the page after you change one.

@@ -166,5 +166,6 @@ test "however the learner got here, the address opens the trees on screen" {
     wait(1m)
     expect trees(friend) == trees(tab)
     expect friend.value("Replace by") == tab.value("Replace by")
+    expect friend.texts(css(".notice")).join("") == ""
   }
 }

@@ -1,5 +1,5 @@
 // What the page says of a link that was written by hand, and can't be followed in full.
-import test_tabs { BrowserTab, css }
+import test_tabs { BrowserTab, css, open_tab }
 import ./reading { open_at, rows }
 
 with test_tabs
@@ -38,4 +38,46 @@ test "an empty part needs no notice, and nor does anything after a #" {
   ending = each("&#guide", "&&", "#guide&nxt=5", "#?next=4")
   tab = open_at("/?done=1_2&next=3{ending}")
   expect notice(tab) == "" and tab.texts(css(".now, .waiting")) == ["Add 3"]
+}
+
+// What a link might have between two &s. `title` is how a reader would name it.
+table Piece | written: Str             | title: Str {
+  avl       | "tree=avl_20_10"         | "tree"
+  red_black | "tree=red-black_2_1r_3r" | "tree"
+  done      | "done=7_8"               | "done"
+  no_value  | "done"                   | "done"
+  next      | "next=9_-8"              | "next"
+  escaped   | "%6Eext=%35"             | "next"
+  smaller   | "replace=smaller"        | "replace"
+  larger    | "replace=larger"         | "replace"
+  capital   | "Next=5"                 | "Next"
+  entity    | "amp;done=6"             | "amp;done"
+  spaced    | "tree+=avl_4"            | "tree "
+  asked     | "?replace=smaller"       | "?replace"
+  tag       | "utm_source=a%26next=1"  | "utm_source"
+  bare      | "5"                      | "5"
+  nameless  | "=5"                     | "=5"
+  blank     | ""                       | ""
+}
+
+fn link_of(pieces: [Piece]) -> Text { "/?{pieces.map(piece => piece.written).join("&")}" }
+
+fn quoted_in(sentence: Str) -> List<Text> {
+  sentence.split_text("“").list()[1..].map(rest => Text(rest.cut_text("”").0))
+}
+
+test "each part of a link is either followed or named, and never both" (pieces: List<Piece>) {
+  set_time_limit(120s)
+  var followed = List<Piece>(), named = List<Text>()
+  for piece in pieces.filter(it => it != :blank) {
+    is_known = piece.title is "tree" | "done" | "next" | "replace"
+    is_first = not followed.any(earlier => earlier.title == piece.title)
+    if is_known and is_first { followed.push(piece) } else { named.push(piece.title) }
+  }
+
+  (tab, plain) = (open_tab(link_of(pieces)), open_tab(link_of(followed)))
+  expect quoted_in(notice(tab)) == named and notice(plain) == ""
+  expect tab.address() == plain.address()
+  tab.reload()
+  expect notice(tab) == ""
 }

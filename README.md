@@ -58,7 +58,9 @@ Where several nodes break that rule, the deepest is named and ringed, and of tho
 - `replace=smaller` opens with *Next smaller* chosen, and does the link's removals that way. Alone, it opens the usual example. `replace=larger` is the same as leaving it out.
 - `-70larger` or `-70smaller` is a removal that has already begun that way, whatever `replace` says. It can be in `done`, or first in `next`. The page writes it when you've changed the choice since a node with two children was removed, so that the address still gives the trees on screen.
 
-Any of the four parts can be left out. A link is damaged if the form would refuse its tree, if its operations would ever make more than 31 keys, counting the tree's, or if `replace` has any other value. Nothing is taken from a damaged link, so it opens with *Next larger* chosen.
+Any of the four parts can be left out. A part with any other name is ignored, even a tracking tag or a near miss such as `Next`. So is one of the four that comes again, since the first counts. The link opens without them, and a notice names each. An empty part, as after a last `&`, needs no notice, and nor does anything after `#`.
+
+A link is damaged if the form would refuse its tree, if its operations would ever make more than 31 keys, counting the tree's, or if `replace` has any other value. Nothing is taken from a damaged link, so it opens with *Next larger* chosen.
 
 ## The rules that it keeps
 

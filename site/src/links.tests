@@ -25,6 +25,11 @@ test "a repeated part and a tracking tag are named, and the first of the repeats
   expect notice(tab) == "Parts of that link were ignored: a second “next”, “utm_source”."
 }
 
+test "a part that comes three times is named twice" {
+  expect notice(open_at("/?done=1&done=2&done=2"))
+    == "Parts of that link were ignored: a second “done”, another “done”."
+}
+
 test "a link opens as if the parts that are ignored weren't there" {
   tab = open_at("/?tree=avl_20_10&amp;next=5")
   expect rows(tab, "avl") == "20 10"
@@ -67,7 +72,6 @@ fn quoted_in(sentence: Str) -> List<Text> {
 }
 
 test "each part of a link is either followed or named, and never both" (pieces: List<Piece>) {
-  set_time_limit(120s)
   var followed = List<Piece>(), named = List<Text>()
   for piece in pieces.filter(it => it != :blank) {
     is_known = piece.title is "tree" | "done" | "next" | "replace"

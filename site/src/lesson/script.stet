@@ -11,6 +11,9 @@ import ./session { Session }
 // neighbor that's chosen.
 pub data Script { tree: Text? = none, done: Text, next: Text = "", replace: Text = "larger" }
 
+// A link has a part for each of those, under the same name.
+pub type Part = tree | done | next | replace
+
 // An operation that still has a question is listed in `next`, to be asked again.
 pub fn Script.of(session: Session, chosen: Neighbor) -> Script {
   begun = session.rounds.map(round => spell_round(round, chosen))

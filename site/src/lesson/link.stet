@@ -15,8 +15,9 @@ pub fn Link.of(parts: [Param]) -> Link {
 
   // No part is lost, and none that counts is also said to be ignored.
   claim every part in parts {
-    result.ignored.has(part)
-      or any known: Part { known.name == part.name and result.followed.get(known) == part.value }
+    result.ignored.has(part) or any known: Part {
+      known.name == part.name and result.followed.get(known) == part.value
+    }
   }
 
   claim result.followed.size + result.ignored.size == parts.size
@@ -42,7 +43,9 @@ pub fn Link.script(self) -> Script {
 
 // This is empty if the whole link is followed.
 pub fn Link.notice(self) -> Text {
-  if not @script().is_valid() { return "That link couldn't be read, so here is the usual example." }
+  if not @script().is_valid() {
+    return "That link couldn't be read, so here is the usual example."
+  }
 
   var names = List<Text>(), repeated = Set<Part>()
   for part in @ignored {

@@ -9,6 +9,8 @@ It's a web page with no server, written in Stet. Stet's pages are experimental, 
     stet test           # runs the tests, and with --scripts those in test/ too
     stet release        # writes the site to site/dist
 
+The same release works on a plain file server at the top of a site or in any folder, such as `/course/trees/`, and its address stays in that folder.
+
 ## Using it
 
 - **Add or remove keys:** `42`, `5 3 8` or `1-7`. A comma always separates keys, so `1,000` is 1 and 0. Keys go from 0 to 999, and the trees hold 31 at most, so that they stay readable. *Surprise me* picks a key that causes a rotation, when it can, but removes none while there are fewer than 10. Keys that are entered during a question wait their turn.

@@ -1,3 +1,4 @@
+import site
 import widgets/toasts
 import ./rules/pair { Species }
 import ./views/field_guide { FieldGuide, Score }
@@ -7,6 +8,9 @@ import ./views/panel { Panel }
 import ./views/queue_strip { QueueStrip }
 import ./views/session_buttons { SessionButtons }
 import ./views/start_form { StartForm }
+
+// The same release works at the top of a site, or in any folder.
+const config = site.Config { base: "./" }
 
 view Page() {
   <main class="lab" class.uncovered={start_form.close.running}>

@@ -1,5 +1,5 @@
-import test_tabs { BrowserTab, css, open_blank_tab, open_tab }
-import ../reading { card, choose, enter, open_with, settle, shape }
+import test_tabs { BoundingBox, BrowserTab, css, open_blank_tab, open_tab }
+import ../reading { card, choose, enter, is_inside, open_at, open_with, settle, shape }
 
 with test_tabs
 
@@ -108,4 +108,31 @@ test "whatever is saved, an answer is marked and its repair played" {
   choose(tab, "red_black", "3")
   expect tab.texts(css(".verdict")) == ["Yes, 4 rises.", "Not 3: 4 rises."]
   expect shape(tab, "avl") == "(1 2 (3 4 5))" and shape(tab, "red_black") == "(1 2 (3* 4 5*))"
+}
+
+fn notes(tab: BrowserTab) -> List<Text> { tab.texts(css(".toast")) }
+
+test "Practice says how many operations it skipped, and Undo brings them back" {
+  tab = open_at("/?done=1_2&next=3_4_5")
+  tab.resize(390, 800)
+  tab.click("Practice Right-Right")
+  settle()
+  expect notes(tab) == ["3 operations were skipped. Undo brings them back."]
+  window = BoundingBox { x: 0.0, y: 0.0, width: 390.0, height: 800.0 }
+  expect is_inside(tab.bounding_box(css(".toast")), window)
+
+  tab.click("Undo")
+  settle()
+  expect tab.texts(css(".now, .waiting")) == ["Add 3", "then add 4, add 5"]
+  expect tab.texts(css(".panel h3")) == ["Which node will rise?", "Which node will rise?"]
+  expect tab.texts(css(".score")) == ["13 cases to learn"]
+
+  tab.click("Practice Red sibling")
+  expect notes(tab) == ["That case needed other trees. Undo brings yours back."]
+}
+
+test "with nothing unfinished, Practice has no note" {
+  tab = open_at("/?done=1_2")
+  tab.click("Practice Right-Right")
+  expect notes(tab) == []
 }

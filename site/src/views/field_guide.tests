@@ -1,4 +1,5 @@
 import test_tabs { BoundingBox, BrowserTab, css, open_blank_tab, open_tab }
+import url
 import ../reading { card, choose, enter, is_inside, open_at, open_with, settle, shape }
 
 with test_tabs
@@ -110,7 +111,7 @@ test "whatever is saved, an answer is marked and its repair played" {
   expect shape(tab, "avl") == "(1 2 (3 4 5))" and shape(tab, "red_black") == "(1 2 (3* 4 5*))"
 }
 
-fn notes(tab: BrowserTab) -> List<Text> { tab.texts(css(".toast")) }
+fn notes(tab: BrowserTab) -> List<Text> { tab.texts(css(".toast")).map(it => it.replace(" ×", "")) }
 
 test "Practice says how many operations it skipped, and Undo brings them back" {
   tab = open_at("/?done=1_2&next=3_4_5")
@@ -135,4 +136,47 @@ test "with nothing unfinished, Practice has no note" {
   tab = open_at("/?done=1_2")
   tab.click("Practice Right-Right")
   expect notes(tab) == []
+}
+
+fn listed(tab: BrowserTab, part: Str) -> List<Text> {
+  operations = url.find_param(tab.address().cut('?').1 else "", part) else panic("it's written")
+  operations.replace("_", " ").words().list().map(word => Text(word))
+}
+
+test "a control that isn't for skipping either keeps what's unfinished, or says what became of it" {
+  (link, answered, count): (Str, List<Str>, Int) = each(
+    ("/?done=1_2&next=3", [], 1),
+    ("/?done=1_2&next=3_4_-9_5", [], 4),
+    ("/?done=1_2&next=3_4_5", ["avl"], 3),
+    ("/?done=1_2&next=3_4_5", ["avl", "red_black"], 2),
+    ("/?done=1_2&next=3", ["avl", "red_black"], 0),
+    ("/?done=1_2&next=-2", [], 0),
+  )
+  others: List<Text> = ["Add", "Remove", "Surprise me", "Replay Red root of Add 1"]
+  control = each(others + Topic.all.map(topic => "Practice {topic.title}"))
+
+  // With no answers to give, the control is pressed while the search is still under way.
+  tab = if answered.is_empty() { open_tab(link) } else { open_at(link) }
+  for tree in answered { choose(tab, tree, "Just show me") }
+  (before, done, unfinished) = (tab.address(), listed(tab, "done"), listed(tab, "next"))
+  expect unfinished.size == count
+  enter(tab, control, "1 50")
+
+  (done_now, next_now) = (listed(tab, "done"), listed(tab, "next"))
+  if done_now == done {
+    expect next_now[..count] == unfinished and notes(tab) == []
+    return
+  }
+
+  note = if done_now != done + unfinished {
+    "That case needed other trees. Undo brings yours back."
+  } else if count == 1 {
+    "1 operation was skipped. Undo brings it back."
+  } else {
+    "{count} operations were skipped. Undo brings them back."
+  }
+
+  expect notes(tab) == [note]
+  tab.click("Undo")
+  expect tab.address() == before
 }

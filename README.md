@@ -19,7 +19,7 @@ The same release works on a plain file server at the top of a site or in any fol
 - **Predict** by clicking a node, or its button below the tree. A red-black repair may only change colors, and then the answer is "None". *Just watch* plays on without asking.
 - **Go to its question,** on a finished tree's card, shows the other tree and the question that's waiting there, and moves the focus. If that panel was showing a repair, it goes on to the question. In a window too short for both, the tree comes first.
 - **Replay** a repair backward or forward, or drag through it. The history has every earlier one.
-- **Practice** any of the 13 cases from the field guide.
+- **Practice** any of the 13 cases from the field guide. It first finishes any operations that are waiting or have a question open, with nothing scored. A note then says how many it skipped, and that Undo brings them back. If the case needs other trees, the only note is that Undo brings yours back.
 - **Scores** are kept in the browser. Every prediction is scored, even one that's asked again after Undo or a reload, since this is practice. A count stops at 4,294,967,295.
 - **Undo** takes back the last entry, skip, practice, start or clearing, up to 30 times, but not the scores. Its steps end at a reload. Trees are kept only in the address, so those that Start, Clear or Practice replaced are then gone.
 - **Share** the address. It holds any tree that you gave, your operations since, and *Replace by*, so a link or a reload gives the same trees, and asks an unfinished operation again from its start. It doesn't hold your answers. It isn't shortened, so a host may refuse it at about 2,000 operations, and Clear or Start begins it afresh. A damaged link opens the example, with a notice that says so.

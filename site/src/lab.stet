@@ -52,6 +52,7 @@ pub fn surprise() {
 
 // Starts an operation that leads to this case, on the learner's own trees if there is one.
 pub fn set_up(topic: Topic) {
+  skipped = @session.unfinished()
   skip_to_end()
   @is_autoplaying = false
   choices = practice.exercises(@session.final_pair(@neighbor), @neighbor, topic)
@@ -62,6 +63,12 @@ pub fn set_up(topic: Topic) {
 
     @session = topic.script().session() else panic("a topic has a good script")
   } else {
+    if skipped == 1 {
+      toasts.show("1 operation was skipped. Undo brings it back.")
+    } else if skipped > 1 {
+      toasts.show("{skipped} operations were skipped. Undo brings them back.")
+    }
+
     @session.enqueue([choices[Random.below(choices.size)]])
   }
 

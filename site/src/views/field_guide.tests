@@ -1,4 +1,4 @@
-import test_tabs { BoundingBox, BrowserTab, css, open_blank_tab, open_tab }
+import test_tabs { BoundingBox, BrowserTab, css, open_blank_tab, open_tab, wait }
 import url
 import ../reading { card, choose, enter, is_inside, open_at, open_with, settle, shape }
 
@@ -144,31 +144,34 @@ fn listed(tab: BrowserTab, part: Str) -> List<Text> {
 }
 
 test "a control that isn't for skipping either keeps what's unfinished, or says what became of it" {
-  (link, answered, count): (Str, List<Str>, Int) = each(
-    ("/?done=1_2&next=3", [], 1),
-    ("/?done=1_2&next=3_4_-9_5", [], 4),
-    ("/?done=1_2&next=3_4_5", ["avl"], 3),
-    ("/?done=1_2&next=3_4_5", ["avl", "red_black"], 2),
-    ("/?done=1_2&next=3", ["avl", "red_black"], 0),
-    ("/?done=1_2&next=-2", [], 0),
+  // A link's first operation waits for 300 ms, and then its search begins.
+  (link, waited, answered, count): (Str, Duration, List<Str>, Int) = each(
+    ("/?done=1_2&next=3", 0ms, [], 1),
+    ("/?done=1_2&next=3_4_-9_5", 400ms, [], 4),
+    ("/?done=1_2&next=3_4_5", 4s, ["avl"], 3),
+    ("/?done=1_2&next=3_4_5", 4s, ["avl", "red_black"], 2),
+    ("/?done=1_2&next=3", 4s, ["avl", "red_black"], 0),
+    ("/?done=1_2&next=-2", 400ms, [], 0),
   )
   others: List<Text> = ["Add", "Remove", "Surprise me", "Replay Red root of Add 1"]
   control = each(others + Topic.all.map(topic => "Practice {topic.title}"))
 
-  // With no answers to give, the control is pressed while the search is still under way.
-  tab = if answered.is_empty() { open_tab(link) } else { open_at(link) }
+  tab = open_tab(link)
+  tab.set_frame_rate(4)
+  wait(waited)
   for tree in answered { choose(tab, tree, "Just show me") }
   (before, done, unfinished) = (tab.address(), listed(tab, "done"), listed(tab, "next"))
   expect unfinished.size == count
   enter(tab, control, "1 50")
 
   (done_now, next_now) = (listed(tab, "done"), listed(tab, "next"))
-  if done_now == done {
+  is_same_history = done_now[..min(done.size, done_now.size)] == done
+  if done_now == done or (is_same_history and count == 0) {
     expect next_now[..count] == unfinished and notes(tab) == []
     return
   }
 
-  note = if done_now != done + unfinished {
+  note = if not is_same_history {
     "That case needed other trees. Undo brings yours back."
   } else if count == 1 {
     "1 operation was skipped. Undo brings it back."

@@ -1,6 +1,6 @@
 // What the page says of a link that was written by hand, and can't be followed in full.
 import test_tabs { BrowserTab, css, open_tab }
-import ./reading { open_at, rows }
+import ./reading { enter, open_at, rows, settle, trees }
 
 with test_tabs
 
@@ -84,4 +84,54 @@ test "each part of a link is either followed or named, and never both" (pieces: 
   expect tab.address() == plain.address()
   tab.reload()
   expect notice(tab) == ""
+}
+
+fn damaged(part: Str, why: Str) -> Text {
+  "That link couldn't be read, so here is the usual example. The problem is in “{part}”. {why}"
+}
+
+test "a link with a typo says what's wrong, and stays in the address to be mended" {
+  typed = "/?tree=avl_50_30_70_20&next=10_-70_"
+  tab = open_at(typed)
+  for _ in 0..2 {
+    expect tab.texts(css(".now")) == ["Add 20"]
+    expect notice(tab) == damaged("next", "It has an empty operation.")
+    expect tab.address() == typed
+    tab.reload()
+    settle()
+  }
+
+  tab.click("Skip to the end")
+  expect tab.address() == "/?done=45_55_50_60_40_25_65_30_10_35_15_20&next="
+}
+
+fn keys_up_to(last: Int) -> Text { List.filled_by(last, i => "{i + 1}").join("_") }
+
+const use_a_key = "Use a key from 0 to 999, with a minus sign to remove it."
+const only_first = "Only the first operation can end in larger or smaller."
+const lopsided = "1 is out of balance: its left side has height 0, and its right side 2."
+
+test "a damaged link's notice names the first part that's wrong, and says why" {
+  (query, part, why): (Text, Str, Text) = each(
+    ("tree=avl_1_2_3&next=x", "tree", lopsided),
+    ("done=1_two", "done", "“two” isn't an operation. {use_a_key}"),
+    ("done=1_2&next=3_-2smaller", "next", "“-2smaller” isn't allowed there. {only_first}"),
+    ("replace=left", "replace", "“left” isn't a choice. Use larger or smaller."),
+    (
+      "done={keys_up_to(31)}&next=40",
+      "next",
+      "There's no room for 40, since the limit is 31 keys.",
+    ),
+  )
+  expect notice(open_tab("/?{query}")) == damaged(part, why)
+}
+
+test "Back to a damaged link doesn't lose the trees that were made since" {
+  tab = open_at("/?done=1_two")
+  for button in ["13 cases to learn", "Clear"] { tab.click(button) }
+  enter(tab, "Add", "7")
+  tab.click("Skip to the end")
+  tab.back()
+  tab.reload()
+  expect trees(tab) == ("7", "7") and notice(tab) == ""
 }

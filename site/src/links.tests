@@ -1,6 +1,6 @@
 // What the page says of a link that was written by hand, and can't be followed in full.
 import test_tabs { BrowserTab, css, open_tab }
-import ./reading { enter, open_at, rows, settle, trees }
+import ./reading { enter, open_at, replace_by, rows, settle, trees }
 
 with test_tabs
 
@@ -134,4 +134,85 @@ test "Back to a damaged link doesn't lose the trees that were made since" {
   tab.back()
   tab.reload()
   expect trees(tab) == ("7", "7") and notice(tab) == ""
+}
+
+// `said` is what a reader needs from the notice to mend it.
+table Fault    | part: Str | value: Str            | said: Str {
+  no_tree      | "tree"    | ""                    | "It's empty."
+  no_kind      | "tree"    | "_2_1_3"              | "first word is empty"
+  splay        | "tree"    | "splay_2_1_3"         | "“splay”"
+  only_keys    | "tree"    | "2_1_3"               | "“2”"
+  only_kind    | "tree"    | "avl"                 | "Type the tree's keys"
+  run          | "tree"    | "avl_1-7"             | "“1-7” isn't a key."
+  repeated_key | "tree"    | "avl_2_2_x"           | "2 is repeated."
+  red_root     | "tree"    | "red-black_2r"        | "The root, 2, is red."
+  gap          | "done"    | "1__x"                | "an empty operation"
+  too_large    | "done"    | "1_1000_x"            | "“1000”"
+  named_adding | "done"    | "-2larger_1smaller"   | "“1smaller”"
+  lone_minus   | "next"    | "-"                   | "“-”"
+  leading_gap  | "next"    | "_5"                  | "an empty operation"
+  commas       | "next"    | "5,6"                 | "“5,6”"
+  not_begun    | "next"    | "-2larger_-1larger_x" | "“-1larger” isn't allowed"
+  no_choice    | "replace" | ""                    | "It's empty."
+  capital      | "replace" | "Smaller"             | "“Smaller”"
+}
+
+test "whatever is wrong with a link, its first faulty part is explained" (faults: List<Fault>) {
+  // The first of each part counts, so the good ones fill in for those that have no fault.
+  written = faults.map(fault => "{fault.part}={fault.value}&").join("")
+  typed = "/?{written}replace=smaller&next=-2larger_4&done=3&tree=avl_2_1"
+  tab = open_tab(typed)
+
+  parts = ["tree", "done", "next", "replace"]
+  if faults.min_by(fault => parts.find(fault.part) else panic("it's a part")) is some(first) {
+    expect notice(tab).starts_with(damaged(first.part, "")) and notice(tab).contains(first.said)
+    expect tab.address() == typed and tab.value("Replace by") == "larger"
+  } else {
+    expect notice(tab) == ""
+  }
+}
+
+test "a damaged link stays in the address for just as long as it opens what's on screen" {
+  typed = "/?done=1_two"
+  (buttons, is_kept): (List<Text>, Bool) = each(
+    ([], true),
+    (["Add"], true),
+    (["Start from a tree", "Cancel"], true),
+    ([css("#avl button", text: "Just show me")], true),
+    (["avl", "red_black"].map(tree => css("#{tree} button", text: "Just show me")), false),
+    (["Surprise me"], false),
+    (["Practice Line"], false),
+    (["Clear"], false),
+    (["Clear", "Undo"], false),
+  )
+  tab = open_at(typed)
+  for button in buttons {
+    tab.click(button)
+    settle()
+  }
+
+  expect (tab.address() == typed) == is_kept
+  friend = open_at(tab.address(), browser: "friend")
+  expect notice(friend).is_empty() == not is_kept
+  for it in [tab, friend] {
+    if it.is_visible("Skip to the end") { it.click("Skip to the end") }
+  }
+
+  expect trees(friend) == trees(tab)
+}
+
+test "choosing Next smaller is enough to replace a damaged link" {
+  tab = open_at("/?done=x&replace=smaller")
+  replace_by(tab, "Next smaller")
+  expect tab.address() == "{example}&replace=smaller"
+}
+
+test "a notice fits the window, however long a word it quotes" {
+  word = "w".repeat(600)
+  tab = open_at("/?{each("", "tree=", "tree=avl_", "next=", "replace=")}{word}")
+  expect notice(tab).contains("“{word}”")
+  for width in [320, 761, 1280] {
+    tab.resize(width, 700)
+    expect not tab.overflows_horizontally(css("html, .key-form, .notice"))
+  }
 }

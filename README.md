@@ -22,7 +22,7 @@ The same release works on a plain file server at the top of a site or in any fol
 - **Practice** any of the 13 cases from the field guide. It first finishes any operations that are waiting or have a question open, with nothing scored. A note then says how many it skipped, and that Undo brings them back. If the case needs other trees, the only note is that Undo brings yours back.
 - **Scores** are kept in the browser. Every prediction is scored, even one that's asked again after Undo or a reload, since this is practice. A count stops at 4,294,967,295.
 - **Undo** takes back the last entry, skip, practice, start or clearing, up to 30 times, but not the scores. Its steps end at a reload. Trees are kept only in the address, so those that Start, Clear or Practice replaced are then gone.
-- **Share** the address. It holds any tree that you gave, your operations since, and *Replace by*, so a link or a reload gives the same trees, and asks an unfinished operation again from its start. It doesn't hold your answers. It isn't shortened, so a host may refuse it at about 2,000 operations, and Clear or Start begins it afresh. A damaged link opens the example, with a notice that says so.
+- **Share** the address. It holds any tree that you gave, your operations since, and *Replace by*, so a link or a reload gives the same trees, and asks an unfinished operation again from its start. It doesn't hold your answers. It isn't shortened, so a host may refuse it at about 2,000 operations, and Clear or Start begins it afresh. A damaged link opens the example, with a notice that says what's wrong.
 
 Textbooks differ, and these are the choices here. A leaf has height 1. A node with two children is replaced by the next larger key, unless you choose the next smaller, and that key takes its color too. The red-black cases are those of *Introduction to Algorithms*. A double rotation is two questions, each named for the shape that it starts from, so Left-Right is followed by Left-Left. If the node that rose first is then out of balance too, the second question says that it gets no repair of its own.
 
@@ -62,7 +62,7 @@ Where several nodes break that rule, the deepest is named and ringed, and of tho
 
 Any of the four parts can be left out. A part with any other name is ignored, even a tracking tag or a near miss such as `Next`. So is one of the four that comes again, since the first counts. The link opens without them, and a notice names each. An empty part, as after a last `&`, needs no notice, and nor does anything after `#`.
 
-A link is damaged if the form would refuse its tree, if its operations would ever make more than 31 keys, counting the tree's, or if `replace` has any other value. Nothing is taken from a damaged link, so it opens with *Next larger* chosen.
+A link is damaged if the form would refuse its tree, if a word can't be read or isn't allowed where it is, if its operations would ever make more than 31 keys, counting the tree's, or if `replace` has any other value. Nothing is taken from a damaged link, so it opens the example with *Next larger* chosen. The notice names the first part that's wrong, in the order `tree`, `done`, `next`, `replace`, and the earliest mistake in it. It gives the form's own explanation, or quotes the word, or says that it's empty, or names the key that doesn't fit. It doesn't list ignored parts as well. What you typed stays in the address, to be mended, until the page has something other than the example to put there.
 
 ## The rules that it keeps
 

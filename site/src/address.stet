@@ -24,6 +24,9 @@ pub fn first_neighbor() -> Neighbor {
 pub fn first_notice() -> Text { link().notice() }
 
 pub fn show(current: Script) {
+  // A damaged link opens the example too, so it stays to be mended while that's what there is.
+  if current == opening and not linked().is_valid() { return }
+
   (done, next) = (current.done, current.next)
   match (current.tree, current.neighbor() == :smaller) {
     (some(tree), false) => router.replace("?tree={tree}&done={done}&next={next}")

@@ -33,7 +33,7 @@ test "a link needs no finished operations" {
 test "a damaged link is explained" {
   tab = open_tab("/?done=1_two")
   settle()
-  expect tab.is_visible("That link couldn't be read, so here is the usual example.")
+  expect tab.has_text(css(".notice"), "That link couldn't be read, so here is the usual example.")
   expect tab.texts(css(".now")) == ["Add 20"]
 }
 
@@ -71,10 +71,13 @@ test "a link can give a tree, with or without operations" {
 }
 
 test "a link whose tree the form would refuse is damaged" {
-  tab = open_tab("/?tree={each("", "avl_", "avl_1_2_3", "avl_2_1r_3", "red-black_2_1")}&done=5")
+  typed = "/?tree={each("", "avl_", "avl_1_2_3", "avl_2_1r_3", "red-black_2_1")}&done=5"
+  tab = open_tab(typed)
   settle()
-  expect tab.is_visible("That link couldn't be read, so here is the usual example.")
-  expect tab.address() == "/?done=45_55_50_60_40_25_65_30_10_35_15&next=20"
+  expect tab.has_text(css(".notice"), "That link couldn't be read, so here is the usual example.")
+  expect tab.address() == typed
+  tab.click("Skip to the end")
+  expect tab.address() == "/?done=45_55_50_60_40_25_65_30_10_35_15_20&next="
 }
 
 test "a link does its removals by the neighbor that it names" {
@@ -98,7 +101,10 @@ test "a link that only names a neighbor opens the example, and a damaged one's i
   )
   tab = open_tab("/?{query}")
   expect tab.has_text(css(".notice"), "couldn't be read") == is_damaged
-  expect tab.address() == "/?done=45_55_50_60_40_25_65_30_10_35_15&next=20{kept}"
+  example = "/?done=45_55_50_60_40_25_65_30_10_35_15"
+  expect tab.address() == if is_damaged { "/?{query}" } else { "{example}&next=20{kept}" }
+  tab.click("Skip to the end")
+  expect tab.address() == "{example}_20&next={kept}"
 }
 
 test "a removal that had begun by the other neighbor is played again from its search" {

@@ -43,8 +43,9 @@ pub fn Link.script(self) -> Script {
 
 // This is empty if the whole link is followed.
 pub fn Link.notice(self) -> Text {
-  if not @script().is_valid() {
-    return "That link couldn't be read, so here is the usual example."
+  if @script().damage() is some(damage) {
+    return "That link couldn't be read, so here is the usual example. "
+      + "The problem is in “{damage.part.name}”. {damage.why}"
   }
 
   var names = List<Text>(), repeated = Set<Part>()

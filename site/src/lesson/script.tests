@@ -67,6 +67,18 @@ test "a given tree's keys count toward a script's limit" {
   expect not Script { tree: "{tree}_32", done: "-3" }.is_valid()
 }
 
+test "the key that doesn't fit is named, unless something earlier is wrong" {
+  full = List.filled_by(31, key => "{key}").join("_")
+  (done, next, part, why): (Text, Str, Part, Str) = each(
+    ("{full}_5_40_41", "x", :done, "There's no room for 40,"),
+    ("{full}_40_x", "", :done, "There's no room for 40,"),
+    ("{full}_x_40", "", :done, "“x” isn't an operation."),
+    ("{full}", "-3_40_-99_41_-4larger", :next, "There's no room for 41,"),
+  )
+  damage = Script { done, next, replace: "left" }.damage() else panic("a damaged script")
+  expect damage.part == part and damage.why.starts_with(why)
+}
+
 test "a script is refused if it names a neighbor wrongly, or for what hasn't begun" {
   script = each(
     Script { done: "", replace: each("", "left", "Smaller", "smaller ") },

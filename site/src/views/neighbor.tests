@@ -1,5 +1,6 @@
 // The choice of which neighbor replaces a node with two children, from the learner's side.
 import test_tabs { BrowserTab, becomes_true, css, open_tab, wait }
+import url
 import ../reading {
   card, choose, enter, open_at, position, replace_by, rows, settle, start_from, trees,
 }
@@ -173,4 +174,35 @@ test "on a laptop, neither the buttons nor the trees move when keys are waiting"
   enter(tab, button, keys)
   expect tab.count(css(".waiting")) == 1
   expect tab.bounding_boxes(css(".key-form button, .tree")) == places
+}
+
+// The operations that a button leaves last in the address, in 20 tries.
+fn picks(tab: BrowserTab, button: Str) -> List<Text> {
+  var picked = Set<Text>()
+  for _ in 0..20 {
+    tab.click(button)
+    next = url.find_param(tab.address().cut('?').1 else "", "next") else panic("it's written")
+    picked.add(next.split('_').list().last() else panic("there's a last word"))
+    tab.click("Undo")
+  }
+
+  picked.keys().sorted()
+}
+
+test "Surprise me foresees a waiting removal by the neighbor that's chosen" {
+  (chosen, keys): (Str, List<Text>) = each(("smaller", ["20", "35"]), ("larger", ["45", "75"]))
+  tab = open_at("/?done=10_20_30_40&next=50_-20&replace=" + chosen)
+  expect picks(tab, "Surprise me") == keys
+}
+
+test "Practice looks for its case by the neighbor that's chosen" {
+  (chosen, keys): (Str, List<Text>) = each(("smaller", ["-40"]), ("larger", ["-30", "-40"]))
+  tab = open_at("/?tree=red-black_30_20_40_10r&replace=" + chosen)
+  expect picks(tab, "Practice Far red nephew") == keys
+}
+
+test "Surprise me picks a removal that rotates by the neighbor that's chosen" {
+  (chosen, keys): (Str, List<Text>) = each(("smaller", ["-6", "-7"]), ("larger", ["-5", "-6"]))
+  tab = open_at("/?done=0_2_7_9_3_8_5_6_1_4&replace=" + chosen)
+  expect picks(tab, "Surprise me") == keys
 }

@@ -64,6 +64,8 @@ Any of the four parts can be left out. A part with any other name is ignored, ev
 
 A link is damaged if the form would refuse its tree, if a word can't be read or isn't allowed where it is, if its operations would ever make more than 31 keys, counting the tree's, or if `replace` has any other value. Nothing is taken from a damaged link, so it opens the example with *Next larger* chosen. The notice names the first part that's wrong, in the order `tree`, `done`, `next`, `replace`, and the earliest mistake in it. It gives the form's own explanation, or quotes the word, or says that it's empty, or names the key that doesn't fit. It doesn't list ignored parts as well. What you typed stays in the address, to be mended, until the page has something other than the example to put there.
 
+Either notice is above the trees, so a link that ends in `#guide` opens below it.
+
 ## The rules that it keeps
 
 The files here are in site/src.
@@ -102,6 +104,7 @@ Read these with "Where the proofs stop", below.
 | The page knows which keys the trees will hold once the waiting operations are done. It isn't proved to foresee their shapes, which *Surprise me* and Practice go by. | `Session.final_pair` |
 | No key that you add is dropped in silence: it's queued, or it's there already, or it's listed as not fitting. That a key is turned away only when the trees are full is only tested. | `plan_for_keys` in lesson/entry.stet |
 | Clicking a node keeps what you typed in the key field. Telling your typing from an earlier click's key is only tested. | `Field.pick` in lesson/entry.stet |
+| No part of a link is lost. The first with each of the four names is kept, and any part that says something else is listed as ignored. Splitting the address into parts, following those that are kept and naming the rest in the notice are only tested. | `Link.of` in lesson/link.stet |
 
 | The picture | Where it's claimed |
 |-|-|
@@ -127,11 +130,14 @@ Read these with "Where the proofs stop", below.
 - That an AVL question explains any amber node below its ring.
 - That no node, height or "−1" tag is cut off or covered while a tree is at rest. drawing/labels.tests fills and empties the trees in many orders, from empty and from given trees, and views/tree_drawing.tests measures the fullest in Chromium, 1280 and 390 wide.
 - That the address always opens the trees on screen, even after Back or Forward, or a change of *Replace by*. Every tree of up to 8 keys that can be given is written as a link and read back.
+- What a link's notice says, that a damaged link stays in the address, and that the page's own addresses bring no notice. links.tests draws links with ignored parts, and with several faults at once.
+- That Practice says how many operations it skipped, and that Add, Remove, *Surprise me* and Replay skip none.
+- That the built site works at the top of a site and in a folder. test/folder.py serves it from a plain file server, and works it in Chromium.
 - Which problem the form names, and which node it rings. rules/flaws.tests compares the rule, the node and its numbers with a slow model's, for every AVL draft of up to 9 keys and every red-black one of up to 7.
 - That changing *Replace by* moves no node, that Undo, Clear, Start and Practice leave it alone, and that it works by keyboard and fits from 320 pixels up. rules/pair.tests checks that *Next smaller* is the mirror image of *Next larger*, through every repair.
 - The preview and its flips, and that the form works by keyboard and fits from 320 pixels up.
-- That every card fits its panel from 320 pixels up, and that Replay, Practice, the question that a button goes to and the page's notes are in view.
-- That *Surprise me* and Practice find a suitable key under either choice. No test checks that the page passes them *Replace by*.
+- That every card fits its panel, and a link's notice the window, from 320 pixels up, and that Replay, Practice, the question that a button goes to and the page's notes are in view.
+- That *Surprise me* and Practice find a suitable key under either choice, and that the page passes them *Replace by*.
 - The explanations, the rings and highlights, the history, scores, practice, Undo, and the reading of typed keys and links, with their limit of 31 keys.
 
 A page test can't read the style sheets' colors. So test/colors.py takes screenshots, in both themes, of two questions, the fullest trees at 1280 and 390 wide, and the field guide. It checks that red nodes are red and square, that black ones are black and round, and that each key, height and "−1" has a contrast of at least 3 to 1 with what's behind it. test/preview_colors.py does the same for a red-black preview. Nothing checks the other colors, so look at the page after you change one.
@@ -141,7 +147,7 @@ A page test can't read the style sheets' colors. So test/colors.py takes screens
 | In site/src | What it has |
 |-|-|
 | rules/ | The two trees, their repairs, the check of a given tree, and their proofs |
-| lesson/ | Questions, the queue, playback, wording, drafts and practice, as plain values |
+| lesson/ | Questions, the queue, playback, wording, drafts, links and practice, as plain values |
 | drawing/ | Where each thing is drawn at each moment |
 | views/ | The markup, with a style sheet beside each view |
 | lab.stet, record.stet, address.stet | The page's state, the saved scores and the address |
@@ -150,6 +156,6 @@ Of Stet's parts, it uses the look, icons, data_table, dialog, toasts and undo. I
 
 - tree_view draws a folding outline, which can't show left and right children or a rotation.
 - zoomable isn't needed, since a tree always fits its frame and the likely answers have full-size buttons.
-- toasts aren't used for a note about a mistyped key, which should stay beside its field.
+- toasts aren't used for a note about a mistyped key or link, which should stay while it's being mended.
 - menus and combobox aren't needed for *Replace by*, whose two plain options suit the browser's own select.
 - panes would let the trees be drawn at different sizes, and they're meant to be compared.

@@ -13,7 +13,7 @@ pub fn Link.of(parts: [Param]) -> Link {
     result.followed.get(known) == parts.first_where(part => part.name == known.name)?.value
   }
 
-  // No part is lost, and none that counts is also said to be ignored.
+  // No part is lost: each is either followed or listed as ignored.
   claim every part in parts {
     result.ignored.has(part) or any known: Part {
       known.name == part.name and result.followed.get(known) == part.value

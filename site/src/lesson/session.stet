@@ -74,7 +74,9 @@ pub fn Session.is_asking(self) -> Bool {
 pub fn Session.is_done(self) -> Bool { not @is_asking() and @queue.is_empty() }
 
 // How many operations are waiting, or have a question open.
-pub fn Session.unfinished(self) -> Int { @queue.size + if @is_asking() { 1 } else { 0 } }
+pub fn Session.unfinished(self) -> Int {
+  @queue.size + if @is_asking() { 1 } else { 0 }
+}
 
 pub fn Session.lane(self, species: Species, round: Int) -> read Lane {
   @rounds[round].lanes.get(species)

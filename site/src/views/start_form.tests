@@ -56,9 +56,15 @@ test "a start keeps the scores, and its address is an exercise that can be hande
     expect card(it, "red_black") == ["Left-Right triangle case", "Yes, 35 rises."]
   }
 
-  friend.visit(link.replace("60r", "60"))
-  expect friend.is_visible("That link couldn't be read, so here is the usual example.")
-  expect friend.address() == "/?done=45_55_50_60_40_25_65_30_10_35_15&next=20"
+  damaged = link.replace("60r", "60")
+  friend.visit(damaged)
+  expect friend.is_visible(
+    "That link couldn't be read, so here is the usual example. The problem is in “tree”. "
+      + "Paths down from 20 have 1 black node on the left, and 2 on the right."
+  )
+  expect friend.address() == damaged
+  friend.click("Skip to the end")
+  expect friend.address() == "/?done=45_55_50_60_40_25_65_30_10_35_15_20&next="
 }
 
 fn written_out(last: Int) -> Text { List.filled_by(last, i => "{i + 1}").join(" ") }

@@ -15,6 +15,17 @@ test "a surprise stays within the page's limits" {
   expect not from_full.is_empty() and from_full.all(operation => operation.verb == :remove)
 }
 
+test "a surprise passes over removals that would rotate, until there are 10 keys" {
+  nine = holding([1, 2, 3, 4, 5, 6, 7, 8, 9])
+  rotating = leading_to(nine, :larger, repairs => repairs.any(it => it.riser() is not none))
+  expect [4, 5].all(key => rotating.has(Operation { verb: :remove, key }))
+  expect surprises(nine, :larger) == [Operation { verb: :add, key: 55 }]
+
+  removals = List.filled_by(7, i => Operation { verb: :remove, key: i + 1 })
+  expect surprises(holding([1, 2, 3, 4, 5, 6, 7, 8, 9, 10]), :larger)
+    == [Operation { verb: :add, key: 55 }] + removals
+}
+
 test "an exercise starts with its case when it can" {
   // Adding 30 would come to Right-Right too, but only after Right-Left.
   expect exercises(holding([20, 40]), :larger, :right_right) == [Operation { verb: :add, key: 70 }]

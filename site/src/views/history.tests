@@ -1,4 +1,4 @@
-import test_tabs { css, open_tab, wait }
+import test_tabs { BrowserTab, css, open_tab, wait }
 import ../reading { card, choose, enter, node, open_with, position, settle, shape }
 
 with test_tabs
@@ -93,4 +93,18 @@ test "the history begins with the start, which says which tree was given and has
   tab.click("Replay Black nephews of Remove 1")
   settle()
   expect shape(tab, "red_black") == "(. 2 3)"
+}
+
+fn operations(tab: BrowserTab) -> List<Text> { tab.texts(css("#history tbody tr > :first-child")) }
+
+test "a page of the history has five rows, and the start counts as one" {
+  tab = open_tab("/?done=1_2_3_4_5")
+  expect operations(tab) == ["Add 5", "Add 4", "Add 3", "Add 2", "Add 1"]
+  expect not tab.is_visible("Page 2")
+
+  tab.visit("/?tree=avl_1&done=2_3_4_5_6")
+  expect operations(tab) == ["Add 6", "Add 5", "Add 4", "Add 3", "Add 2"]
+  expect tab.is_visible("Page 2")
+  tab.click("Page 2")
+  expect operations(tab) == ["Start"]
 }

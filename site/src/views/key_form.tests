@@ -1,5 +1,5 @@
 import test_tabs { BrowserTab, css, open_tab }
-import ../reading { card, enter, node, open_with, settle }
+import ../reading { card, enter, node, open_at, open_with, settle, trees }
 
 with test_tabs
 
@@ -63,4 +63,11 @@ test "a typed key stays in the field until it's in the trees, whatever is clicke
     tab.click(node("avl", 3))
     expect tab.value("Keys") == (owed + ["3"]).join(" ")
   }
+}
+
+test "a comma separates keys, even where it looks like a thousands separator" {
+  tab = open_at("/?done=")
+  enter(tab, "Add", "1,000")
+  tab.click("Skip to the end")
+  expect trees(tab) == ("1 0", "1 0r") and tab.address() == "/?done=1_0&next="
 }

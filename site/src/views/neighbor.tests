@@ -128,6 +128,18 @@ test "a removal that has begun keeps its key and its card, through a change and 
   }
 }
 
+test "a removal that Undo puts back in the queue goes by the new choice" {
+  tab = open_at("/?done=1_2&next=3_-2")
+  tab.click("Skip to the end")
+  expect trees(tab) == ("3 1", "3 1r")
+  replace_by(tab, "Next smaller")
+  expect tab.address() == "/?done=1_2_3_-2larger&next=&replace=smaller"
+  tab.click("Undo")
+  expect tab.address() == "/?done=1_2&next=3_-2&replace=smaller"
+  tab.click("Skip to the end")
+  expect trees(tab) == ("1 3", "1 3r")
+}
+
 test "Practice leaves the choice alone, whether it keeps the trees or replaces them" {
   tab = open_at("/?tree=red-black_20_10_40r_30_50&done=&replace=smaller")
   tab.click("Practice Red sibling")
@@ -176,10 +188,10 @@ test "on a laptop, neither the buttons nor the trees move when keys are waiting"
   expect tab.bounding_boxes(css(".key-form button, .tree")) == places
 }
 
-// The operations that a button leaves last in the address, in 20 tries.
-fn picks(tab: BrowserTab, button: Str) -> List<Text> {
+// The operations that a button leaves last in the address, in this many tries.
+fn picks(tab: BrowserTab, button: Str, tries: Int = 20) -> List<Text> {
   var picked = Set<Text>()
-  for _ in 0..20 {
+  for _ in 0..tries {
     tab.click(button)
     next = url.find_param(tab.address().cut('?').1 else "", "next") else panic("it's written")
     picked.add(next.split('_').list().last() else panic("there's a last word"))
@@ -205,4 +217,11 @@ test "Surprise me picks a removal that rotates by the neighbor that's chosen" {
   (chosen, keys): (Str, List<Text>) = each(("smaller", ["-6", "-7"]), ("larger", ["-5", "-6"]))
   tab = open_at("/?done=0_2_7_9_3_8_5_6_1_4&replace=" + chosen)
   expect picks(tab, "Surprise me") == keys
+}
+
+test "Surprise me removes no key until there are 10" {
+  nine = "/?done=1_2_3_4_5_6_7_8_9"
+  expect picks(open_at(nine), "Surprise me") == ["55"]
+  expect picks(open_at(nine + "_10"), "Surprise me", tries: 50)
+    == ["-1", "-2", "-3", "-4", "-5", "-6", "-7", "55"]
 }

@@ -271,3 +271,17 @@ test "the form fits any window, and Start shows the given tree, with its heading
   expect not tab.overflows_horizontally(css("html, .panel, .panel :is(header, div), .ledger"))
   if width == 1280 { expect is_inside(tab.bounding_box("Keys"), window) }
 }
+
+test "Clear and Start leave the key field and Just watch as they were" {
+  tab = open_at("/?done=2_1_3")
+  tab.type("Keys", "8 9")
+  for button in ["Just watch", "Clear"] { tab.click(button) }
+  expect tab.value("Keys") == "8 9" and tab.is_checked("Just watch")
+  start_from(tab, "AVL", "5 4")
+  expect tab.value("Keys") == "8 9" and tab.is_checked("Just watch")
+
+  tab.click("Add")
+  wait(1m)
+  expect trees(tab) == ("5 4 8 9", "5 4 8 9r")
+  expect tab.texts(css(".score")) == ["13 cases to learn"]
+}

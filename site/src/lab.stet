@@ -16,18 +16,21 @@ import ./rules/tree { Neighbor }
 
 const both_paused = Both { avl: Playhead {}, red_black: Playhead {} }
 
-pub var session = address.first_session()
+// What the address opened, when the page was loaded.
+var opened = address.current_link.destination()
+
+pub var session = @opened.script.session()
 
 // This is outside the session, so that Undo, Clear, Start and Practice leave it alone.
-pub var neighbor = address.first_neighbor()
+pub var neighbor = @opened.script.neighbor
 pub var playheads = if @session.is_asking() { searches(@session) } else { both_paused }
 pub var field = Field {}
-pub var notice = address.first_notice()
+pub var notice = @opened.notice
 pub var is_autoplaying = false
 var history = undo.History<Session>.new(max_steps: 30)
 
 pub live can_undo = @history.can_undo()
-live script = Script.of(@session, @neighbor)
+live query = Script.of(@session, @neighbor).query()
 live is_moving = Species.all.any(species => @playheads.get(species).heading != :still)
 live is_opening = Species.all.any(species => @playheads.get(species).scene.is_opening())
 live is_paused = Species.all.all(species => @playheads.get(species).scene == :pause)
@@ -61,7 +64,7 @@ pub fn set_up(topic: Topic) {
       toasts.show("That case needed other trees. Undo brings yours back.")
     }
 
-    @session = topic.script().session() else panic("a topic has a good script")
+    @session = topic.script().session()
   } else {
     if skipped == 1 {
       toasts.show("1 operation was skipped. Undo brings it back.")
@@ -159,9 +162,9 @@ fn show_afresh() {
 
 // Back and Forward can bring an older address, without loading the page again.
 task keep_address {
-  restart on @script, address.linked()
+  restart on @query, address.current_link
 
-  address.show(@script)
+  address.show(@query)
 }
 
 task animate {

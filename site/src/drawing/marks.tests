@@ -2,7 +2,7 @@ import ../lesson/script { Script }
 import ../rules/pair { Species }
 
 fn first_repair(species: Species, done: Str) -> Repair {
-  session = Script { done }.session() else panic("a good script")
+  session = Script.built_in(done).session()
   session.lane(species, session.rounds.size - 1).trace.repairs[0]
 }
 

@@ -61,7 +61,7 @@ test "so does every case in the first few operations after a start from a given 
 
 test "both trees are drawn to a given tree's scale, at the start and as the first key goes in" {
   tree = "red-black_4_2_8r_1_3_6_10_5_7_9_12r_11_13_14r"
-  var played = Script { tree, done: "", next: "0" }.session() else panic("a good script")
+  var played = Script.read(tree: tree, next: "0").session()
   species = each(Species.all)
   expect Shot.of(played, species, :pause).levels == 6
   expect played.start_next(:larger)

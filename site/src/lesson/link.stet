@@ -1,9 +1,9 @@
-// What a link asks for, and what the page can't follow of it.
+// What a link opens, and what the page says of any part that it can't follow.
 import url { Param }
 import ./script { Part, Script }
 
-// The page opens on a key that makes both trees rotate, each in a different place.
-pub const opening = Script { done: "45_55_50_60_40_25_65_30_10_35_15", next: "20" }
+// Its next key makes both trees rotate, each in a different place.
+const example = Script.built_in("45_55_50_60_40_25_65_30_10_35_15", next: "20")
 
 pub type Link { followed: Map<Part, Text>, ignored: List<Param> }
 
@@ -34,20 +34,34 @@ pub fn Link.of(parts: [Param]) -> Link {
   Link { followed, ignored }
 }
 
-pub fn Link.script(self) -> Script {
-  (tree, done, next) = (@followed.get(:tree), @followed.get(:done), @followed.get(:next))
-  chosen = @followed.get(:replace) else opening.replace
-  if tree is none and done is none and next is none { return Script { ..opening, replace: chosen } }
-  Script { tree, done: done else "", next: next else "", replace: chosen }
-}
+// `notice` is empty if the whole link is followed.
+pub data Destination { script: Script, notice: Text, is_damaged: Bool }
 
-// This is empty if the whole link is followed.
-pub fn Link.notice(self) -> Text {
-  if @script().damage() is some(damage) {
-    return "That link couldn't be read, so here is the usual example. "
+pub fn Link.destination(self) -> Destination {
+  (tree, done, next) = (@followed.get(:tree), @followed.get(:done), @followed.get(:next))
+  written = Script.read(
+    tree: tree,
+    done: done else "",
+    next: next else "",
+    replace: @followed.get(:replace),
+  ) catch damage {
+    notice = "That link couldn't be read, so here is the usual example. "
       + "The problem is in “{damage.part.name}”. {damage.why}"
+    return Destination { script: example, notice, is_damaged: true }
   }
 
+  has_no_exercise = tree is none and done is none and next is none
+  script = if has_no_exercise { Script { ..example, neighbor: written.neighbor } } else { written }
+  Destination { script, notice: @name_the_ignored(), is_damaged: false }
+}
+
+// A damaged link stays in the address for as long as it opens what's shown. This is asked at every
+// change, so the comparison comes first, to spare a long link from being read again.
+pub fn Link.stays_for_mending(self, shown_query: Str) -> Bool {
+  shown_query == example.query() and @destination().is_damaged
+}
+
+fn Link.name_the_ignored(self) -> Text {
   var names = List<Text>(), repeated = Set<Part>()
   for part in @ignored {
     if Part.from_name(part.name) is some(known) {

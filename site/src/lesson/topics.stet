@@ -60,11 +60,11 @@ pub table topic_of(case: Case) -> Topic {
   :far_nephew(_)    => :far_nephew
 }
 
-pub fn Topic.script(self) -> Script { Script { done: @done, next: @next } }
+pub fn Topic.script(self) -> Script { Script.built_in(@done, next: @next) }
 
 // The guide's pictures come from the real trees, so they can't disagree with them.
 pub fn Topic.example(self) -> Repair {
-  session = Script { done: "{@done}_{@next}" }.session() else panic("a topic has a good script")
+  session = Script.built_in("{@done}_{@next}").session()
   lanes = session.rounds[session.rounds.size - 1].lanes
   repairs = lanes.avl.trace.repairs + lanes.red_black.trace.repairs
   repairs.first_where(repair => topic_of(repair.case) == self) else panic("it leads to its case")

@@ -8,7 +8,7 @@ import ./session { Session }
 
 // All that's said about the repairs of the script's last operation.
 fn story(species: Species, done: Str) -> List<Text> {
-  session = Script { done }.session() else panic("a good script")
+  session = Script.built_in(done).session()
   lane = session.rounds[session.rounds.size - 1].lanes.get(species)
   var lines = List<Text>()
   for index, repair in lane.trace.repairs {
@@ -76,7 +76,7 @@ expect story(:red_black, "20_10_40_30_-10") == [
 ]
 
 fn last_change(done: Str) -> Text {
-  session = Script { done }.session() else panic("a good script")
+  session = Script.built_in(done).session()
   round = session.rounds[session.rounds.size - 1]
   change(round.operation, round.neighbor, round.lanes.avl.start)
 }

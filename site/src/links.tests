@@ -1,6 +1,7 @@
 // What the page says of a link that was written by hand, and can't be followed in full.
 import test_tabs { BrowserTab, css, open_tab }
 import ./reading { enter, open_at, replace_by, rows, settle, trees }
+import ./rules/sketch { keys_up_to }
 
 with test_tabs
 
@@ -105,8 +106,6 @@ test "a link with a typo says what's wrong, and stays in the address to be mende
   expect tab.address() == "/?done=45_55_50_60_40_25_65_30_10_35_15_20&next="
 }
 
-fn keys_up_to(last: Int) -> Text { List.filled_by(last, i => "{i + 1}").join("_") }
-
 const use_a_key = "Use a key from 0 to 999, with a minus sign to remove it."
 const only_first = "Only the first operation can end in larger or smaller."
 const lopsided = "1 is out of balance: its left side has height 0, and its right side 2."
@@ -118,7 +117,7 @@ test "a damaged link's notice names the first part that's wrong, and says why" {
     ("done=1_2&next=3_-2smaller", "next", "“-2smaller” isn't allowed there. {only_first}"),
     ("replace=left", "replace", "“left” isn't a choice. Use larger or smaller."),
     (
-      "done={keys_up_to(31)}&next=40",
+      "done={keys_up_to(31, separator: "_")}&next=40",
       "next",
       "There's no room for 40, since the limit is 31 keys.",
     ),

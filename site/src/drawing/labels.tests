@@ -2,8 +2,8 @@ import random
 import ../lesson/entry { most_keys }
 import ../lesson/session { Session }
 import ../rules/given { Given }
-import ../rules/pair { Operation, Species, Verb }
-import ../rules/sketch { random_tree }
+import ../rules/pair { Species }
+import ../rules/sketch { random_tree, toggling }
 import ../rules/tree { Neighbor }
 import ./layout { narrow_width, wide_width }
 import ./outline { Outline }
@@ -67,8 +67,7 @@ fn expect_legible_throughout(keys: [Int], neighbor: Neighbor, given: Given? = no
   }
 
   for key in keys {
-    verb = if played.tree(:avl).keys().has(key) { Verb.remove } else { :add }
-    played.enqueue([Operation { verb, key }])
+    played.enqueue([toggling(key, played.tree(:avl).keys())])
     expect played.start_next(neighbor)
     for species in Species.all {
       while played.answer(species, :watch) is some(id) {

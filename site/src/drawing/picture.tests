@@ -1,4 +1,5 @@
-import ../rules/pair { Operation, Pair, Species, Verb }
+import ../rules/pair { Pair, Species }
+import ../rules/sketch { toggling }
 import ../rules/tree { Neighbor, leaf }
 
 // With five keys, the columns are at x = 36, 76, 116, 156 and 196.
@@ -54,8 +55,7 @@ test "every change starts and ends with exactly its trees' edges" (
   var pair = Pair()
   for key in keys {
     start = copy pair.trees.get(species)
-    verb = if pair.keys().has(key) { Verb.remove } else { :add }
-    trace = pair.apply(Operation { verb, key }, neighbor).get(species)
+    trace = pair.apply(toggling(key, pair.keys()), neighbor).get(species)
     trees = [start, trace.edited] + trace.repairs.map(repair => repair.after)
     for i in 1..trees.size {
       (before, after) = (trees[i - 1], trees[i])

@@ -3,8 +3,7 @@ import ../lesson/script { Script }
 import ../lesson/topics { Topic, topic_of }
 import ../lesson/wording
 import ../rules/given { Given }
-import ../rules/pair { Operation, Verb }
-import ../rules/sketch { random_tree }
+import ../rules/sketch { random_tree, toggling }
 import ../rules/tree { Neighbor }
 
 // Adds and removes keys at random, checks each repair, and returns the cases that came up.
@@ -12,8 +11,7 @@ fn play_at_random(take start: Session, neighbor: Neighbor, seed: u64, count: Int
   var rng = random.new(seed), played = start, seen = Set<Topic>()
   for _ in 0..count {
     key = Int(rng.below(31))
-    verb = if played.tree(:avl).keys().has(key) { Verb.remove } else { :add }
-    played.enqueue([Operation { verb, key }])
+    played.enqueue([toggling(key, played.tree(:avl).keys())])
     expect played.start_next(neighbor)
 
     for species in Species.all {

@@ -1,4 +1,4 @@
-import ../rules/sketch { sketch }
+import ../rules/sketch { keys_up_to, sketch }
 
 // What's drawn, if anything is, and what's said.
 fn seen(species: Species, text: Str) -> (Text?, Text) {
@@ -8,10 +8,6 @@ fn seen(species: Species, text: Str) -> (Text?, Text) {
 
 fn mistake(species: Species, text: Str) -> Mistake? {
   if Draft { species, text }.verdict() is :unreadable(found) { found } else { none }
-}
-
-fn run(first: Int, last: Int) -> Text {
-  List.filled_by(last - first + 1, i => "{first + i}").join(" ")
 }
 
 test "keys hang where a plain search tree puts them, whatever separates them" {
@@ -37,14 +33,14 @@ test "the earliest mistake in the text comes first, even before a flaw above it"
   expect mistake(:avl, "2 1r 2") == :red_in_avl(1)
   expect mistake(:avl, "2 2 1r") == :repeated(2)
   expect mistake(:red_black, "5r 3 05") == :repeated(5)
-  expect mistake(:avl, run(1, 32) + " x") == :no_room(32)
-  expect mistake(:avl, run(1, 31)) is none
+  expect mistake(:avl, keys_up_to(32) + " x") == :no_room(32)
+  expect mistake(:avl, keys_up_to(31)) is none
 }
 
 test "a word that makes several mistakes is refused for the first in the README's list" {
-  expect mistake(:avl, run(1, 31) + " x") == :not_a_key("x")
-  expect mistake(:avl, run(1, 31) + " 5r") == :red_in_avl(5)
-  expect mistake(:avl, run(1, 31) + " 5") == :repeated(5)
+  expect mistake(:avl, keys_up_to(31) + " x") == :not_a_key("x")
+  expect mistake(:avl, keys_up_to(31) + " 5r") == :red_in_avl(5)
+  expect mistake(:avl, keys_up_to(31) + " 5") == :repeated(5)
 }
 
 test "a red root comes before two reds, and two reds before uneven paths that are deeper" {

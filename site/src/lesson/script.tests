@@ -1,6 +1,5 @@
 import random
-import ../rules/pair { Verb }
-import ../rules/sketch { all_trees }
+import ../rules/sketch { all_trees, keys_up_to, toggling }
 import ../rules/trace { Trace }
 import ../rules/tree { Color }
 import ./link { Link }
@@ -28,7 +27,7 @@ test "a script reads back from its session" {
 test "a script with a bad word or too many keys is refused" {
   expect Script.read(done: each("x", "1__2", "1000", "--1")) fails Damage { part: :done, .. }
 
-  full = List.filled_by(31, key => "{key}").join("_")
+  full = keys_up_to(31, separator: "_")
   expect Script.read(done: full, next: "-3_40") succeeds
   expect Script.read(done: full, next: "40_-3") fails Damage { part: :next, .. }
 }
@@ -70,7 +69,7 @@ test "a given tree's keys count toward a script's limit" {
 }
 
 test "the key that doesn't fit is named, unless something earlier is wrong" {
-  full = List.filled_by(31, key => "{key}").join("_")
+  full = keys_up_to(31, separator: "_")
   (done, next, part, why): (Text, Str, Part, Str) = each(
     ("{full}_5_40_41", "x", :done, "There's no room for 40,"),
     ("{full}_40_x", "", :done, "There's no room for 40,"),
@@ -114,8 +113,7 @@ test "whenever the choice is changed, a script brings back every round, and lead
   var rng = random.new(u64(each(0..10))), played = Session()
   for _ in 0..80 {
     (key, chosen) = (rng.below(12), Neighbor.all[rng.below(2)])
-    verb = if played.final_pair(chosen).keys().has(key) { Verb.remove } else { :add }
-    played.enqueue([Operation { verb, key }])
+    played.enqueue([toggling(key, played.final_pair(chosen).keys())])
     if rng.below(2) == 0 { played.skip_to_end(chosen) } else { _ = played.start_next(chosen) }
 
     for now in Neighbor.all {

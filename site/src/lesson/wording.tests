@@ -1,8 +1,8 @@
 import random
 import ../drawing/layout { spots }
 import ../rules/given { Given }
-import ../rules/pair { Pair, Species, Verb }
-import ../rules/sketch { random_tree }
+import ../rules/pair { Pair, Species }
+import ../rules/sketch { random_tree, toggling }
 import ./script { Script }
 import ./session { Session }
 
@@ -99,7 +99,7 @@ test "a key is said to change color before the first repair just when it does" (
 ) {
   var pair = Pair()
   for key in keys {
-    operation = Operation { verb: if pair.keys().has(key) { :remove } else { :add }, key }
+    operation = toggling(key, pair.keys())
     start = copy pair.trees.red_black
     (said, edited) =
       (change(operation, neighbor, start), pair.apply(operation, neighbor).red_black.edited)
@@ -142,8 +142,7 @@ test "an AVL question explains each amber node below its ring, and no other, and
   var rng = random.new(u64(each(0..10))), played = Session(), explained = 0
   for _ in 0..400 {
     key = rng.below(31)
-    verb = if played.tree(:avl).keys().has(key) { Verb.remove } else { :add }
-    played.enqueue([Operation { verb, key }])
+    played.enqueue([toggling(key, played.tree(:avl).keys())])
     played.skip_to_end(neighbor)
   }
 

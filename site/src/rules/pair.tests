@@ -1,5 +1,5 @@
 import random
-import ./sketch { sketch }
+import ./sketch { sketch, toggling }
 
 // A negative number removes that key.
 fn after(numbers: [Int], neighbor: Neighbor = :larger) -> (Text, Text) {
@@ -51,10 +51,7 @@ test "the riser is the one key that has become its old parent's parent" (
 ) {
   var pair = Pair()
   for key in keys {
-    traces = pair.apply(
-      Operation { verb: if pair.keys().has(key) { :remove } else { :add }, key },
-      neighbor,
-    )
+    traces = pair.apply(toggling(key, pair.keys()), neighbor)
     for repair in traces.avl.repairs + traces.red_black.repairs {
       risers = pair.keys().filter(
         child => parent_of(repair.before, child) is some(parent)
@@ -75,10 +72,9 @@ fn stages(trace: Trace) -> List<Tree> { [trace.edited] + trace.repairs.map(repai
 test "the next smaller key is the mirror image of the next larger, through every repair" {
   var rng = random.new(u64(each(0..5))), pair = Pair(), mirror = Pair()
   for _ in 0..300 {
-    key = rng.below(31)
-    verb = if pair.keys().has(key) { Verb.remove } else { :add }
-    smaller = pair.apply(Operation { verb, key }, :smaller)
-    larger = mirror.apply(Operation { verb, key: -key }, :larger)
+    operation = toggling(rng.below(31), pair.keys())
+    smaller = pair.apply(operation, :smaller)
+    larger = mirror.apply(Operation { ..operation, key: -operation.key }, :larger)
     for species in Species.all {
       expect stages(smaller.get(species)) == stages(larger.get(species)).map(tree => mirrored(tree))
     }

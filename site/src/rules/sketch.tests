@@ -1,5 +1,6 @@
+// Helpers that any test can use, to write trees down and to make trees and keys.
 import random
-import ./pair { Species }
+import ./pair { Operation, Species }
 import ./tree { Color, Tree }
 
 // Writes a tree as "(left key right)", with a dot for an empty side and a star on a red key.
@@ -8,6 +9,16 @@ pub fn sketch(tree: Tree) -> Text {
   label = if color == :red { "{key}*" } else { "{key}" }
   if left is :empty and right is :empty { return label }
   "({sketch(left)} {label} {sketch(right)})"
+}
+
+// The keys from 1 to `last`, written out.
+pub fn keys_up_to(last: Int, separator: Str = " ") -> Text {
+  List.filled_by(last, i => "{i + 1}").join(separator)
+}
+
+// Removes the key if it's held, or else adds it, so that any key changes the trees.
+pub fn toggling(key: Int, held: [Int]) -> Operation {
+  Operation { verb: if held.has(key) { :remove } else { :add }, key }
 }
 
 // Every shape that the keys `from..to` can make, in every way that these colors can paint it.

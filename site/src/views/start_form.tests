@@ -3,6 +3,7 @@ import ../reading {
   card, choose, draft_field, enter, is_inside, node, open_at, position, rows, settle, start_from,
   trees, type_draft,
 }
+import ../rules/sketch { keys_up_to }
 
 with test_tabs
 
@@ -67,8 +68,6 @@ test "a start keeps the scores, and its address is an exercise that can be hande
   expect friend.address() == "/?done=45_55_50_60_40_25_65_30_10_35_15_20&next="
 }
 
-fn written_out(last: Int) -> Text { List.filled_by(last, i => "{i + 1}").join(" ") }
-
 test "each mistake in the text is refused, with its own reason" {
   tab = open_at("/?done=")
   type_draft(tab, "AVL", "")
@@ -79,8 +78,8 @@ test "each mistake in the text is refused, with its own reason" {
     ("1-7", "“1-7” isn't a key. Use whole numbers from 0 to 999."),
     ("1000", "“1000” isn't a key. Use whole numbers from 0 to 999."),
     ("2 1r 3", "1 is marked red, but an AVL tree has no colors."),
-    (written_out(32), "32 is one too many, since there's only room for 31 keys."),
-    (written_out(31), "29 is out of balance: its left side has height 0, and its right side 2."),
+    (keys_up_to(32), "32 is one too many, since there's only room for 31 keys."),
+    (keys_up_to(31), "29 is out of balance: its left side has height 0, and its right side 2."),
   ] {
     tab.type(draft_field, keys)
     expect said(tab) == reason and not can_start(tab)
@@ -209,9 +208,9 @@ test "an AVL preview has heights, takes no clicks, and is drawn up to 10 levels"
   tab.click(node("preview", 2))
   expect tab.value(draft_field) == "1 2 3"
 
-  tab.type(draft_field, written_out(10))
-  expect rows(tab, "preview") == written_out(10)
-  tab.type(draft_field, written_out(11))
+  tab.type(draft_field, keys_up_to(10))
+  expect rows(tab, "preview") == keys_up_to(10)
+  tab.type(draft_field, keys_up_to(11))
   expect tab.texts(css("#preview")) == ["A tree of over 10 levels is too tall to draw."]
 }
 
@@ -256,7 +255,7 @@ test "the form fits any window, and Start shows the given tree, with its heading
   tab = open_at("/")
   tab.resize(width, height)
   type_draft(tab, "Red-black", "")
-  for keys in ["x".repeat(80), written_out(31), "20 10 40 30", "20 10 40r 30 50"] {
+  for keys in ["x".repeat(80), keys_up_to(31), "20 10 40 30", "20 10 40r 30 50"] {
     tab.type(draft_field, keys)
     expect is_inside(tab.bounding_box(css("dialog")), window)
     expect not tab.overflows_horizontally(css("html, dialog, dialog :is(form, header, div, p)"))

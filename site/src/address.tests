@@ -1,12 +1,14 @@
 import random
-import test_tabs { BrowserTab, css, open_tab, wait }
-import ./reading { card, choose, enter, open_with, replace_by, settle, shape, start_from }
+import test_tabs { css, wait }
+import ./reading {
+  both_shapes, card, choose, enter, example_address, finished_example_address, load, open_at,
+  open_with, replace_by, settle, shape, start_from,
+}
 
 with test_tabs
 
 test "the first screen has a question for each tree, with different answers" {
-  tab = open_tab("/")
-  settle()
+  tab = open_at("/")
   choose(tab, "avl", "Just show me")
   choose(tab, "red_black", "Just show me")
   expect card(tab, "avl") == ["Left-Left case", "Here, 30 rises."]
@@ -25,14 +27,12 @@ test "a reload keeps the trees, the open question and the queue" {
 }
 
 test "a link needs no finished operations" {
-  tab = open_tab("/?next=1_2")
-  settle()
+  tab = open_at("/?next=1_2")
   expect tab.texts(css(".now, .waiting")) == ["Add 1", "then add 2"]
 }
 
 test "a damaged link is explained" {
-  tab = open_tab("/?done=1_two")
-  settle()
+  tab = open_at("/?done=1_two")
   expect tab.has_text(css(".notice"), "That link couldn't be read, so here is the usual example.")
   expect tab.texts(css(".now")) == ["Add 20"]
 }
@@ -41,8 +41,7 @@ test "a link's operations are either followed or reported, whichever parts it ha
   done: Text? = each(none, some(""), some("1"), some("x"))
   next: Text? = each(none, some(""), some("2"), some("x"))
   parts = [done.map(it => "done={it}"), next.map(it => "next={it}")].filter_map(it => it)
-  tab = open_tab("/?{parts.join("&")}")
-  settle()
+  tab = open_at("/?{parts.join("&")}")
 
   named = [done, next].filter_map(it => it).filter(it => not it.is_empty())
   expect tab.has_text(css(".notice"), "couldn't be read") == named.has("x")
@@ -60,8 +59,8 @@ test "a reload keeps the trees after a trip to the field guide and back" {
 }
 
 test "a link can give a tree, with or without operations" {
-  tab = open_tab("/?tree=red-black_20_40R_50_30_10")
-  expect trees(tab) == ("(10 20 (30 40 50))", "(10 20 (30 40* 50))")
+  tab = load("/?tree=red-black_20_40R_50_30_10")
+  expect both_shapes(tab) == ("(10 20 (30 40 50))", "(10 20 (30 40* 50))")
   expect tab.address() == "/?tree=red-black_20_10_40r_30_50&done=&next="
 
   tab.visit("/?tree=avl_50_30_70_20&done=40&next=10_-70")
@@ -72,22 +71,21 @@ test "a link can give a tree, with or without operations" {
 
 test "a link whose tree the form would refuse is damaged" {
   typed = "/?tree={each("", "avl_", "avl_1_2_3", "avl_2_1r_3", "red-black_2_1")}&done=5"
-  tab = open_tab(typed)
-  settle()
+  tab = open_at(typed)
   expect tab.has_text(css(".notice"), "That link couldn't be read, so here is the usual example.")
   expect tab.address() == typed
   tab.click("Skip to the end")
-  expect tab.address() == "/?done=45_55_50_60_40_25_65_30_10_35_15_20&next="
+  expect tab.address() == finished_example_address
 }
 
 test "a link does its removals by the neighbor that it names" {
   link = "/?done=1_2_3_4_5_6_7_-4"
-  tab = open_tab("{link}&replace=smaller")
-  expect trees(tab) == ("((1 2 .) 3 (5 6 7))", "(1 2 ((. 3 5*) 6* 7))")
+  tab = load("{link}&replace=smaller")
+  expect both_shapes(tab) == ("((1 2 .) 3 (5 6 7))", "(1 2 ((. 3 5*) 6* 7))")
   expect tab.address() == "{link}&next=&replace=smaller"
 
   tab.visit(each("{link}&replace=larger", link))
-  expect trees(tab) == ("((1 2 3) 5 (. 6 7))", "(1 2 (3 5* (. 6 7*)))")
+  expect both_shapes(tab) == ("((1 2 3) 5 (. 6 7))", "(1 2 (3 5* (. 6 7*)))")
   expect tab.address() == "{link}&next="
 }
 
@@ -99,20 +97,19 @@ test "a link that only names a neighbor opens the example, and a damaged one's i
     ("done=1_2_3_4_5_6_7_-4&replace=left", true, ""),
     ("done=x&replace=smaller", true, ""),
   )
-  tab = open_tab("/?{query}")
+  tab = load("/?{query}")
   expect tab.has_text(css(".notice"), "couldn't be read") == is_damaged
-  example = "/?done=45_55_50_60_40_25_65_30_10_35_15"
-  expect tab.address() == if is_damaged { "/?{query}" } else { "{example}&next=20{kept}" }
+  expect tab.address() == if is_damaged { "/?{query}" } else { example_address + kept }
   tab.click("Skip to the end")
-  expect tab.address() == "{example}_20&next={kept}"
+  expect tab.address() == finished_example_address + kept
 }
 
 test "a removal that had begun by the other neighbor is played again from its search" {
   link = "/?tree=red-black_20_10_40r_30_50&done=&next=-20larger_-40&replace=smaller"
-  tab = open_tab(link)
+  tab = load(link)
   expect card(tab, "red_black") == ["Searching for 20…"]
   settle()
-  expect trees(tab) == ("(10 30 (. 40 50))", "(10 30 (. 40* 50))") and tab.address() == link
+  expect both_shapes(tab) == ("(10 30 (. 40 50))", "(10 30 (. 40* 50))") and tab.address() == link
 }
 
 test "a reload keeps what each removal did, though the choice has changed since it began" {
@@ -120,8 +117,7 @@ test "a reload keeps what each removal did, though the choice has changed since 
     ("Next larger", "Next smaller", "(10 30 (. 40* 50))"),
     ("Next smaller", "Next larger", "(. 10 (30 40* 50))"),
   )
-  tab = open_tab("/?tree=red-black_20_10_40r_30_50")
-  tab.set_frame_rate(4)
+  tab = load("/?tree=red-black_20_10_40r_30_50")
   replace_by(tab, first)
   enter(tab, "Remove", "20 40")
   replace_by(tab, second)
@@ -130,22 +126,19 @@ test "a reload keeps what each removal did, though the choice has changed since 
   expect shape(tab, "red_black") == asked
 
   tab.click("Skip to the end")
-  finished = trees(tab)
+  finished = both_shapes(tab)
   for choice in [first, second] {
     replace_by(tab, choice)
     tab.reload()
-    expect trees(tab) == finished and "Next {tab.value("Replace by")}" == choice
+    expect both_shapes(tab) == finished and "Next {tab.value("Replace by")}" == choice
   }
 }
 
 type Step = start | surprise | skip | practice | clear | undo | back_or_forward | reload
 
-fn trees(tab: BrowserTab) -> (Text, Text) { (shape(tab, "avl"), shape(tab, "red_black")) }
-
 test "however the learner got here, the address opens the trees on screen" {
   set_time_limit(480s)
-  (tab, friend) = (open_with("1 2"), open_tab("/", browser: "friend"))
-  for it in [tab, friend] { it.set_frame_rate(4) }
+  (tab, friend) = (open_with("1 2"), load("/", browser: "friend"))
   tab.click("13 cases to learn")
 
   var rng = random.new(1), is_at_guide = true
@@ -170,7 +163,7 @@ test "however the learner got here, the address opens the trees on screen" {
 
     friend.visit(tab.address())
     wait(1m)
-    expect trees(friend) == trees(tab)
+    expect both_shapes(friend) == both_shapes(tab)
     expect friend.value("Replace by") == tab.value("Replace by")
     expect friend.texts(css(".notice")).join("") == ""
   }

@@ -1,10 +1,10 @@
-import test_tabs { BoundingBox, BrowserTab, css, open_tab, wait }
-import ./reading { card, choose, enter, is_inside, node, open_with, settle, shape }
+import test_tabs { BoundingBox, BrowserTab, css, wait }
+import ./reading { card, choose, enter, is_inside, load, node, open_with, settle, shape, window }
 
 with test_tabs
 
 test "both trees take the same keys, one showing heights and the other colors" {
-  tab = open_tab("/?done=")
+  tab = load("/?done=")
   expect tab.texts(css(".bare")).size == 2
   enter(tab, "Add", "1-7")
   enter(tab, "Remove", "7")
@@ -18,7 +18,7 @@ test "both trees take the same keys, one showing heights and the other colors" {
 }
 
 test "a mistyped key is explained, and stays in the field to be mended" {
-  tab = open_tab("/?done=")
+  tab = load("/?done=")
   enter(tab, "Add", "4o")
   expect tab.is_visible("“4o” isn't a key. Use whole numbers from 0 to 999.")
   expect tab.value("Keys") == "4o"
@@ -66,8 +66,7 @@ test "the fullest trees fit a phone, with no node touching its neighbor" {
 
 test "whatever is pressed, the trees end up with the same keys" {
   set_time_limit(120s)
-  tab = open_tab("/")
-  tab.set_frame_rate(4)
+  tab = load("/")
   tab.run_random_steps(150)
   if tab.count(css("dialog")) > 0 { tab.press("escape") }
   tab.click("Surprise me")
@@ -98,7 +97,6 @@ fn expect_nothing_cut_off(tab: BrowserTab) {
 test "every kind of card fits its panel, at any width" {
   set_time_limit(120s)
   tab = open_with("969-999")
-  tab.set_frame_rate(4)
   expect_nothing_cut_off(tab)
   enter(tab, "Remove", "969")
   expect_nothing_cut_off(tab)
@@ -108,10 +106,6 @@ test "every kind of card fits its panel, at any width" {
   expect_nothing_cut_off(tab)
   tab.click("Clear")
   expect_nothing_cut_off(tab)
-}
-
-fn window(width: Int, height: Int) -> BoundingBox {
-  BoundingBox { x: 0.0, y: 0.0, width: F64(width), height: F64(height) }
 }
 
 test "every button that starts something in a panel shows its whole tree, and focuses its card" {
@@ -141,7 +135,7 @@ fn expect_question_in_view(tab: BrowserTab, tree: Str, shown: BoundingBox) {
 }
 
 test "on a phone, a button leads from the finished tree to the question that's waiting" {
-  tab = open_tab("/?done=2_1_3")
+  tab = load("/?done=2_1_3")
   tab.resize(390, 800)
   enter(tab, "Add", "4")
   settle()
@@ -160,8 +154,7 @@ test "either tree's button leads to the other's question, whatever that panel wa
     ("/?done=2_1_3&next=4", "avl", "red_black", "Replay Red root of Add 2"),
     ("/?done=3_6_5_7_2_1_4&next=-7", "red_black", "avl", "Replay Left-Left of Add 1"),
   )
-  tab = open_tab(address)
-  tab.set_frame_rate(4)
+  tab = load(address)
   tab.resize(width, height)
   settle()
   for detour in ["Keys", earlier, "Just show me"] {
@@ -173,7 +166,7 @@ test "either tree's button leads to the other's question, whatever that panel wa
 }
 
 test "a double click on that button can't answer the question that it brings under the pointer" {
-  tab = open_tab("/?done=2_1_3&next=4")
+  tab = load("/?done=2_1_3&next=4")
   tab.resize(390, 800)
   settle()
   tab.click("Go to its question")

@@ -1,5 +1,7 @@
-import test_tabs { BrowserTab, becomes_true, css, open_tab, wait }
-import ./reading { card, choose, enter, node, open_with, position, settle, shape }
+import test_tabs { BrowserTab, becomes_true, css, wait }
+import ./reading {
+  card, choose, enter, load, node, open_at, open_with, position, settle, shape, smooth,
+}
 
 with test_tabs
 
@@ -29,9 +31,7 @@ test "a double rotation is asked twice, and each half is named for its own shape
 }
 
 fn open_at_second_question(address: Str, first_answer: Str) -> BrowserTab {
-  tab = open_tab(address)
-  tab.set_frame_rate(4)
-  settle()
+  tab = open_at(address)
   for button in [first_answer, "Next repair"] { choose(tab, "avl", button) }
   tab
 }
@@ -125,7 +125,7 @@ fn probe_is_on(tab: BrowserTab, key: Int) -> Bool {
 }
 
 test "the search walks down from the root, and nothing can be answered until the key is in" {
-  tab = open_with("1 2")
+  tab = open_with("1 2", frame_rate: smooth)
   enter(tab, "Add", "3")
   expect probe_is_on(tab, 1)
   tab.click(node("avl", 2))
@@ -144,7 +144,7 @@ test "keys that need no repair follow each other by themselves" {
 }
 
 test "with reduced motion, the question comes at once" {
-  tab = open_with("1 2")
+  tab = open_with("1 2", frame_rate: smooth)
   tab.set_reduced_motion(true)
   enter(tab, "Add", "3")
   wait(500ms)
@@ -171,7 +171,7 @@ test "Surprise me finds a key that makes the trees rotate" {
 }
 
 test "a double click on an answer doesn't press the button that takes its place" {
-  tab = open_with("1 2")
+  tab = open_with("1 2", frame_rate: smooth)
   enter(tab, "Add", "3")
   settle()
   tab.point_at(css("#avl button", text: "2"), 20.0, 25.0)
@@ -233,7 +233,7 @@ test "Undo brings back the questions that were skipped" {
 
 test "after a start, the cards say which tree was given, and how the other was made" {
   (kind, given, other) = each(("avl", "avl", "red_black"), ("red-black", "red_black", "avl"))
-  tab = open_tab("/?tree={kind}_2_1_3")
+  tab = load("/?tree={kind}_2_1_3")
   expect card(tab, given) == ["Balanced, as it was given"]
   expect card(tab, other) == ["Balanced, with the same keys"]
   expect tab.has_text(
@@ -245,7 +245,7 @@ test "after a start, the cards say which tree was given, and how the other was m
 }
 
 test "Clear empties a given tree, even before any operation, and Undo brings it back" {
-  tab = open_tab("/?tree=red-black_2_1_3")
+  tab = load("/?tree=red-black_2_1_3")
   tab.click("Clear")
   expect shape(tab, "avl") == "." and shape(tab, "red_black") == "."
   expect tab.is_disabled("Clear") and tab.is_visible("Nothing has been added yet.")
@@ -254,7 +254,7 @@ test "Clear empties a given tree, even before any operation, and Undo brings it 
 }
 
 test "Surprise me and Practice go on from a given tree" {
-  tab = open_tab("/?tree=red-black_20_10_40r_30_50")
+  tab = load("/?tree=red-black_20_10_40r_30_50")
   tab.click(each("Surprise me", "Practice Red sibling"))
   settle()
   expect tab.texts(css(".panel h3")).has("Which node will rise?")
@@ -262,7 +262,7 @@ test "Surprise me and Practice go on from a given tree" {
 }
 
 test "Practice says so when it replaces a given tree, and Undo brings that back" {
-  tab = open_tab("/?tree=avl_7")
+  tab = load("/?tree=avl_7")
   tab.click("Practice Red sibling")
   expect tab.is_visible("That case needed other trees. Undo brings yours back.")
   expect tab.address() == "/?done=10_20_30_40_50_60&next=-10"

@@ -1,11 +1,11 @@
 // What the page says of a link that was written by hand, and can't be followed in full.
-import test_tabs { BrowserTab, css, open_tab }
-import ./reading { enter, open_at, replace_by, rows, settle, trees }
+import test_tabs { BrowserTab, css }
+import ./reading {
+  enter, example_address, finished_example_address, load, open_at, replace_by, rows, settle, trees,
+}
 import ./rules/sketch { keys_up_to }
 
 with test_tabs
-
-const example = "/?done=45_55_50_60_40_25_65_30_10_35_15&next=20"
 
 fn notice(tab: BrowserTab) -> Text { tab.texts(css(".notice")).join("") }
 
@@ -37,7 +37,7 @@ test "a link opens as if the parts that are ignored weren't there" {
   expect notice(tab) == "Part of that link was ignored: “amp;next”."
 
   tab.visit("/?nxt=5")
-  expect tab.address() == example and notice(tab) == "Part of that link was ignored: “nxt”."
+  expect tab.address() == example_address and notice(tab) == "Part of that link was ignored: “nxt”."
 }
 
 test "an empty part needs no notice, and nor does anything after a #" {
@@ -80,7 +80,7 @@ test "each part of a link is either followed or named, and never both" (pieces: 
     if is_known and is_first { followed.push(piece) } else { named.push(piece.title) }
   }
 
-  (tab, plain) = (open_tab(link_of(pieces)), open_tab(link_of(followed)))
+  (tab, plain) = (load(link_of(pieces)), load(link_of(followed)))
   expect quoted_in(notice(tab)) == named and notice(plain) == ""
   expect tab.address() == plain.address()
   tab.reload()
@@ -103,7 +103,7 @@ test "a link with a typo says what's wrong, and stays in the address to be mende
   }
 
   tab.click("Skip to the end")
-  expect tab.address() == "/?done=45_55_50_60_40_25_65_30_10_35_15_20&next="
+  expect tab.address() == finished_example_address
 }
 
 const use_a_key = "Use a key from 0 to 999, with a minus sign to remove it."
@@ -122,7 +122,7 @@ test "a damaged link's notice names the first part that's wrong, and says why" {
       "There's no room for 40, since the limit is 31 keys.",
     ),
   )
-  expect notice(open_tab("/?{query}")) == damaged(part, why)
+  expect notice(load("/?{query}")) == damaged(part, why)
 }
 
 test "Back to a damaged link doesn't lose the trees that were made since" {
@@ -160,7 +160,7 @@ test "whatever is wrong with a link, its first faulty part is explained" (faults
   // The first of each part counts, so the good ones fill in for those that have no fault.
   written = faults.map(fault => "{fault.part}={fault.value}&").join("")
   typed = "/?{written}replace=smaller&next=-2larger_4&done=3&tree=avl_2_1"
-  tab = open_tab(typed)
+  tab = load(typed)
 
   parts = ["tree", "done", "next", "replace"]
   if faults.min_by(fault => parts.find(fault.part) else panic("it's a part")) is some(first) {
@@ -203,7 +203,7 @@ test "a damaged link stays in the address for just as long as it opens what's on
 test "choosing Next smaller is enough to replace a damaged link" {
   tab = open_at("/?done=x&replace=smaller")
   replace_by(tab, "Next smaller")
-  expect tab.address() == "{example}&replace=smaller"
+  expect tab.address() == "{example_address}&replace=smaller"
 }
 
 test "a notice fits the window, however long a word it quotes" {

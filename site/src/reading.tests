@@ -1,7 +1,40 @@
-// Helpers that work the page, and read it back.
+// Helpers that open the page, work it, and read it back.
 import test_tabs { BoundingBox, BrowserTab, css, open_tab, role, wait }
+import url
 import ./rules/sketch { sketch }
 import ./rules/tree { Color, Tree }
+
+const example_done = "/?done=45_55_50_60_40_25_65_30_10_35_15"
+
+// The address of the usual example, as it opens and once its question is over.
+pub const example_address = "{example_done}&next=20"
+pub const finished_example_address = "{example_done}_20&next="
+
+// A wait has to run every frame, so a tab gets only 4 a second, the fewest at which the animations
+// keep their speed. A test that watches something move asks for this rate.
+pub const smooth = 60
+
+// Opens the page, and doesn't wait for a link's next operation to begin.
+pub fn load(address: Str, browser: Str = "tab", frame_rate: Int = 4) -> BrowserTab {
+  tab = open_tab(address, browser: browser)
+  tab.set_frame_rate(frame_rate)
+  tab
+}
+
+// Opens the page, and waits for it to come to rest.
+pub fn open_at(address: Str, browser: Str = "tab") -> BrowserTab {
+  tab = load(address, browser: browser)
+  settle()
+  tab
+}
+
+// Opens the page with these keys already in the trees.
+pub fn open_with(keys: Str, frame_rate: Int = 4) -> BrowserTab {
+  tab = load("/?done=", frame_rate: frame_rate)
+  enter(tab, "Add", keys)
+  tab.click("Skip to the end")
+  tab
+}
 
 data Drawn { key: Int, x: F64, y: F64, color: Color }
 
@@ -12,8 +45,6 @@ pub fn position(tab: BrowserTab, tree: Str, key: Int) -> (F64, F64) {
   numbers = transform.replace("translate(", "").replace(")", "").split(' ').list()
   (numbers[0].to_float() else panic("x"), numbers[1].to_float() else panic("y"))
 }
-
-pub fn shape(tab: BrowserTab, tree: Str) -> Text { sketch(drawn_tree(tab, tree)) }
 
 // Works the tree out from where its nodes are drawn.
 pub fn drawn_tree(tab: BrowserTab, tree: Str) -> Tree {
@@ -33,7 +64,14 @@ fn assembled(nodes: [Drawn]) -> Tree {
   :node(assembled(left), top.key, top.color, assembled(right))
 }
 
-// The tree that's drawn, written row by row as in the form.
+// The tree that's drawn, as in "((. 10 20*) 30 .)". Use this to check the drawing, since it says
+// which side each child is on.
+pub fn shape(tab: BrowserTab, tree: Str) -> Text { sketch(drawn_tree(tab, tree)) }
+
+pub fn both_shapes(tab: BrowserTab) -> (Text, Text) { (shape(tab, "avl"), shape(tab, "red_black")) }
+
+// The same tree row by row, as in "30 10 20r". Use this to compare it with a tree that's written
+// for the form or a link. It can't tell if an only child is drawn on the wrong side.
 pub fn rows(tab: BrowserTab, tree: Str) -> Text {
   var words = List<Text>(), queue: List<Tree> = [drawn_tree(tab, tree)]
   while not queue.is_empty() {
@@ -47,25 +85,9 @@ pub fn rows(tab: BrowserTab, tree: Str) -> Text {
 
 pub fn trees(tab: BrowserTab) -> (Text, Text) { (rows(tab, "avl"), rows(tab, "red_black")) }
 
-pub fn open_at(address: Str, browser: Str = "tab") -> BrowserTab {
-  tab = open_tab(address, browser: browser)
-  tab.set_frame_rate(4)
-  settle()
-  tab
-}
-
 pub fn enter(tab: BrowserTab, button: Str, keys: Str) {
   tab.type("Keys", keys)
   tab.click(button)
-}
-
-// Opens the page with these keys already in the trees.
-pub fn open_with(keys: Str) -> BrowserTab {
-  tab = open_tab("/?done=")
-  tab.set_frame_rate(10)
-  enter(tab, "Add", keys)
-  tab.click("Skip to the end")
-  tab
 }
 
 pub const draft_field = "Keys, each after its parent"
@@ -95,6 +117,28 @@ pub fn choose(tab: BrowserTab, tree: Str, button: Str) {
 
 pub fn card(tab: BrowserTab, tree: Str) -> List<Text> {
   tab.texts(css("#{tree} h3, #{tree} .trouble, #{tree} .verdict"))
+}
+
+// Watches the rest of this tree's repairs, and says what each was.
+pub fn watch_repairs(tab: BrowserTab, tree: Str) -> List<Text> {
+  var seen = List<Text>()
+  while card(tab, tree)[0] == "Which node will rise?" {
+    choose(tab, tree, "Just show me")
+    seen.push(card(tab, tree).join(". "))
+    if tab.is_visible("Next repair") { choose(tab, tree, "Next repair") }
+  }
+
+  seen
+}
+
+// The operations that the address has in "done" or in "next".
+pub fn in_address(tab: BrowserTab, part: Str) -> List<Text> {
+  operations = url.find_param(tab.address().cut('?').1 else "", part) else panic("it's written")
+  operations.replace("_", " ").words().list().map(word => Text(word))
+}
+
+pub fn window(width: Int, height: Int) -> BoundingBox {
+  BoundingBox { x: 0.0, y: 0.0, width: F64(width), height: F64(height) }
 }
 
 pub fn is_inside(box: BoundingBox, outer: BoundingBox) -> Bool {

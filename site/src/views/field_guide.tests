@@ -1,29 +1,19 @@
-import test_tabs { BoundingBox, BrowserTab, css, open_blank_tab, open_tab, wait }
-import url
-import ../reading { card, choose, enter, is_inside, open_at, open_with, settle, shape }
+import test_tabs { BrowserTab, css, open_blank_tab, wait }
+import ../reading {
+  card, choose, enter, in_address, is_inside, load, open_at, open_with, settle, shape,
+  watch_repairs, window,
+}
 
 with test_tabs
-
-// Watches the rest of this tree's repairs, and returns their names.
-fn cases_shown(tab: BrowserTab, tree: Str) -> List<Text> {
-  var names = List<Text>()
-  loop {
-    choose(tab, tree, "Just show me")
-    names.push(card(tab, tree)[0].lower_ascii())
-    if not tab.is_visible("Next repair") { return names }
-    choose(tab, tree, "Next repair")
-  }
-}
 
 test "Practice leads to the case on its card" {
   set_time_limit(120s)
   topic = Topic.all[each(0..13)]
-  tab = open_tab(each("/?done=", "/"))
-  tab.set_frame_rate(4)
+  tab = load(each("/?done=", "/"))
   tab.click("Practice {topic.title}")
   settle()
-  names = cases_shown(tab, if topic.group == :avl { "avl" } else { "red_black" })
-  expect names.any(name => name.ends_with("{topic.title.lower_ascii()} case"))
+  seen = watch_repairs(tab, if topic.group == :avl { "avl" } else { "red_black" })
+  expect seen.any(repair => repair.lower_ascii().contains("{topic.title.lower_ascii()} case. "))
 }
 
 test "Practice keeps the learner's trees when they can show the case" {
@@ -54,7 +44,7 @@ test "predictions are counted once each, by case, and last until they're reset" 
 }
 
 test "two tabs add to the same scores" {
-  tabs = [open_tab("/?done=1_2&next=3"), open_tab("/?done=1_2&next=3")]
+  tabs = [load("/?done=1_2&next=3"), load("/?done=1_2&next=3")]
   settle()
   for tab in tabs { tab.click(css("#avl button", text: "2")) }
   settle()
@@ -78,12 +68,8 @@ test "when Practice replaces the learner's trees, they can see how to get them b
 
 // Opens a Right-Right question, at which 4 rises.
 fn open_with_scores(saved: Str) -> BrowserTab {
-  tab = open_blank_tab()
-  tab.store(:local, "scores", saved)
-  tab.visit("/?done=2_1_3_4&next=5")
-  tab.set_frame_rate(4)
-  settle()
-  tab
+  open_blank_tab().store(:local, "scores", saved)
+  open_at("/?done=2_1_3_4&next=5")
 }
 
 fn right_right_score(right: Int, wrong: Int) -> Text {
@@ -119,8 +105,7 @@ test "Practice says how many operations it skipped, and Undo brings them back" {
   tab.click("Practice Right-Right")
   settle()
   expect notes(tab) == ["3 operations were skipped. Undo brings them back."]
-  window = BoundingBox { x: 0.0, y: 0.0, width: 390.0, height: 800.0 }
-  expect is_inside(tab.bounding_box(css(".toast")), window)
+  expect is_inside(tab.bounding_box(css(".toast")), window(390, 800))
 
   tab.click("Undo")
   settle()
@@ -138,11 +123,6 @@ test "with nothing unfinished, Practice has no note" {
   expect notes(tab) == []
 }
 
-fn listed(tab: BrowserTab, part: Str) -> List<Text> {
-  operations = url.find_param(tab.address().cut('?').1 else "", part) else panic("it's written")
-  operations.replace("_", " ").words().list().map(word => Text(word))
-}
-
 test "a control that isn't for skipping either keeps what's unfinished, or says what became of it" {
   // A link's first operation waits for 300 ms, and then its search begins.
   (link, waited, answered, count): (Str, Duration, List<Str>, Int) = each(
@@ -156,15 +136,14 @@ test "a control that isn't for skipping either keeps what's unfinished, or says 
   others: List<Text> = ["Add", "Remove", "Surprise me", "Replay Red root of Add 1"]
   control = each(others + Topic.all.map(topic => "Practice {topic.title}"))
 
-  tab = open_tab(link)
-  tab.set_frame_rate(4)
+  tab = load(link)
   wait(waited)
   for tree in answered { choose(tab, tree, "Just show me") }
-  (before, done, unfinished) = (tab.address(), listed(tab, "done"), listed(tab, "next"))
+  (before, done, unfinished) = (tab.address(), in_address(tab, "done"), in_address(tab, "next"))
   expect unfinished.size == count
   enter(tab, control, "1 50")
 
-  (done_now, next_now) = (listed(tab, "done"), listed(tab, "next"))
+  (done_now, next_now) = (in_address(tab, "done"), in_address(tab, "next"))
   is_same_history = done_now[..min(done.size, done_now.size)] == done
   if done_now == done or (is_same_history and count == 0) {
     expect next_now[..count] == unfinished and notes(tab) == []

@@ -1,10 +1,10 @@
-import test_tabs { BrowserTab, css, open_tab, wait }
-import ../reading { card, choose, enter, node, open_with, position, settle, shape }
+import test_tabs { BrowserTab, css, wait }
+import ../reading { card, choose, enter, load, node, open_with, position, settle, shape, smooth }
 
 with test_tabs
 
 test "a repair plays backward, forward and by hand" {
-  tab = open_with("50 30 70 20 40")
+  tab = open_with("50 30 70 20 40", frame_rate: smooth)
   enter(tab, "Add", "10")
   settle()
   choose(tab, "avl", "30")
@@ -83,7 +83,7 @@ test "a replay that's started from the keyboard has its controls next" {
 }
 
 test "the history begins with the start, which says which tree was given and has no repairs" {
-  tab = open_tab("/?tree=avl_2_1_3")
+  tab = load("/?tree=avl_2_1_3")
   expect tab.texts(css("#history .repairs")) == ["Given", "Made from the given keys, row by row"]
   expect tab.has_text(css("#history"), "Start") and tab.count(css("#history .repairs button")) == 0
 
@@ -98,7 +98,7 @@ test "the history begins with the start, which says which tree was given and has
 fn operations(tab: BrowserTab) -> List<Text> { tab.texts(css("#history tbody tr > :first-child")) }
 
 test "a page of the history has five rows, and the start counts as one" {
-  tab = open_tab("/?done=1_2_3_4_5")
+  tab = load("/?done=1_2_3_4_5")
   expect operations(tab) == ["Add 5", "Add 4", "Add 3", "Add 2", "Add 1"]
   expect not tab.is_visible("Page 2")
 

@@ -1,10 +1,10 @@
-import test_tabs { BrowserTab, css, open_tab }
-import ../reading { card, enter, node, open_at, open_with, settle, trees }
+import test_tabs { BrowserTab, css }
+import ../reading { card, enter, load, node, open_at, open_with, settle, trees }
 
 with test_tabs
 
 test "a click on a node replaces the last click's key, but goes after keys that were typed" {
-  tab = open_tab("/?done=2_1_3")
+  tab = load("/?done=2_1_3")
   for key in [1, 3] { tab.click(node("avl", key)) }
   expect tab.value("Keys") == "3"
   tab.type("Keys", "41 38 31")

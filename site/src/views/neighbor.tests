@@ -1,8 +1,8 @@
 // The choice of which neighbor replaces a node with two children, from the learner's side.
-import test_tabs { BrowserTab, becomes_true, css, open_tab, wait }
-import url
+import test_tabs { BrowserTab, becomes_true, css, wait }
 import ../reading {
-  card, choose, enter, open_at, position, replace_by, rows, settle, start_from, trees,
+  card, enter, in_address, load, open_at, position, replace_by, rows, settle, smooth, start_from,
+  trees, watch_repairs,
 }
 
 with test_tabs
@@ -11,18 +11,6 @@ fn said(tab: BrowserTab, tree: Str) -> Text { tab.texts(css("#{tree} .caption p"
 
 fn both_say(tab: BrowserTab, sentence: Str) -> Bool {
   said(tab, "avl") == sentence and said(tab, "red_black") == sentence
-}
-
-// Watches the rest of this tree's repairs, and says what each was.
-fn repairs(tab: BrowserTab, tree: Str) -> List<Text> {
-  var seen = List<Text>()
-  while card(tab, tree)[0] == "Which node will rise?" {
-    choose(tab, tree, "Just show me")
-    seen.push(card(tab, tree).join(". "))
-    if tab.is_visible("Next repair") { choose(tab, tree, "Next repair") }
-  }
-
-  seen
 }
 
 fn remove(tab: BrowserTab, keys: Str) {
@@ -36,8 +24,8 @@ test "with Next smaller, the largest key on the left takes the place, and the re
   replace_by(tab, "Next smaller")
   remove(tab, "20")
   expect both_say(tab, "20 goes, and the next smaller key, 10, takes its place.")
-  expect repairs(tab, "avl") == ["Right-Right case. Here, 40 rises."]
-  expect repairs(tab, "red_black")
+  expect watch_repairs(tab, "avl") == ["Right-Right case. Here, 40 rises."]
+  expect watch_repairs(tab, "red_black")
     == ["Red sibling case. Here, 40 rises.", "Black nephews case. Here, nothing rises."]
   expect trees(tab) == ("40 10 50 30", "40 10 50 30r")
   expect tab.address() == "/?tree=red-black_20_10_40r_30_50&done=-20&next=&replace=smaller"
@@ -55,7 +43,7 @@ test "the choice starts at Next larger, which the address doesn't mention" {
   remove(tab, "20")
   expect both_say(tab, "20 goes, and the next larger key, 30, takes its place.")
   expect card(tab, "avl") == ["Balanced, with no repair"]
-  expect repairs(tab, "red_black") == ["Black nephews case. Here, nothing rises."]
+  expect watch_repairs(tab, "red_black") == ["Black nephews case. Here, nothing rises."]
   expect trees(tab) == ("30 10 40 50", "30 10 40 50r")
   expect tab.address() == "/?tree=red-black_20_10_40r_30_50&done=-20&next="
 }
@@ -66,7 +54,7 @@ test "a teacher's link chooses Next smaller, and that key takes the place's colo
   expect said(tab, "red_black")
     == "19 goes, and the next smaller key, 12, takes its place and its color, so 12 turns red."
   expect card(tab, "avl") == ["Balanced, with no repair"]
-  expect repairs(tab, "red_black") == ["Red replacement case. Here, nothing rises."]
+  expect watch_repairs(tab, "red_black") == ["Red replacement case. Here, nothing rises."]
   expect trees(tab) == ("12 8 38 31 41", "38 12r 41 8 31")
 }
 
@@ -76,8 +64,8 @@ test "the next smaller key can come from further down, and Start and Clear keep 
   start_from(tab, "AVL", "50 30 70 20 40 60 10")
   remove(tab, "50")
   expect said(tab, "avl") == "50 goes, and the next smaller key, 40, takes its place."
-  expect repairs(tab, "avl") == ["Left-Left case. Here, 20 rises."]
-  expect repairs(tab, "red_black") == ["Far red nephew case. Here, 20 rises."]
+  expect watch_repairs(tab, "avl") == ["Left-Left case. Here, 20 rises."]
+  expect watch_repairs(tab, "red_black") == ["Far red nephew case. Here, 20 rises."]
   expect trees(tab) == ("40 20 70 10 30 60", "40 20r 70 10 30 60r")
   tab.click("Clear")
   expect tab.value("Replace by") == "smaller" and tab.address() == "/?done=&next=&replace=smaller"
@@ -89,7 +77,7 @@ test "a node with one child goes the same way under either choice" {
   replace_by(tab, each("Next larger", "Next smaller"))
   remove(tab, "20")
   expect both_say(tab, "20 goes, and its only child, 10, moves up.")
-  expect repairs(tab, "red_black") == ["Red replacement case. Here, nothing rises."]
+  expect watch_repairs(tab, "red_black") == ["Red replacement case. Here, nothing rises."]
   expect trees(tab) == ("30 10 40", "30 10 40")
 }
 
@@ -111,7 +99,7 @@ test "the choice is what a link says, unless the link is damaged" {
     ("", "larger"),
     ("&replace=left", "larger"),
   )
-  expect open_tab("/?done=1_2_3_4_5_6_7_-4{ending}").value("Replace by") == chosen
+  expect load("/?done=1_2_3_4_5_6_7_-4{ending}").value("Replace by") == chosen
 }
 
 test "a removal that has begun keeps its key and its card, through a change and an Undo" {
@@ -144,17 +132,17 @@ test "Practice leaves the choice alone, whether it keeps the trees or replaces t
   tab = open_at("/?tree=red-black_20_10_40r_30_50&done=&replace=smaller")
   tab.click("Practice Red sibling")
   settle()
-  expect repairs(tab, "red_black")[0] == "Red sibling case. Here, 40 rises."
+  expect watch_repairs(tab, "red_black")[0] == "Red sibling case. Here, 40 rises."
 
   tab.click("Clear")
   tab.click("Practice Far red nephew")
   settle()
-  expect repairs(tab, "red_black") == ["Far red nephew case. Here, 30 rises."]
+  expect watch_repairs(tab, "red_black") == ["Far red nephew case. Here, 30 rises."]
   expect tab.value("Replace by") == "smaller"
 }
 
 test "the key that the card names is the one that slides up to the place" {
-  tab = open_tab("/?tree=avl_50_30_70_20_40_60_80&replace=smaller")
+  tab = load("/?tree=avl_50_30_70_20_40_60_80&replace=smaller", frame_rate: smooth)
   tree = each("avl", "red_black")
   (place, from, other) =
     (position(tab, tree, 50).1, position(tab, tree, 40).1, position(tab, tree, 60).1)
@@ -193,8 +181,7 @@ fn picks(tab: BrowserTab, button: Str, tries: Int = 20) -> List<Text> {
   var picked = Set<Text>()
   for _ in 0..tries {
     tab.click(button)
-    next = url.find_param(tab.address().cut('?').1 else "", "next") else panic("it's written")
-    picked.add(next.split('_').list().last() else panic("there's a last word"))
+    picked.add(in_address(tab, "next").last() else panic("something was picked"))
     tab.click("Undo")
   }
 

@@ -1,7 +1,7 @@
 // A learner who has only the drawing and the textbook names each case, and answers each question.
-import test_tabs { BrowserTab, css, open_tab }
+import test_tabs { BrowserTab, css }
 import ../lesson/topics { Topic }
-import ../reading { card, choose, drawn_tree, position, settle }
+import ../reading { card, choose, drawn_tree, open_at, position }
 import ../rules/tree { Side, Tree }
 
 with test_tabs
@@ -113,14 +113,12 @@ fn mirrored(operations: Str) -> Text {
 test "every case and its mirror image is named for what's drawn, and replays back to it" {
   set_time_limit(120s)
   topic = Topic.all[each(0..Topic.all.size)]
-  tab = open_tab(
+  tab = open_at(
     each(
       "/?done={topic.done}&next={topic.next}",
       "/?done={mirrored(topic.done)}&next={mirrored(topic.next)}",
     )
   )
-  tab.set_frame_rate(4)
-  settle()
 
   panel = if topic.group == :avl { "avl" } else { "red_black" }
   loop {

@@ -1,7 +1,7 @@
-import test_tabs { BoundingBox, BrowserTab, css, open_tab, role, wait }
+import test_tabs { BrowserTab, css, role, wait }
 import ../reading {
-  card, choose, draft_field, enter, is_inside, node, open_at, position, rows, settle, start_from,
-  trees, type_draft,
+  card, choose, draft_field, enter, finished_example_address, is_inside, node, open_at, position,
+  rows, settle, start_from, trees, type_draft, window,
 }
 import ../rules/sketch { keys_up_to }
 
@@ -65,7 +65,7 @@ test "a start keeps the scores, and its address is an exercise that can be hande
   )
   expect friend.address() == damaged
   friend.click("Skip to the end")
-  expect friend.address() == "/?done=45_55_50_60_40_25_65_30_10_35_15_20&next="
+  expect friend.address() == finished_example_address
 }
 
 test "each mistake in the text is refused, with its own reason" {
@@ -251,13 +251,13 @@ test "a double click on Cancel can't answer the question that was under it" {
 test "the form fits any window, and Start shows the given tree, with its heading if there's room" {
   set_time_limit(120s)
   (width, height, part) = each((1280, 720, ""), (320, 568, ""), (844, 390, ".tree"))
-  window = BoundingBox { x: 0.0, y: 0.0, width: F64(width), height: F64(height) }
+  shown = window(width, height)
   tab = open_at("/")
   tab.resize(width, height)
   type_draft(tab, "Red-black", "")
   for keys in ["x".repeat(80), keys_up_to(31), "20 10 40 30", "20 10 40r 30 50"] {
     tab.type(draft_field, keys)
-    expect is_inside(tab.bounding_box(css("dialog")), window)
+    expect is_inside(tab.bounding_box(css("dialog")), shown)
     expect not tab.overflows_horizontally(css("html, dialog, dialog :is(form, header, div, p)"))
     parts = tab.bounding_boxes(css("dialog form > *"))
     for i, box in parts { expect not parts[..i].any(other => other.overlaps(box)) }
@@ -265,10 +265,10 @@ test "the form fits any window, and Start shows the given tree, with its heading
 
   tab.click(role(:button, "Start"))
   settle()
-  expect is_inside(tab.bounding_box(css("#red_black {part}")), window)
+  expect is_inside(tab.bounding_box(css("#red_black {part}")), shown)
   expect tab.is_focused(css("#red_black .caption"))
   expect not tab.overflows_horizontally(css("html, .panel, .panel :is(header, div), .ledger"))
-  if width == 1280 { expect is_inside(tab.bounding_box("Keys"), window) }
+  if width == 1280 { expect is_inside(tab.bounding_box("Keys"), shown) }
 }
 
 test "Clear and Start leave the key field and Just watch as they were" {

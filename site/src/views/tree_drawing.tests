@@ -1,7 +1,8 @@
-import test_tabs { BoundingBox, BrowserTab, css, open_tab, role }
+import test_tabs { BoundingBox, BrowserTab, css, role }
 import ../lesson/topics { Topic }
 import ../reading {
-  choose, drawn_tree, enter, is_inside, node, open_with, position, settle, type_draft,
+  choose, drawn_tree, enter, is_inside, load, node, open_at, open_with, position, settle,
+  type_draft,
 }
 
 with test_tabs
@@ -65,8 +66,7 @@ fn square_keys(tab: BrowserTab, tree: Str) -> List<Int> {
 }
 
 test "the red nodes' square follows their color through a repair, played either way" {
-  tab = open_tab("/?done=2_1_3_4&next=5")
-  settle()
+  tab = open_at("/?done=2_1_3_4&next=5")
   expect square_keys(tab, "red_black") == [4, 5] and square_keys(tab, "avl") == []
   choose(tab, "red_black", "4")
   expect square_keys(tab, "red_black") == [3, 5]
@@ -75,7 +75,7 @@ test "the red nodes' square follows their color through a repair, played either 
 }
 
 test "the red-black panel alone has a legend, whose red sample is the square one" {
-  tab = open_tab("/?done=")
+  tab = load("/?done=")
   expect tab.count(css("#avl .legend")) == 0
   expect tab.texts(css("#red_black .legend span:has(.is-red:not([rx='7']))")) == ["Square is red"]
   expect tab.texts(css("#red_black .legend span:has([rx='7']:not(.is-red))")) == ["Round is black"]
@@ -84,9 +84,7 @@ test "the red-black panel alone has a legend, whose red sample is the square one
 test "in every red-black case, a node at rest is square if it's red, and only then" {
   set_time_limit(120s)
   topic = each(Topic.all.filter(it => it.group != :avl))
-  tab = open_tab("/?done={topic.done}&next={topic.next}")
-  tab.set_frame_rate(4)
-  settle()
+  tab = open_at("/?done={topic.done}&next={topic.next}")
   for button in ["", "Just show me", "Replay backward", "Forward"] {
     if not button.is_empty() { choose(tab, "red_black", button) }
     reds = drawn_keys(tab, "red_black")
@@ -161,8 +159,7 @@ fn expect_keys_clear(tab: BrowserTab, tree: Str, holder: Str) {
 
 test "the tallest tree that can be given has no key cut off or covered, and leaves no room" {
   set_time_limit(120s)
-  tab = open_tab("/?done=")
-  tab.set_frame_rate(4)
+  tab = load("/?done=")
   tab.resize(each(1280, 390), 800)
   type_draft(
     tab,

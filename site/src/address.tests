@@ -1,19 +1,12 @@
+// The address that the page writes, which brings the same trees back after a reload or for a
+// friend.
 import random
 import test_tabs { css, wait }
 import ./reading {
-  both_shapes, card, choose, enter, example_address, finished_example_address, load, open_at,
-  open_with, replace_by, settle, shape, start_from,
+  both_shapes, enter, load, notice, open_with, replace_by, settle, shape, start_from,
 }
 
 with test_tabs
-
-test "the first screen has a question for each tree, with different answers" {
-  tab = open_at("/")
-  choose(tab, "avl", "Just show me")
-  choose(tab, "red_black", "Just show me")
-  expect card(tab, "avl") == ["Left-Left case", "Here, 30 rises."]
-  expect card(tab, "red_black") == ["Right-Right line case", "Here, 15 rises."]
-}
 
 test "a reload keeps the trees, the open question and the queue" {
   tab = open_with("1 2")
@@ -26,28 +19,6 @@ test "a reload keeps the trees, the open question and the queue" {
   expect tab.texts(css(".now, .waiting")) == ["Add 3", "then add 4"]
 }
 
-test "a link needs no finished operations" {
-  tab = open_at("/?next=1_2")
-  expect tab.texts(css(".now, .waiting")) == ["Add 1", "then add 2"]
-}
-
-test "a damaged link is explained" {
-  tab = open_at("/?done=1_two")
-  expect tab.has_text(css(".notice"), "That link couldn't be read, so here is the usual example.")
-  expect tab.texts(css(".now")) == ["Add 20"]
-}
-
-test "a link's operations are either followed or reported, whichever parts it has" {
-  done: Text? = each(none, some(""), some("1"), some("x"))
-  next: Text? = each(none, some(""), some("2"), some("x"))
-  parts = [done.map(it => "done={it}"), next.map(it => "next={it}")].filter_map(it => it)
-  tab = open_at("/?{parts.join("&")}")
-
-  named = [done, next].filter_map(it => it).filter(it => not it.is_empty())
-  expect tab.has_text(css(".notice"), "couldn't be read") == named.has("x")
-  if not parts.is_empty() and not named.has("x") { expect tab.texts(css("#avl .key")) == named }
-}
-
 test "a reload keeps the trees after a trip to the field guide and back" {
   tab = open_with("1 2")
   tab.click("13 cases to learn")
@@ -56,60 +27,6 @@ test "a reload keeps the trees after a trip to the field guide and back" {
   tab.back()
   tab.reload()
   expect shape(tab, "avl") == "(1 2 3)"
-}
-
-test "a link can give a tree, with or without operations" {
-  tab = load("/?tree=red-black_20_40R_50_30_10")
-  expect both_shapes(tab) == ("(10 20 (30 40 50))", "(10 20 (30 40* 50))")
-  expect tab.address() == "/?tree=red-black_20_10_40r_30_50&done=&next="
-
-  tab.visit("/?tree=avl_50_30_70_20&done=40&next=10_-70")
-  settle()
-  expect shape(tab, "avl") == "(((10 20 .) 30 40) 50 70)"
-  expect tab.texts(css(".now, .waiting")) == ["Add 10", "then remove 70"]
-}
-
-test "a link whose tree the form would refuse is damaged" {
-  typed = "/?tree={each("", "avl_", "avl_1_2_3", "avl_2_1r_3", "red-black_2_1")}&done=5"
-  tab = open_at(typed)
-  expect tab.has_text(css(".notice"), "That link couldn't be read, so here is the usual example.")
-  expect tab.address() == typed
-  tab.click("Skip to the end")
-  expect tab.address() == finished_example_address
-}
-
-test "a link does its removals by the neighbor that it names" {
-  link = "/?done=1_2_3_4_5_6_7_-4"
-  tab = load("{link}&replace=smaller")
-  expect both_shapes(tab) == ("((1 2 .) 3 (5 6 7))", "(1 2 ((. 3 5*) 6* 7))")
-  expect tab.address() == "{link}&next=&replace=smaller"
-
-  tab.visit(each("{link}&replace=larger", link))
-  expect both_shapes(tab) == ("((1 2 3) 5 (. 6 7))", "(1 2 (3 5* (. 6 7*)))")
-  expect tab.address() == "{link}&next="
-}
-
-test "a link that only names a neighbor opens the example, and a damaged one's is ignored" {
-  (query, is_damaged, kept) = each(
-    ("replace=smaller", false, "&replace=smaller"),
-    ("replace=larger", false, ""),
-    ("replace=", true, ""),
-    ("done=1_2_3_4_5_6_7_-4&replace=left", true, ""),
-    ("done=x&replace=smaller", true, ""),
-  )
-  tab = load("/?{query}")
-  expect tab.has_text(css(".notice"), "couldn't be read") == is_damaged
-  expect tab.address() == if is_damaged { "/?{query}" } else { example_address + kept }
-  tab.click("Skip to the end")
-  expect tab.address() == finished_example_address + kept
-}
-
-test "a removal that had begun by the other neighbor is played again from its search" {
-  link = "/?tree=red-black_20_10_40r_30_50&done=&next=-20larger_-40&replace=smaller"
-  tab = load(link)
-  expect card(tab, "red_black") == ["Searching for 20…"]
-  settle()
-  expect both_shapes(tab) == ("(10 30 (. 40 50))", "(10 30 (. 40* 50))") and tab.address() == link
 }
 
 test "a reload keeps what each removal did, though the choice has changed since it began" {
@@ -165,6 +82,6 @@ test "however the learner got here, the address opens the trees on screen" {
     wait(1m)
     expect both_shapes(friend) == both_shapes(tab)
     expect friend.value("Replace by") == tab.value("Replace by")
-    expect friend.texts(css(".notice")).join("") == ""
+    expect notice(friend) == ""
   }
 }

@@ -1,7 +1,17 @@
 import test_tabs { BoundingBox, BrowserTab, css, wait }
-import ./reading { card, choose, enter, is_inside, load, node, open_with, settle, shape, window }
+import ./reading {
+  card, choose, enter, is_inside, load, node, open_at, open_with, settle, shape, window,
+}
 
 with test_tabs
+
+test "the first screen has a question for each tree, with different answers" {
+  tab = open_at("/")
+  choose(tab, "avl", "Just show me")
+  choose(tab, "red_black", "Just show me")
+  expect card(tab, "avl") == ["Left-Left case", "Here, 30 rises."]
+  expect card(tab, "red_black") == ["Right-Right line case", "Here, 15 rises."]
+}
 
 test "both trees take the same keys, one showing heights and the other colors" {
   tab = load("/?done=")

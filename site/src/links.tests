@@ -1,13 +1,61 @@
-// What the page says of a link that was written by hand, and can't be followed in full.
-import test_tabs { BrowserTab, css }
+// What a link opens, and which of its parts are ignored. damaged_links.tests has those that can't
+// be read.
+import test_tabs { css }
 import ./reading {
-  enter, example_address, finished_example_address, load, open_at, replace_by, rows, settle, trees,
+  both_shapes, card, example_address, finished_example_address, load, notice, open_at, rows, settle,
+  shape,
 }
-import ./rules/sketch { keys_up_to }
 
 with test_tabs
 
-fn notice(tab: BrowserTab) -> Text { tab.texts(css(".notice")).join("") }
+test "a link needs no finished operations" {
+  tab = open_at("/?next=1_2")
+  expect tab.texts(css(".now, .waiting")) == ["Add 1", "then add 2"]
+}
+
+test "a link can give a tree, with or without operations" {
+  tab = load("/?tree=red-black_20_40R_50_30_10")
+  expect both_shapes(tab) == ("(10 20 (30 40 50))", "(10 20 (30 40* 50))")
+  expect tab.address() == "/?tree=red-black_20_10_40r_30_50&done=&next="
+
+  tab.visit("/?tree=avl_50_30_70_20&done=40&next=10_-70")
+  settle()
+  expect shape(tab, "avl") == "(((10 20 .) 30 40) 50 70)"
+  expect tab.texts(css(".now, .waiting")) == ["Add 10", "then remove 70"]
+}
+
+test "a link does its removals by the neighbor that it names" {
+  link = "/?done=1_2_3_4_5_6_7_-4"
+  tab = load("{link}&replace=smaller")
+  expect both_shapes(tab) == ("((1 2 .) 3 (5 6 7))", "(1 2 ((. 3 5*) 6* 7))")
+  expect tab.address() == "{link}&next=&replace=smaller"
+
+  tab.visit(each("{link}&replace=larger", link))
+  expect both_shapes(tab) == ("((1 2 3) 5 (. 6 7))", "(1 2 (3 5* (. 6 7*)))")
+  expect tab.address() == "{link}&next="
+}
+
+test "a link that only names a neighbor opens the example" {
+  (query, kept) = each(("replace=smaller", "&replace=smaller"), ("replace=larger", ""))
+  tab = load("/?{query}")
+  expect notice(tab) == "" and tab.address() == example_address + kept
+  tab.click("Skip to the end")
+  expect tab.address() == finished_example_address + kept
+}
+
+test "the choice is what a link says" {
+  (ending, chosen) =
+    each(("&replace=smaller", "smaller"), ("&replace=larger", "larger"), ("", "larger"))
+  expect load("/?done=1_2_3_4_5_6_7_-4{ending}").value("Replace by") == chosen
+}
+
+test "a removal that had begun by the other neighbor is played again from its search" {
+  link = "/?tree=red-black_20_10_40r_30_50&done=&next=-20larger_-40&replace=smaller"
+  tab = load(link)
+  expect card(tab, "red_black") == ["Searching for 20…"]
+  settle()
+  expect both_shapes(tab) == ("(10 30 (. 40 50))", "(10 30 (. 40* 50))") and tab.address() == link
+}
 
 test "a misspelled part is named, and isn't guessed at" {
   (name, said, chosen, left) = each(
@@ -85,125 +133,6 @@ test "each part of a link is either followed or named, and never both" (pieces: 
   expect tab.address() == plain.address()
   tab.reload()
   expect notice(tab) == ""
-}
-
-fn damaged(part: Str, why: Str) -> Text {
-  "That link couldn't be read, so here is the usual example. The problem is in “{part}”. {why}"
-}
-
-test "a link with a typo says what's wrong, and stays in the address to be mended" {
-  typed = "/?tree=avl_50_30_70_20&next=10_-70_"
-  tab = open_at(typed)
-  for _ in 0..2 {
-    expect tab.texts(css(".now")) == ["Add 20"]
-    expect notice(tab) == damaged("next", "It has an empty operation.")
-    expect tab.address() == typed
-    tab.reload()
-    settle()
-  }
-
-  tab.click("Skip to the end")
-  expect tab.address() == finished_example_address
-}
-
-const use_a_key = "Use a key from 0 to 999, with a minus sign to remove it."
-const only_first = "Only the first operation can end in larger or smaller."
-const lopsided = "1 is out of balance: its left side has height 0, and its right side 2."
-
-test "a damaged link's notice names the first part that's wrong, and says why" {
-  (query, part, why): (Text, Str, Text) = each(
-    ("tree=avl_1_2_3&next=x", "tree", lopsided),
-    ("done=1_two", "done", "“two” isn't an operation. {use_a_key}"),
-    ("done=1_2&next=3_-2smaller", "next", "“-2smaller” isn't allowed there. {only_first}"),
-    ("replace=left", "replace", "“left” isn't a choice. Use larger or smaller."),
-    (
-      "done={keys_up_to(31, separator: "_")}&next=40",
-      "next",
-      "There's no room for 40, since the limit is 31 keys.",
-    ),
-  )
-  expect notice(load("/?{query}")) == damaged(part, why)
-}
-
-test "Back to a damaged link doesn't lose the trees that were made since" {
-  tab = open_at("/?done=1_two")
-  for button in ["13 cases to learn", "Clear"] { tab.click(button) }
-  enter(tab, "Add", "7")
-  tab.click("Skip to the end")
-  tab.back()
-  tab.reload()
-  expect trees(tab) == ("7", "7") and notice(tab) == ""
-}
-
-// `said` is what a reader needs from the notice to mend it.
-table Fault    | part: Str | value: Str            | said: Str {
-  no_tree      | "tree"    | ""                    | "It's empty."
-  no_kind      | "tree"    | "_2_1_3"              | "first word is empty"
-  splay        | "tree"    | "splay_2_1_3"         | "“splay”"
-  only_keys    | "tree"    | "2_1_3"               | "“2”"
-  only_kind    | "tree"    | "avl"                 | "Type the tree's keys"
-  run          | "tree"    | "avl_1-7"             | "“1-7” isn't a key."
-  repeated_key | "tree"    | "avl_2_2_x"           | "2 is repeated."
-  red_root     | "tree"    | "red-black_2r"        | "The root, 2, is red."
-  gap          | "done"    | "1__x"                | "an empty operation"
-  too_large    | "done"    | "1_1000_x"            | "“1000”"
-  named_adding | "done"    | "-2larger_1smaller"   | "“1smaller”"
-  lone_minus   | "next"    | "-"                   | "“-”"
-  leading_gap  | "next"    | "_5"                  | "an empty operation"
-  commas       | "next"    | "5,6"                 | "“5,6”"
-  not_begun    | "next"    | "-2larger_-1larger_x" | "“-1larger” isn't allowed"
-  no_choice    | "replace" | ""                    | "It's empty."
-  capital      | "replace" | "Smaller"             | "“Smaller”"
-}
-
-test "whatever is wrong with a link, its first faulty part is explained" (faults: List<Fault>) {
-  // The first of each part counts, so the good ones fill in for those that have no fault.
-  written = faults.map(fault => "{fault.part}={fault.value}&").join("")
-  typed = "/?{written}replace=smaller&next=-2larger_4&done=3&tree=avl_2_1"
-  tab = load(typed)
-
-  parts = ["tree", "done", "next", "replace"]
-  if faults.min_by(fault => parts.find(fault.part) else panic("it's a part")) is some(first) {
-    expect notice(tab).starts_with(damaged(first.part, "")) and notice(tab).contains(first.said)
-    expect tab.address() == typed and tab.value("Replace by") == "larger"
-  } else {
-    expect notice(tab) == ""
-  }
-}
-
-test "a damaged link stays in the address for just as long as it opens what's on screen" {
-  typed = "/?done=1_two"
-  (buttons, is_kept): (List<Text>, Bool) = each(
-    ([], true),
-    (["Add"], true),
-    (["Start from a tree", "Cancel"], true),
-    ([css("#avl button", text: "Just show me")], true),
-    (["avl", "red_black"].map(tree => css("#{tree} button", text: "Just show me")), false),
-    (["Surprise me"], false),
-    (["Practice Line"], false),
-    (["Clear"], false),
-    (["Clear", "Undo"], false),
-  )
-  tab = open_at(typed)
-  for button in buttons {
-    tab.click(button)
-    settle()
-  }
-
-  expect (tab.address() == typed) == is_kept
-  friend = open_at(tab.address(), browser: "friend")
-  expect notice(friend).is_empty() == not is_kept
-  for it in [tab, friend] {
-    if it.is_visible("Skip to the end") { it.click("Skip to the end") }
-  }
-
-  expect trees(friend) == trees(tab)
-}
-
-test "choosing Next smaller is enough to replace a damaged link" {
-  tab = open_at("/?done=x&replace=smaller")
-  replace_by(tab, "Next smaller")
-  expect tab.address() == "{example_address}&replace=smaller"
 }
 
 test "a notice fits the window, however long a word it quotes" {

@@ -119,6 +119,9 @@ pub fn card(tab: BrowserTab, tree: Str) -> List<Text> {
   tab.texts(css("#{tree} h3, #{tree} .trouble, #{tree} .verdict"))
 }
 
+// What the page says of a link, or of the keys that were entered.
+pub fn notice(tab: BrowserTab) -> Text { tab.texts(css(".notice")).join("") }
+
 // Watches the rest of this tree's repairs, and says what each was.
 pub fn watch_repairs(tab: BrowserTab, tree: Str) -> List<Text> {
   var seen = List<Text>()

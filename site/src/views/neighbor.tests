@@ -92,16 +92,6 @@ test "a change leaves the questions and Undo as they were, and applies to a wait
   expect trees(tab) == ("1 3", "1 3r")
 }
 
-test "the choice is what a link says, unless the link is damaged" {
-  (ending, chosen) = each(
-    ("&replace=smaller", "smaller"),
-    ("&replace=larger", "larger"),
-    ("", "larger"),
-    ("&replace=left", "larger"),
-  )
-  expect load("/?done=1_2_3_4_5_6_7_-4{ending}").value("Replace by") == chosen
-}
-
 test "a removal that has begun keeps its key and its card, through a change and an Undo" {
   tab = open_at("/?tree=red-black_20_10_40r_30_50")
   enter(tab, "Remove", "20")

@@ -1,7 +1,7 @@
 import test_tabs { BrowserTab, css, role, wait }
 import ../reading {
-  card, choose, draft_field, enter, finished_example_address, is_inside, node, open_at, position,
-  rows, settle, start_from, trees, type_draft, window,
+  card, choose, draft_field, enter, is_inside, node, open_at, position, rows, settle, start_from,
+  trees, type_draft, window,
 }
 import ../rules/sketch { keys_up_to }
 
@@ -56,16 +56,6 @@ test "a start keeps the scores, and its address is an exercise that can be hande
     choose(it, "red_black", "35")
     expect card(it, "red_black") == ["Left-Right triangle case", "Yes, 35 rises."]
   }
-
-  damaged = link.replace("60r", "60")
-  friend.visit(damaged)
-  expect friend.is_visible(
-    "That link couldn't be read, so here is the usual example. The problem is in “tree”. "
-      + "Paths down from 20 have 1 black node on the left, and 2 on the right."
-  )
-  expect friend.address() == damaged
-  friend.click("Skip to the end")
-  expect friend.address() == finished_example_address
 }
 
 test "each mistake in the text is refused, with its own reason" {

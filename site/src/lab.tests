@@ -163,13 +163,6 @@ test "Just watch plays a whole run through, until the learner takes the controls
   expect not tab.is_checked("Just watch")
 }
 
-test "Surprise me finds a key that makes the trees rotate" {
-  tab = open_with("20 40")
-  tab.click("Surprise me")
-  settle()
-  expect tab.texts(css(".panel h3")) == ["Which node will rise?", "Which node will rise?"]
-}
-
 test "a double click on an answer doesn't press the button that takes its place" {
   tab = open_with("1 2", frame_rate: smooth)
   enter(tab, "Add", "3")
@@ -199,14 +192,6 @@ test "a question waits for as long as it takes, even with keys queued behind it"
   expect shape(tab, "avl") == "((10 20 .) 30 .)"
   expect shape(tab, "red_black") == "((. 10* 20*) 30 .)"
   expect tab.texts(css(".panel h3")) == ["Which node will rise?", "Which node will rise?"]
-}
-
-test "Practice turns Just watch off, so that its question waits" {
-  tab = open_with("1 2")
-  tab.click("Just watch")
-  tab.click("Practice Right-Right")
-  wait(60s)
-  expect card(tab, "avl")[0] == "Which node will rise?"
 }
 
 test "dragging through a repair turns Just watch off, so that the next question waits" {
@@ -251,21 +236,4 @@ test "Clear empties a given tree, even before any operation, and Undo brings it 
   expect tab.is_disabled("Clear") and tab.is_visible("Nothing has been added yet.")
   tab.click("Undo")
   expect shape(tab, "red_black") == "(1 2 3)"
-}
-
-test "Surprise me and Practice go on from a given tree" {
-  tab = load("/?tree=red-black_20_10_40r_30_50")
-  tab.click(each("Surprise me", "Practice Red sibling"))
-  settle()
-  expect tab.texts(css(".panel h3")).has("Which node will rise?")
-  expect tab.address().starts_with("/?tree=red-black_20_10_40r_30_50&done=&next=")
-}
-
-test "Practice says so when it replaces a given tree, and Undo brings that back" {
-  tab = load("/?tree=avl_7")
-  tab.click("Practice Red sibling")
-  expect tab.is_visible("That case needed other trees. Undo brings yours back.")
-  expect tab.address() == "/?done=10_20_30_40_50_60&next=-10"
-  tab.click("Undo")
-  expect shape(tab, "avl") == "7" and tab.address() == "/?tree=avl_7&done=&next="
 }

@@ -1,8 +1,8 @@
 // The choice of which neighbor replaces a node with two children, from the learner's side.
 import test_tabs { BrowserTab, becomes_true, css, wait }
 import ../reading {
-  card, enter, in_address, load, open_at, position, replace_by, rows, settle, smooth, start_from,
-  trees, watch_repairs,
+  card, enter, load, open_at, position, replace_by, rows, settle, smooth, start_from, trees,
+  watch_repairs,
 }
 
 with test_tabs
@@ -118,19 +118,6 @@ test "a removal that Undo puts back in the queue goes by the new choice" {
   expect trees(tab) == ("1 3", "1 3r")
 }
 
-test "Practice leaves the choice alone, whether it keeps the trees or replaces them" {
-  tab = open_at("/?tree=red-black_20_10_40r_30_50&done=&replace=smaller")
-  tab.click("Practice Red sibling")
-  settle()
-  expect watch_repairs(tab, "red_black")[0] == "Red sibling case. Here, 40 rises."
-
-  tab.click("Clear")
-  tab.click("Practice Far red nephew")
-  settle()
-  expect watch_repairs(tab, "red_black") == ["Far red nephew case. Here, 30 rises."]
-  expect tab.value("Replace by") == "smaller"
-}
-
 test "the key that the card names is the one that slides up to the place" {
   tab = load("/?tree=avl_50_30_70_20_40_60_80&replace=smaller", frame_rate: smooth)
   tree = each("avl", "red_black")
@@ -164,41 +151,4 @@ test "on a laptop, neither the buttons nor the trees move when keys are waiting"
   enter(tab, button, keys)
   expect tab.count(css(".waiting")) == 1
   expect tab.bounding_boxes(css(".key-form button, .tree")) == places
-}
-
-// The operations that a button leaves last in the address, in this many tries.
-fn picks(tab: BrowserTab, button: Str, tries: Int = 20) -> List<Text> {
-  var picked = Set<Text>()
-  for _ in 0..tries {
-    tab.click(button)
-    picked.add(in_address(tab, "next").last() else panic("something was picked"))
-    tab.click("Undo")
-  }
-
-  picked.keys().sorted()
-}
-
-test "Surprise me foresees a waiting removal by the neighbor that's chosen" {
-  (chosen, keys): (Str, List<Text>) = each(("smaller", ["20", "35"]), ("larger", ["45", "75"]))
-  tab = open_at("/?done=10_20_30_40&next=50_-20&replace=" + chosen)
-  expect picks(tab, "Surprise me") == keys
-}
-
-test "Practice looks for its case by the neighbor that's chosen" {
-  (chosen, keys): (Str, List<Text>) = each(("smaller", ["-40"]), ("larger", ["-30", "-40"]))
-  tab = open_at("/?tree=red-black_30_20_40_10r&replace=" + chosen)
-  expect picks(tab, "Practice Far red nephew") == keys
-}
-
-test "Surprise me picks a removal that rotates by the neighbor that's chosen" {
-  (chosen, keys): (Str, List<Text>) = each(("smaller", ["-6", "-7"]), ("larger", ["-5", "-6"]))
-  tab = open_at("/?done=0_2_7_9_3_8_5_6_1_4&replace=" + chosen)
-  expect picks(tab, "Surprise me") == keys
-}
-
-test "Surprise me removes no key until there are 10" {
-  nine = "/?done=1_2_3_4_5_6_7_8_9"
-  expect picks(open_at(nine), "Surprise me") == ["55"]
-  expect picks(open_at(nine + "_10"), "Surprise me", tries: 50)
-    == ["-1", "-2", "-3", "-4", "-5", "-6", "-7", "55"]
 }

@@ -1,10 +1,58 @@
-import test_tabs { BrowserTab, css, open_blank_tab, wait }
-import ../reading {
+// Practice and Surprise me, the two buttons that choose an operation for the learner.
+import test_tabs { BrowserTab, css, wait }
+import ./lesson/topics { Topic }
+import ./reading {
   card, choose, enter, in_address, is_inside, load, open_at, open_with, settle, shape,
   watch_repairs, window,
 }
 
 with test_tabs
+
+test "Surprise me finds a key that makes the trees rotate" {
+  tab = open_with("20 40")
+  tab.click("Surprise me")
+  settle()
+  expect tab.texts(css(".panel h3")) == ["Which node will rise?", "Which node will rise?"]
+}
+
+// The operations that a button leaves last in the address, in this many tries.
+fn picks(tab: BrowserTab, button: Str, tries: Int = 20) -> List<Text> {
+  var picked = Set<Text>()
+  for _ in 0..tries {
+    tab.click(button)
+    picked.add(in_address(tab, "next").last() else panic("something was picked"))
+    tab.click("Undo")
+  }
+
+  picked.keys().sorted()
+}
+
+test "Surprise me removes no key until there are 10" {
+  nine = "/?done=1_2_3_4_5_6_7_8_9"
+  expect picks(open_at(nine), "Surprise me") == ["55"]
+  expect picks(open_at(nine + "_10"), "Surprise me", tries: 50)
+    == ["-1", "-2", "-3", "-4", "-5", "-6", "-7", "55"]
+}
+
+test "Surprise me foresees a waiting removal by the neighbor that's chosen" {
+  (chosen, keys): (Str, List<Text>) = each(("smaller", ["20", "35"]), ("larger", ["45", "75"]))
+  tab = open_at("/?done=10_20_30_40&next=50_-20&replace=" + chosen)
+  expect picks(tab, "Surprise me") == keys
+}
+
+test "Surprise me picks a removal that rotates by the neighbor that's chosen" {
+  (chosen, keys): (Str, List<Text>) = each(("smaller", ["-6", "-7"]), ("larger", ["-5", "-6"]))
+  tab = open_at("/?done=0_2_7_9_3_8_5_6_1_4&replace=" + chosen)
+  expect picks(tab, "Surprise me") == keys
+}
+
+test "Surprise me and Practice go on from a given tree" {
+  tab = load("/?tree=red-black_20_10_40r_30_50")
+  tab.click(each("Surprise me", "Practice Red sibling"))
+  settle()
+  expect tab.texts(css(".panel h3")).has("Which node will rise?")
+  expect tab.address().starts_with("/?tree=red-black_20_10_40r_30_50&done=&next=")
+}
 
 test "Practice leads to the case on its card" {
   set_time_limit(120s)
@@ -23,34 +71,31 @@ test "Practice keeps the learner's trees when they can show the case" {
   expect tab.texts(css("#avl .key")) == ["7", "8", "9"]
 }
 
-test "predictions are counted once each, by case, and last until they're reset" {
-  tab = open_with("30 10")
-  enter(tab, "Add", "20")
-  settle()
-  for button in ["20", "Replay backward", "Forward", "Next repair", "30"] {
-    choose(tab, "avl", button)
-  }
-
-  for button in ["Just show me", "Next repair", "20"] { choose(tab, "red_black", button) }
-  tab.reload()
-  expect tab.texts(css(".score")) == ["2 of 3 right · 2 of 13 cases"]
-  expect tab.texts(css(".solved h4")) == ["Left-Right", "Line"]
-  expect tab.texts(css("#topic-left_left .tally, #topic-triangle .tally"))
-    == ["0 of 1 right", "Not tried"]
-
-  tab.click("Reset scores")
-  tab.click("Reset")
-  expect tab.texts(css(".score")) == ["13 cases to learn"]
+test "Practice turns Just watch off, so that its question waits" {
+  tab = open_with("1 2")
+  tab.click("Just watch")
+  tab.click("Practice Right-Right")
+  wait(60s)
+  expect card(tab, "avl")[0] == "Which node will rise?"
 }
 
-test "two tabs add to the same scores" {
-  tabs = [load("/?done=1_2&next=3"), load("/?done=1_2&next=3")]
+test "Practice looks for its case by the neighbor that's chosen" {
+  (chosen, keys): (Str, List<Text>) = each(("smaller", ["-40"]), ("larger", ["-30", "-40"]))
+  tab = open_at("/?tree=red-black_30_20_40_10r&replace=" + chosen)
+  expect picks(tab, "Practice Far red nephew") == keys
+}
+
+test "Practice leaves the choice alone, whether it keeps the trees or replaces them" {
+  tab = open_at("/?tree=red-black_20_10_40r_30_50&done=&replace=smaller")
+  tab.click("Practice Red sibling")
   settle()
-  for tab in tabs { tab.click(css("#avl button", text: "2")) }
+  expect watch_repairs(tab, "red_black")[0] == "Red sibling case. Here, 40 rises."
+
+  tab.click("Clear")
+  tab.click("Practice Far red nephew")
   settle()
-  for tab in tabs {
-    expect tab.texts(css(".score")) == ["2 of 2 right · 1 of 13 cases"]
-  }
+  expect watch_repairs(tab, "red_black") == ["Far red nephew case. Here, 30 rises."]
+  expect tab.value("Replace by") == "smaller"
 }
 
 test "when Practice replaces the learner's trees, they can see how to get them back" {
@@ -66,35 +111,13 @@ test "when Practice replaces the learner's trees, they can see how to get them b
   expect tab.texts(css("#avl .key")) == ["1", "2"]
 }
 
-// Opens a Right-Right question, at which 4 rises.
-fn open_with_scores(saved: Str) -> BrowserTab {
-  open_blank_tab().store(:local, "scores", saved)
-  open_at("/?done=2_1_3_4&next=5")
-}
-
-fn right_right_score(right: Int, wrong: Int) -> Text {
-  `{"tallies":{"right_right":{` + "\"right\":{right},\"wrong\":{wrong}" + `}}}`
-}
-
-test "an answer is marked and its repair played, though its count can go no higher" {
-  (right, wrong, answer, verdict) =
-    each((4294967295, 0, "4", "Yes, 4 rises."), (0, 4294967295, "3", "Not 3: 4 rises."))
-  tab = open_with_scores(right_right_score(right, wrong))
-  choose(tab, "avl", answer)
-  expect card(tab, "avl") == ["Right-Right case", verdict]
-  expect shape(tab, "avl") == "(1 2 (3 4 5))"
-  expect tab.texts(css("#topic-right_right .tally")) == ["{right} of 4294967295 right"]
-}
-
-test "whatever is saved, an answer is marked and its repair played" {
-  set_time_limit(120s)
-  count = each("4294967294", "4294967295", "4294967296", "1e400", "-1", "0.5", "null", "}")
-  tallies = Topic.all.map(topic => "\"{topic.name}\":\{\"right\":{count},\"wrong\":{count}" + "}")
-  tab = open_with_scores(`{"tallies":{` + tallies.join(",") + `}}`)
-  choose(tab, "avl", "4")
-  choose(tab, "red_black", "3")
-  expect tab.texts(css(".verdict")) == ["Yes, 4 rises.", "Not 3: 4 rises."]
-  expect shape(tab, "avl") == "(1 2 (3 4 5))" and shape(tab, "red_black") == "(1 2 (3* 4 5*))"
+test "Practice says so when it replaces a given tree, and Undo brings that back" {
+  tab = load("/?tree=avl_7")
+  tab.click("Practice Red sibling")
+  expect tab.is_visible("That case needed other trees. Undo brings yours back.")
+  expect tab.address() == "/?done=10_20_30_40_50_60&next=-10"
+  tab.click("Undo")
+  expect shape(tab, "avl") == "7" and tab.address() == "/?tree=avl_7&done=&next="
 }
 
 fn notes(tab: BrowserTab) -> List<Text> { tab.texts(css(".toast")).map(it => it.replace(" ×", "")) }

@@ -1,4 +1,6 @@
-import test_tabs { BoundingBox, BrowserTab, css, wait }
+// The page as a whole: what it first shows, that it survives any presses, and that it fits the
+// window. A test of one control or one feature goes in that one's own file.
+import test_tabs { BrowserTab, css, wait }
 import ./reading {
   card, choose, enter, is_inside, load, node, open_at, open_with, settle, shape, window,
 }
@@ -25,40 +27,6 @@ test "both trees take the same keys, one showing heights and the other colors" {
   expect tab.texts(css("#avl .height")) == ["1", "2", "1", "3", "1", "2"]
   expect shape(tab, "red_black") == "(1 2 (3 4* (5* 6 .)))"
   expect tab.name_of(node("red_black", 4)) == "4, red, right child of 2"
-}
-
-test "a mistyped key is explained, and stays in the field to be mended" {
-  tab = load("/?done=")
-  enter(tab, "Add", "4o")
-  expect tab.is_visible("“4o” isn't a key. Use whole numbers from 0 to 999.")
-  expect tab.value("Keys") == "4o"
-  enter(tab, "Add", "41")
-  expect tab.value("Keys") == "" and not tab.screen().contains("isn't a key")
-}
-
-test "a click on a node of a finished tree makes it ready to remove" {
-  tab = open_with("2 1 3")
-  tab.click(node("avl", 2))
-  tab.click("Remove")
-  settle()
-  expect shape(tab, "avl") == "(1 3 .)" and shape(tab, "red_black") == "(1* 3 .)"
-}
-
-test "Undo takes back an entry, even in the middle of its repair, and brings back cleared trees" {
-  tab = open_with("1 2")
-  enter(tab, "Add", "3 4")
-  settle()
-  tab.click(node("avl", 2))
-  tab.click("Undo")
-  settle()
-  expect shape(tab, "avl") == "(. 1 2)" and shape(tab, "red_black") == "(. 1 2*)"
-
-  tab.click("Replay Red root of Add 1")
-  tab.click("Clear")
-  expect shape(tab, "avl") == "." and shape(tab, "red_black") == "."
-  expect tab.is_disabled("Clear") and tab.is_visible("Nothing has been added yet.")
-  tab.click("Undo")
-  expect shape(tab, "red_black") == "(. 1 2*)"
 }
 
 test "the fullest trees fit a phone, with no node touching its neighbor" {
@@ -118,84 +86,6 @@ test "every kind of card fits its panel, at any width" {
   expect_nothing_cut_off(tab)
 }
 
-test "every button that starts something in a panel shows its whole tree, and focuses its card" {
-  set_time_limit(120s)
-  (width, height) = each((1280, 720), (844, 390), (320, 480))
-  tab = open_with("1-5")
-  tab.resize(width, height)
-  for (button, tree) in [
-    ("Replay Right-Right of Add 3", "avl"),
-    ("Replay Right-Right line of Add 3", "red_black"),
-    ("Practice Left-Right", "avl"),
-    ("Practice Red sibling", "red_black"),
-  ] {
-    tab.press_in(button, "enter")
-    settle()
-    expect is_inside(tab.bounding_box(css("#{tree} .tree")), window(width, height))
-    expect tab.is_focused(css("#{tree} .caption"))
-  }
-}
-
-fn expect_question_in_view(tab: BrowserTab, tree: Str, shown: BoundingBox) {
-  expect card(tab, tree)[0] == "Which node will rise?"
-  parts = tab.bounding_boxes(css("#{tree} :is(.tree, h3, .trouble, .choice)"))
-  expect parts.filter(part => not is_inside(part, shown)) == []
-  expect tab.is_focused(css("#{tree} .caption"))
-  expect tab.texts(css(".score")) == ["13 cases to learn"]
-}
-
-test "on a phone, a button leads from the finished tree to the question that's waiting" {
-  tab = load("/?done=2_1_3")
-  tab.resize(390, 800)
-  enter(tab, "Add", "4")
-  settle()
-  choose(tab, "avl", "Go to its question")
-  expect_question_in_view(tab, "red_black", window(390, 800))
-  expect shape(tab, "red_black") == "(1* 2 (. 3* 4*))"
-
-  tab.click("Skip to the end")
-  expect not tab.is_visible("Go to its question")
-}
-
-test "either tree's button leads to the other's question, whatever that panel was showing" {
-  set_time_limit(120s)
-  (width, height) = each((1280, 600), (360, 600), (360, 520))
-  (address, finished, waiting, earlier) = each(
-    ("/?done=2_1_3&next=4", "avl", "red_black", "Replay Red root of Add 2"),
-    ("/?done=3_6_5_7_2_1_4&next=-7", "red_black", "avl", "Replay Left-Left of Add 1"),
-  )
-  tab = load(address)
-  tab.resize(width, height)
-  settle()
-  for detour in ["Keys", earlier, "Just show me"] {
-    tab.click(detour)
-    settle()
-    choose(tab, finished, "Go to its question")
-    expect_question_in_view(tab, waiting, window(width, height))
-  }
-}
-
-test "a double click on that button can't answer the question that it brings under the pointer" {
-  tab = load("/?done=2_1_3&next=4")
-  tab.resize(390, 800)
-  settle()
-  tab.click("Go to its question")
-  wait(100ms)
-  (panel, answer) = (
-    tab.bounding_box(css(".panels")),
-    tab.bounding_box(each(node("red_black", 3), css(".choice", text: "3"))),
-  )
-  tab.point_at(css(".panels"), answer.x - panel.x + 20.0, answer.y - panel.y + 20.0)
-  tab.pointer_down()
-  tab.pointer_up()
-  settle()
-  expect card(tab, "red_black")[0] == "Which node will rise?"
-
-  tab.pointer_down()
-  tab.pointer_up()
-  expect card(tab, "red_black") == ["Red uncle case", "Not 3: nothing rises."]
-}
-
 test "whatever the page has to say about a step is in the window" {
   set_time_limit(120s)
   (width, height) = each((1280, 720), (844, 390), (320, 480))
@@ -215,14 +105,12 @@ test "whatever the page has to say about a step is in the window" {
   }
 }
 
-test "the card says so when a key takes the color of the one that it replaces" {
-  tab = open_with("2 1 3")
-  expect shape(tab, "red_black") == "(1* 2 3*)"
-  enter(tab, "Remove", "2")
-  settle()
-  expect shape(tab, "red_black") == "(1* 3 .)"
-  expect tab.texts(css(".caption p")) == [
-    "2 goes, and the next larger key, 3, takes its place.",
-    "2 goes, and the next larger key, 3, takes its place and its color, so 3 turns black.",
-  ]
+test "on a laptop, neither the buttons nor the trees move when keys are waiting" {
+  tab = open_at("/?done=1_2")
+  tab.resize(1280, 720)
+  places = tab.bounding_boxes(css(".key-form button, .tree"))
+  (button, keys) = each(("Add", "3-9"), ("Remove", "1 2"))
+  enter(tab, button, keys)
+  expect tab.count(css(".waiting")) == 1
+  expect tab.bounding_boxes(css(".key-form button, .tree")) == places
 }

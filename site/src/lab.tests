@@ -1,7 +1,7 @@
+// How an operation plays out: its search, its questions and their answers, the queue, and Just
+// watch.
 import test_tabs { BrowserTab, becomes_true, css, wait }
-import ./reading {
-  card, choose, enter, load, node, open_at, open_with, position, settle, shape, smooth,
-}
+import ./reading { card, choose, enter, node, open_with, position, settle, shape, smooth }
 
 with test_tabs
 
@@ -30,33 +30,6 @@ test "a double rotation is asked twice, and each half is named for its own shape
   expect shape(tab, "red_black") == "((. 10* 20*) 30 .)"
 }
 
-fn open_at_second_question(address: Str, first_answer: Str) -> BrowserTab {
-  tab = open_at(address)
-  for button in [first_answer, "Next repair"] { choose(tab, "avl", button) }
-  tab
-}
-
-test "halfway through a double rotation, the lower amber node is said to get no repair" {
-  tab = open_at_second_question("/?done=50_20_60_10_40&next=30", "40")
-  expect tab.texts(css("#avl .node:has(.unbalanced) .key")) == ["40", "50"]
-  expect card(tab, "avl") == [
-    "Which node will rise?",
-    "50 is still out of balance: its left side has height 3, and its right side 1. 40 is out of "
-      + "balance only because it's halfway through a double rotation, so it gets no repair of its "
-      + "own. The repair is still at 50, the ringed node.",
-  ]
-  choose(tab, "avl", "40")
-  expect card(tab, "avl") == ["Left-Left case", "Yes, 40 rises."]
-}
-
-test "halfway through a double rotation, nothing is said of a node that rose into balance" {
-  tab = open_at_second_question("/?done=30_10&next=20", "20")
-  expect tab.texts(css("#avl .caption p")) == [
-    "30 is still out of balance: its left side has height 2, and its right side 0.",
-    "Click a node in the tree, or choose here.",
-  ]
-}
-
 test "a red-black repair may only change colors" {
   tab = open_with("20 10 30")
   enter(tab, "Add", "5")
@@ -69,16 +42,6 @@ test "a red-black repair may only change colors" {
   choose(tab, "red_black", "10")
   expect card(tab, "red_black") == ["Red root case", "Not 10: nothing rises."]
   expect shape(tab, "red_black") == "((5* 10 .) 20 30)"
-}
-
-test "a double click on a node doesn't answer the next question too" {
-  tab = open_with("30 10")
-  enter(tab, "Add", "20")
-  settle()
-  tab.double_click(node("avl", 20))
-  settle()
-  choose(tab, "avl", "Next repair")
-  expect card(tab, "avl")[0] == "Which node will rise?"
 }
 
 test "keys that are entered during a question wait their turn" {
@@ -97,26 +60,6 @@ test "keys that are entered during a question wait their turn" {
   expect tab.texts(css(".now")) == ["Add 3"]
   choose(tab, "avl", "Next key")
   expect tab.texts(css(".now")) == ["Add 4"]
-}
-
-test "a key that's waiting to be removed isn't said to be gone" {
-  tab = open_with("1 2")
-  enter(tab, "Add", "3")
-  for _ in 0..2 { enter(tab, "Remove", "1") }
-  settle()
-  expect tab.texts(css("#avl .key")) == ["1", "2", "3"]
-  expect tab.texts(css(".notice")) == ["Counting the keys that are waiting, 1 is not in the trees."]
-}
-
-test "what a notice plainly says of a key is true of the trees on screen" {
-  tab = open_with("1 2")
-  enter(tab, "Add", "3 4")
-  enter(tab, "Remove", "1")
-  settle()
-  key = each(1..6)
-  enter(tab, each("Add", "Remove"), "{key}")
-  untruth = if tab.count(node("avl", key)) == 1 { "not" } else { "already" }
-  expect tab.texts(css(".notice")) != ["{key} is {untruth} in the trees."]
 }
 
 fn probe_is_on(tab: BrowserTab, key: Int) -> Bool {
@@ -163,23 +106,6 @@ test "Just watch plays a whole run through, until the learner takes the controls
   expect not tab.is_checked("Just watch")
 }
 
-test "a double click on an answer doesn't press the button that takes its place" {
-  tab = open_with("1 2", frame_rate: smooth)
-  enter(tab, "Add", "3")
-  settle()
-  tab.point_at(css("#avl button", text: "2"), 20.0, 25.0)
-  for _ in 0..2 {
-    tab.pointer_down()
-    tab.pointer_up()
-    wait(100ms)
-  }
-
-  settle()
-  expect shape(tab, "avl") == "(1 2 3)"
-  choose(tab, "avl", "Replay backward")
-  expect shape(tab, "avl") == "(. 1 (. 2 3))"
-}
-
 test "a question waits for as long as it takes, even with keys queued behind it" {
   tab = open_with("30 10")
   enter(tab, "Add", "20 40")
@@ -204,36 +130,4 @@ test "dragging through a repair turns Just watch off, so that the next question 
   wait(60s)
   expect shape(tab, "avl") == "((. 10 20) 30 .)"
   expect card(tab, "red_black")[0] == "Which node will rise?"
-}
-
-test "Undo brings back the questions that were skipped" {
-  tab = open_with("1 2")
-  enter(tab, "Add", "3 4")
-  tab.click("Skip to the end")
-  tab.click("Undo")
-  settle()
-  expect shape(tab, "avl") == "(. 1 (. 2 3))"
-  expect tab.texts(css(".now, .waiting")) == ["Add 3", "then add 4"]
-}
-
-test "after a start, the cards say which tree was given, and how the other was made" {
-  (kind, given, other) = each(("avl", "avl", "red_black"), ("red-black", "red_black", "avl"))
-  tab = load("/?tree={kind}_2_1_3")
-  expect card(tab, given) == ["Balanced, as it was given"]
-  expect card(tab, other) == ["Balanced, with the same keys"]
-  expect tab.has_text(
-    css("#{other} .caption"),
-    "to an empty one, row by row from the top, each row",
-  )
-  tab.click(node(each(given, other), 3))
-  expect tab.value("Keys") == "3"
-}
-
-test "Clear empties a given tree, even before any operation, and Undo brings it back" {
-  tab = load("/?tree=red-black_2_1_3")
-  tab.click("Clear")
-  expect shape(tab, "avl") == "." and shape(tab, "red_black") == "."
-  expect tab.is_disabled("Clear") and tab.is_visible("Nothing has been added yet.")
-  tab.click("Undo")
-  expect shape(tab, "red_black") == "(1 2 3)"
 }

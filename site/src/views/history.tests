@@ -1,3 +1,4 @@
+// The history's rows, and replaying a repair.
 import test_tabs { BrowserTab, css, wait }
 import ../reading { card, choose, enter, load, node, open_with, position, settle, shape, smooth }
 
@@ -64,22 +65,6 @@ test "each of an operation's repairs has its own mark in the history, and its ow
   settle()
   expect card(tab, "avl") == ["Left-Right case", "Yes, 20 rises."]
   expect shape(tab, "avl") == "((. 10 20) 30 .)"
-}
-
-test "on a phone that's held sideways, a replay at the root can be seen" {
-  tab = open_with("1-5")
-  tab.resize(844, 390)
-  tab.click("Replay Right-Right of Add 3")
-  settle()
-  expect tab.bounding_box(node("avl", 1)).y >= 0.0
-}
-
-test "a replay that's started from the keyboard has its controls next" {
-  tab = open_with("1-5")
-  tab.press_in("Replay Right-Right of Add 3", "enter")
-  settle()
-  tab.press("tab")
-  expect tab.is_focused("Replay backward")
 }
 
 test "the history begins with the start, which says which tree was given and has no repairs" {

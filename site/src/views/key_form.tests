@@ -1,5 +1,6 @@
+// The key field: what typing and clicks put in it, and what's said of an entry.
 import test_tabs { BrowserTab, css }
-import ../reading { card, enter, load, node, open_at, open_with, settle, trees }
+import ../reading { card, enter, load, node, open_at, open_with, settle, shape, trees }
 
 with test_tabs
 
@@ -70,4 +71,41 @@ test "a comma separates keys, even where it looks like a thousands separator" {
   enter(tab, "Add", "1,000")
   tab.click("Skip to the end")
   expect trees(tab) == ("1 0", "1 0r") and tab.address() == "/?done=1_0&next="
+}
+
+test "a mistyped key is explained, and stays in the field to be mended" {
+  tab = load("/?done=")
+  enter(tab, "Add", "4o")
+  expect tab.is_visible("“4o” isn't a key. Use whole numbers from 0 to 999.")
+  expect tab.value("Keys") == "4o"
+  enter(tab, "Add", "41")
+  expect tab.value("Keys") == "" and not tab.screen().contains("isn't a key")
+}
+
+test "a click on a node of a finished tree makes it ready to remove" {
+  tab = open_with("2 1 3")
+  tab.click(node("avl", 2))
+  tab.click("Remove")
+  settle()
+  expect shape(tab, "avl") == "(1 3 .)" and shape(tab, "red_black") == "(1* 3 .)"
+}
+
+test "a key that's waiting to be removed isn't said to be gone" {
+  tab = open_with("1 2")
+  enter(tab, "Add", "3")
+  for _ in 0..2 { enter(tab, "Remove", "1") }
+  settle()
+  expect tab.texts(css("#avl .key")) == ["1", "2", "3"]
+  expect tab.texts(css(".notice")) == ["Counting the keys that are waiting, 1 is not in the trees."]
+}
+
+test "what a notice plainly says of a key is true of the trees on screen" {
+  tab = open_with("1 2")
+  enter(tab, "Add", "3 4")
+  enter(tab, "Remove", "1")
+  settle()
+  key = each(1..6)
+  enter(tab, each("Add", "Remove"), "{key}")
+  untruth = if tab.count(node("avl", key)) == 1 { "not" } else { "already" }
+  expect tab.texts(css(".notice")) != ["{key} is {untruth} in the trees."]
 }

@@ -142,13 +142,3 @@ test "the choice follows Remove, and works by keyboard, at any width" {
   settle()
   expect trees(tab) == ("1 3", "1 3r")
 }
-
-test "on a laptop, neither the buttons nor the trees move when keys are waiting" {
-  tab = open_at("/?done=1_2")
-  tab.resize(1280, 720)
-  places = tab.bounding_boxes(css(".key-form button, .tree"))
-  (button, keys) = each(("Add", "3-9"), ("Remove", "1 2"))
-  enter(tab, button, keys)
-  expect tab.count(css(".waiting")) == 1
-  expect tab.bounding_boxes(css(".key-form button, .tree")) == places
-}

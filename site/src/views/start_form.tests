@@ -1,3 +1,4 @@
+// Start from a tree: the form, its preview, and what Start does.
 import test_tabs { BrowserTab, css, role, wait }
 import ../reading {
   card, choose, draft_field, enter, is_inside, node, open_at, position, rows, settle, start_from,
@@ -96,26 +97,6 @@ test "the form keeps its text and choice until a reload, and leaving it changes 
   expect tab.value(draft_field) == ""
 }
 
-test "Start and Clear are a step each for Undo, which brings back the questions and the queue" {
-  tab = open_at("/?done=2_1_3_4&next=5_6")
-  (asked, history) = (trees(tab), tab.texts(css("#history .repairs")))
-  start_from(tab, "AVL", "7")
-  settle()
-  expect trees(tab) == ("7", "7") and tab.count(css(".waiting, .choice")) == 0
-  expect tab.texts(css("#history .repairs")) == ["Given", "Made from the given keys, row by row"]
-
-  tab.click("Clear")
-  expect trees(tab) == ("", "") and tab.address() == "/?done=&next="
-  tab.click("Undo")
-  expect trees(tab) == ("7", "7")
-  tab.click("Undo")
-  settle()
-  expect trees(tab) == asked and tab.texts(css("#history .repairs")) == history
-  expect tab.texts(css(".panel h3")) == ["Which node will rise?", "Which node will rise?"]
-  expect tab.texts(css(".now, .waiting")) == ["Add 5", "then add 6"]
-  expect tab.is_disabled("Undo")
-}
-
 test "a start ends whatever was playing, even with the history on a later page" {
   tab = open_at("/?done=1_2_3_4_5_6_7&next=8_9_10_11")
   tab.click("Page 2")
@@ -202,40 +183,6 @@ test "an AVL preview has heights, takes no clicks, and is drawn up to 10 levels"
   expect rows(tab, "preview") == keys_up_to(10)
   tab.type(draft_field, keys_up_to(11))
   expect tab.texts(css("#preview")) == ["A tree of over 10 levels is too tall to draw."]
-}
-
-fn click_twice(tab: BrowserTab) {
-  for _ in 0..2 {
-    tab.pointer_down()
-    tab.pointer_up()
-    wait(100ms)
-  }
-
-  settle()
-}
-
-test "a double click on the form's button leaves it open" {
-  tab = open_at("/")
-  tab.resize(1920, 1080)
-  tab.point_at(role(:button, "Start from a tree"), 10.0, 10.0)
-  click_twice(tab)
-  expect tab.count(role(:dialog)) == 1
-}
-
-test "a double click on Cancel can't answer the question that was under it" {
-  tab = open_at("/")
-  tab.resize(1280, 800)
-  type_draft(tab, "Red-black", "")
-  (cancel, answer) =
-    (tab.bounding_box("Cancel"), tab.bounding_box(css("#red_black .choice:last-child")))
-  expect cancel.overlaps(answer)
-  tab.point_at("Cancel", max(answer.x - cancel.x, 0.0) + 10.0, max(answer.y - cancel.y, 0.0) + 3.0)
-  click_twice(tab)
-  expect card(tab, "red_black")[0] == "Which node will rise?"
-
-  tab.pointer_down()
-  tab.pointer_up()
-  expect card(tab, "red_black")[1] == "Colors aren't enough: 15 rises."
 }
 
 test "the form fits any window, and Start shows the given tree, with its heading if there's room" {

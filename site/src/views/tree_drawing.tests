@@ -1,3 +1,4 @@
+// How a tree is drawn: its edges, marks and shapes, and that none of them is covered.
 import test_tabs { BoundingBox, BrowserTab, css, role }
 import ../lesson/topics { Topic }
 import ../reading {

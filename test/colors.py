@@ -134,16 +134,16 @@ def check_texts(seen, counts, theme):
 # The keys are 20, 30 and 40. Their heights are an amber 3, 2 and 1.
 def check_questions(theme):
     texts = {".key": 6, ".ruler text": 6, ".height text": 3, ".shortage text": 1}
-    seen = look("/?done=20_10_30_40&next=-10", theme, [".disc", *texts])
-    check_nodes(seen[".disc"], ["neither"] * 3 + ["black", "black", "red"], theme)
+    seen = look("/?done=20_10_30_40&next=-10", theme, [".body", *texts])
+    check_nodes(seen[".body"], ["neither"] * 3 + ["black", "black", "red"], theme)
     check_texts(seen, texts, theme)
 
 
 def check_fullest_trees(theme, window):
     keys, texts = range(969, 1000), {".key": 62, ".height text": 31}
-    seen = look("/?done=" + "_".join(map(str, keys)), theme, [".disc", *texts], window)
+    seen = look("/?done=" + "_".join(map(str, keys)), theme, [".body", *texts], window)
     colors = ["red" if key in [984, 992, 996, 997, 999] else "black" for key in keys]
-    check_nodes(seen[".disc"], ["neither"] * 31 + colors, theme)
+    check_nodes(seen[".body"], ["neither"] * 31 + colors, theme)
     check_texts(seen, texts, theme)
 
 

@@ -105,7 +105,7 @@ def open_tab():
 def check(tab, origin, path):
     tab.send("Page.navigate", url=f"{origin}{path}?tree=avl_20_10&next=5")
     tab.expect(HEADINGS, ["Which node will rise?"] * 2)
-    tab.expect('getComputedStyle(document.querySelector("#avl .disc")).fill', "rgb(23, 112, 107)")
+    tab.expect('getComputedStyle(document.querySelector("#avl .body")).fill', "rgb(23, 112, 107)")
 
     finished = f"{path}?tree=avl_20_10&done=5&next="
     tab.click("Skip to the end")

@@ -12,7 +12,7 @@ TYPE_A_DRAFT = [
 ]
 
 for theme in ["light", "dark"]:
-    discs, texts = "#preview .disc", {"#preview .key": 4, "#preview .ruler text": 4}
+    discs, texts = "#preview .body", {"#preview .key": 4, "#preview .ruler text": 4}
     seen = look("/?done=", theme, [discs, *texts], (640, 660), TYPE_A_DRAFT, name="preview")
     check_nodes(seen[discs], ["red", "red", "black", "black"], theme)
     check_texts(seen, texts, theme)

@@ -36,9 +36,9 @@ test "the fullest trees fit a phone, with no node touching its neighbor" {
   settle()
   expect not tab.overflows_horizontally(css("html"))
   for tree in ["avl", "red_black"] {
-    discs = tab.bounding_boxes(css("#{tree} .disc"))
-    expect discs.size == 31
-    for i, disc in discs { expect not discs[..i].any(other => other.overlaps(disc)) }
+    bodies = tab.bounding_boxes(css("#{tree} .body"))
+    expect bodies.size == 31
+    for i, body in bodies { expect not bodies[..i].any(other => other.overlaps(body)) }
   }
 }
 

@@ -27,12 +27,15 @@ pub var playheads = if @session.is_asking() { searches(@session) } else { both_p
 pub var field = Field {}
 pub var notice = @opened.notice
 pub var is_autoplaying = false
-var history = undo.History<Session>.new(max_steps: 30)
+var undo_steps = undo.History<Session>.new(max_steps: 30)
 
-pub live can_undo = @history.can_undo()
+pub live can_undo = @undo_steps.can_undo()
 live query = Script.of(@session, @neighbor).query()
 live is_moving = Species.all.any(species => @playheads.get(species).heading != :still)
-live is_opening = Species.all.any(species => @playheads.get(species).scene.is_opening())
+
+live is_in_search_or_change =
+  Species.all.any(species => @playheads.get(species).scene.is_search_or_change())
+
 live is_paused = Species.all.all(species => @playheads.get(species).scene == :pause)
 
 pub fn set_typed(text: Str) { @field = Field { text } }
@@ -54,9 +57,12 @@ pub fn surprise() {
 }
 
 // Starts an operation that leads to this case, on the learner's own trees if there is one.
-pub fn set_up(topic: Topic) {
+pub fn start_practice(topic: Topic) {
   skipped = @session.unfinished()
-  skip_to_end()
+
+  // The skip and the exercise are one step for Undo.
+  @undo_steps.record(@session)
+  finish_unasked()
   @is_autoplaying = false
   choices = practice.exercises(@session.final_pair(@neighbor), @neighbor, topic)
   if choices.is_empty() {
@@ -79,9 +85,9 @@ pub fn set_up(topic: Topic) {
 }
 
 fn request(operations: [Operation]) {
-  @history.record(@session)
+  @undo_steps.record(@session)
   @session.enqueue(operations)
-  if not @is_opening { start_next() }
+  if not @is_in_search_or_change { start_next() }
 }
 
 pub fn start_next() {
@@ -137,20 +143,24 @@ pub fn replay(species: Species, id: RepairId) {
 pub fn resume(species: Species) { @playheads.get(species) = Playhead {} }
 
 pub fn skip_to_end() {
-  @history.record(@session)
+  @undo_steps.record(@session)
+  finish_unasked()
+}
+
+fn finish_unasked() {
   @session.skip_to_end(@neighbor)
   show_afresh()
 }
 
 // With no tree given, both are empty.
 pub fn start_over(given: Given? = none) {
-  @history.record(@session)
+  @undo_steps.record(@session)
   @session = Session(given: given)
   show_afresh()
 }
 
 pub fn take_back() {
-  @history.undo(edit @session)
+  @undo_steps.undo(edit @session)
   show_afresh()
 }
 

@@ -26,13 +26,13 @@ fn Patch.is_in(self, frame: Frame) -> Bool {
 fn expect_legible(shown: Shot, species: Species, width: F64, progress: F64) {
   frame = Frame.for_panel(width, F64(shown.levels))
   drawn = Picture.between(shown.before, shown.after, progress, frame)
-  discs = drawn.nodes.map(node => {
+  bodies = drawn.nodes.map(node => {
     Outline { side, corner } = Outline.of(drawn.radius, node.redness)
     straight = side - 2.0 * corner
     Patch { at: node.at, width: straight, height: straight, radius: corner }
   })
 
-  expect discs.all(disc => disc.is_in(frame) and discs.count(other => other.touches(disc)) == 1)
+  expect bodies.all(body => body.is_in(frame) and bodies.count(other => other.touches(body)) == 1)
 
   if species == :avl {
     scale = drawn.radius / node_radius
@@ -44,7 +44,7 @@ fn expect_legible(shown: Shot, species: Species, width: F64, progress: F64) {
 
     for i, badge in badges {
       expect badge.is_in(frame) and badges.count(other => other.touches(badge)) == 1
-      expect discs.filter(disc => disc.touches(badge)) == [discs[i]]
+      expect bodies.filter(body => body.touches(badge)) == [bodies[i]]
     }
   }
 
@@ -52,7 +52,7 @@ fn expect_legible(shown: Shot, species: Species, width: F64, progress: F64) {
   if progress == 0.0 and shown.marks.shortage is some(shortage) {
     tag = Tag.of(shortage, drawn, frame) else panic("a shortage has a tag")
     patch = Patch { at: tag.at, width: tag_width * tag.scale, height: tag_height * tag.scale }
-    expect patch.is_in(frame) and not discs.any(disc => disc.touches(patch))
+    expect patch.is_in(frame) and not bodies.any(body => body.touches(patch))
     expect (tag.at.x < tag.from.x) == (shortage.side == :left) and tag.at.y > tag.from.y
   }
 }

@@ -17,7 +17,8 @@ pub data Marks {
   cast: List<Int> = [],
   bundles: List<Bundle> = [],
   riser: Int? = none,
-  unbalanced: Int? = none,
+  // The node that breaks a rule, if it's pointed out by a ring.
+  ringed: Int? = none,
   shortage: Shortage? = none,
 }
 
@@ -29,7 +30,7 @@ pub fn Marks.for_question(repair: Repair) -> Marks {
     return Marks { shortage: Shortage { parent, side, child: subtree.child(side).top() } }
   }
 
-  Marks { unbalanced: if repair.case.is_for_avl() { parent } else { none } }
+  Marks { ringed: if repair.case.is_for_avl() { parent } else { none } }
 }
 
 pub fn Marks.for_repair(repair: Repair) -> Marks {
@@ -86,7 +87,7 @@ pub fn Bundle.skeleton(self, picture: Picture) -> Text {
   }
 
   for edge in picture.edges {
-    if @keys.has(edge.link.parent) {
+    if @keys.has(edge.branch.parent) {
       path.add("M{edge.from.x} {edge.from.y}L{edge.to.x} {edge.to.y}")
     }
   }

@@ -17,7 +17,7 @@ test "a rotation moves three subtrees, and only the inner one changes its parent
 }
 
 test "a question marks only the trouble" {
-  expect Marks.for_question(first_repair(:avl, "1_2_3")) == Marks { unbalanced: 1 }
+  expect Marks.for_question(first_repair(:avl, "1_2_3")) == Marks { ringed: 1 }
   expect Marks.for_question(first_repair(:red_black, "2_1_3_4_-1"))
     == Marks { shortage: Shortage { parent: 2, side: :left, child: none } }
 }

@@ -7,8 +7,9 @@ import ./layout { Frame, Point, Spot, lays_out, mix, spots }
 // `presence` and `redness` go from 0 to 1, so that a node can fade and change color.
 pub data Node { spot: Spot, at: Point, presence: F64, redness: F64 }
 
-pub data Link { parent: Int, child: Int }
-pub data Edge { link: Link, from: Point, to: Point, presence: F64 }
+// A branch says which two keys are joined, and an edge is where that's drawn.
+pub data Branch { parent: Int, child: Int }
+pub data Edge { branch: Branch, from: Point, to: Point, presence: F64 }
 
 pub data Picture { nodes: List<Node>, edges: List<Edge>, radius: F64 }
 
@@ -32,7 +33,7 @@ pub fn Picture.between(before: Tree, after: Tree, progress: F64, frame: Frame) -
 
   (starts, ends) = (placed(before, frame), placed(after, frame))
   nodes = moved_nodes(starts, ends, progress)
-  edges = moved_edges(links(starts), links(ends), nodes, progress)
+  edges = moved_edges(branches(starts), branches(ends), nodes, progress)
   prove if before == after and is_ascending(keys_of(before)) and progress == 0.0 {
     identical(nodes.filter(it => it.presence > 0.0), nodes)
       and identical(edges.filter(it => it.presence > 0.0), edges)
@@ -74,35 +75,36 @@ pub spec fn are_in_columns(nodes: [Node], keys: [Int], frame: Frame) -> Bool {
 
 // Each node but the root has an edge from its parent, and there are no other edges.
 pub spec fn are_joined(nodes: [Node], edges: [Edge]) -> Bool {
-  are_links_of(nodes, edges.map(it => it.link)) and every it in edges { is_attached(it, nodes) }
+  are_branches_of(nodes, edges.map(it => it.branch))
+    and every it in edges { is_attached(it, nodes) }
 }
 
-spec fn are_links_of(nodes: [Node], all: [Link]) -> Bool {
-  has_no_others = every link in all {
+spec fn are_branches_of(nodes: [Node], all: [Branch]) -> Bool {
+  has_no_others = every branch in all {
     any node in nodes {
-      node.spot.key == link.child and node.spot.parent == link.parent
+      node.spot.key == branch.child and node.spot.parent == branch.parent
     }
   }
 
   has_no_others and every node in nodes {
-    if node.spot.parent is some(parent) { all.has(Link { parent, child: node.spot.key }) }
+    if node.spot.parent is some(parent) { all.has(Branch { parent, child: node.spot.key }) }
   }
 }
 
 spec fn is_attached(line: Edge, nodes: [Node]) -> Bool {
   line.presence == 1.0
     and (any node in nodes {
-      node.spot.key == line.link.parent and identical(node.at, line.from)
+      node.spot.key == line.branch.parent and identical(node.at, line.from)
     })
     and (any node in nodes {
-      node.spot.key == line.link.child and identical(node.at, line.to)
+      node.spot.key == line.branch.child and identical(node.at, line.to)
     })
 }
 
 pub fn Picture.node(self, key: Int) -> Node? { node_for(@nodes, key) }
 
-pub fn Picture.joins_two_reds(self, link: Link) -> Bool {
-  [link.parent, link.child].all(key => @node(key) is some(node) and node.spot.is_red)
+pub fn Picture.joins_two_reds(self, branch: Branch) -> Bool {
+  [branch.parent, branch.child].all(key => @node(key) is some(node) and node.spot.is_red)
 }
 
 fn node_for(nodes: [Node], key: Int) -> Node? { nodes.first_where(node => node.spot.key == key) }
@@ -155,37 +157,37 @@ fn moved_nodes(starts: [Node], ends: [Node], progress: F64) -> List<Node> {
   nodes.sorted_by(node => node.spot.key)
 }
 
-fn links(nodes: [Node]) -> List<Link> {
-  claim are_links_of(nodes, result)
+fn branches(nodes: [Node]) -> List<Branch> {
+  claim are_branches_of(nodes, result)
 
-  nodes.filter_map(node => node.spot.parent.map(parent => Link { parent, child: node.spot.key }))
+  nodes.filter_map(node => node.spot.parent.map(parent => Branch { parent, child: node.spot.key }))
 }
 
-fn Link.flipped(self) -> Link { Link { parent: @child, child: @parent } }
+fn Branch.flipped(self) -> Branch { Branch { parent: @child, child: @parent } }
 
-fn Link.is_in(self, others: [Link]) -> Bool { others.has(self) or others.has(@flipped()) }
+fn Branch.is_in(self, others: [Branch]) -> Bool { others.has(self) or others.has(@flipped()) }
 
-fn Link.has_same_socket(self, other: Link) -> Bool {
+fn Branch.has_same_socket(self, other: Branch) -> Bool {
   @parent == other.parent and (@child < @parent) == (other.child < other.parent)
 }
 
 // An edge that loses one of its ends swings over to its new one. Any other edge fades in or out.
-fn moved_edges(starts: [Link], ends: [Link], nodes: [Node], progress: F64) -> List<Edge> {
+fn moved_edges(starts: [Branch], ends: [Branch], nodes: [Node], progress: F64) -> List<Edge> {
   claim if starts == ends and progress == 0.0 {
-    result.map(it => it.link) == starts and every it in result { is_attached(it, nodes) }
+    result.map(it => it.branch) == starts and every it in result { is_attached(it, nodes) }
   }
 
-  var fresh = ends.filter(link => not link.is_in(starts)), edges = List<Edge>()
+  var fresh = ends.filter(branch => not branch.is_in(starts)), edges = List<Edge>()
   for done, start in starts {
     invariant if starts == ends and progress == 0.0 {
       fresh.is_empty()
-        and edges.map(it => it.link) == starts[..done]
+        and edges.map(it => it.branch) == starts[..done]
         and every it in edges { is_attached(it, nodes) }
     }
 
     if start.is_in(ends) {
-      link = if progress < 0.5 or ends.has(start) { start } else { start.flipped() }
-      edges.push(edge(link, link, nodes, progress))
+      branch = if progress < 0.5 or ends.has(start) { start } else { start.flipped() }
+      edges.push(edge(branch, branch, nodes, progress))
     } else if replacement(start, fresh) is some(position) {
       edges.push(edge(start, fresh.remove(position), nodes, progress))
     } else {
@@ -196,14 +198,14 @@ fn moved_edges(starts: [Link], ends: [Link], nodes: [Node], progress: F64) -> Li
   edges + fresh.map(end => Edge { ..edge(end, end, nodes, progress), presence: progress })
 }
 
-fn replacement(lost: Link, fresh: [Link]) -> Int? {
-  fresh.find_where(link => link.child == lost.child)
-    else try fresh.find_where(link => link.has_same_socket(lost))
+fn replacement(lost: Branch, fresh: [Branch]) -> Int? {
+  fresh.find_where(branch => branch.child == lost.child)
+    else try fresh.find_where(branch => branch.has_same_socket(lost))
 }
 
-fn edge(start: Link, end: Link, nodes: [Node], progress: F64) -> Edge {
+fn edge(start: Branch, end: Branch, nodes: [Node], progress: F64) -> Edge {
   Edge {
-    link: if progress < 0.5 { start } else { end },
+    branch: if progress < 0.5 { start } else { end },
     from: center(nodes, start.parent).toward(center(nodes, end.parent), progress),
     to: center(nodes, start.child).toward(center(nodes, end.child), progress),
     presence: 1.0,

@@ -21,7 +21,7 @@ test "a rotation moves nodes only up and down" {
 }
 
 fn top_of_edge_to(key: Int, progress: F64) -> F64? {
-  rotating(progress).edges.first_where(edge => edge.link.child == key)?.from.x
+  rotating(progress).edges.first_where(edge => edge.branch.child == key)?.from.x
 }
 
 test "the inner subtree's edge swings from its old parent to its new one" {

@@ -44,7 +44,7 @@ pub fn Shot.of(session: Session, species: Species, scene: Scene) -> Shot {
   spec troubled = session.question(species)?.site.subtree.top()
   claim if scene == :pause {
     result.marks.path.is_empty()
-      and (if result.marks.unbalanced is some(ringed) { troubled == ringed })
+      and (if result.marks.ringed is some(ringed) { troubled == ringed })
       and (if result.marks.shortage is some(tagged) { troubled == tagged.parent })
   }
 

@@ -11,7 +11,7 @@ pub data Playhead { scene: Scene = :pause, progress: F64 = 0.0, heading: Heading
 
 pub fn Playhead.playing(scene: Scene) -> Playhead { Playhead { scene, heading: :forward } }
 
-pub fn Scene.is_opening(self) -> Bool { self is :search(_) | :change }
+pub fn Scene.is_search_or_change(self) -> Bool { self is :search(_) | :change }
 
 fn Scene.seconds(self) -> F64 {
   match self {

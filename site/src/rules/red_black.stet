@@ -2,7 +2,9 @@
 // Leiserson, Rivest and Stein's "Introduction to Algorithms".
 import ./balance { black_height, is_red_black, is_well_colored, red_black_from_below }
 import ./cursor { Cursor, depth_of }
-import ./faults { has_one_red_pair, has_one_short_side, has_stray_red, is_mended, lacks_a_black }
+import ./red_black_invariants {
+  has_one_red_pair, has_one_short_side, has_stray_red, is_mended, lacks_a_black,
+}
 import ./trace { Trace }
 import ./tree { Side }
 

@@ -34,7 +34,7 @@ pub view Card(species: Species, scene: Scene) {
     } else if lab.session.rounds.last() is some(round) {
       lane = round.lanes.get(species)
       change = wording.change(round.operation, round.neighbor, lane.start)
-      if scene.is_opening() {
+      if scene.is_search_or_change() {
         <h3>"Searching for {round.operation.key}…"</h3>
         <p>{change}</p>
       } else if lane.is_finished() {

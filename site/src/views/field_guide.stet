@@ -48,7 +48,7 @@ view TopicCard(topic: Topic) {
   live tally = record.scores.tally(topic)
 
   fn practice() {
-    lab.set_up(topic)
+    lab.start_practice(topic)
     go_to_panel(if topic.group == :avl { :avl } else { :red_black })
   }
 

@@ -89,7 +89,7 @@ pub view Panel(species: Species) {
       frame={@frame}
       marks={@shot.marks}
       progress={@progress}
-      is_asking={@is_asking}
+      invites_clicks={@is_asking}
       on.pick={lab.pick(species, value)}
     />
     <Card species={species} scene={@scene}/>

@@ -25,9 +25,9 @@ pub view Preview(species: Species, verdict: Verdict, on.flip: Int) {
           species={species}
           picture={Picture.between(tree, tree, 0.0, frame)}
           frame={frame}
-          marks={Marks { unbalanced: if verdict is :flawed(_, flaw) { flaw.key() } else { none } }}
+          marks={Marks { ringed: if verdict is :flawed(_, flaw) { flaw.key() } else { none } }}
           progress={0.0}
-          is_asking={species == :red_black}
+          invites_clicks={species == :red_black}
           on.pick={if species == :red_black { on.flip(value) }}
         />
       }

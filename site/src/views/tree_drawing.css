@@ -22,10 +22,10 @@ text { text-anchor: middle; dominant-baseline: central; font-variant-numeric: ta
 
 .reach { fill: transparent; }
 .node { cursor: pointer; outline: none; }
-.asking .node:hover .reach { stroke: var(--foreground); stroke-width: 2; }
+.inviting .node:hover .reach { stroke: var(--foreground); stroke-width: 2; }
 
-.avl .disc { fill: var(--avl-node); }
-.red_black .disc { fill: var(--black-node); stroke: var(--black-node-rim); stroke-width: 1.5; }
+.avl .body { fill: var(--avl-node); }
+.red_black .body { fill: var(--black-node); stroke: var(--black-node-rim); stroke-width: 1.5; }
 .red { fill: var(--red-node); stroke: var(--red-node); stroke-width: 2; }
 .key { fill: white; font-size: 17px; font-weight: 650; }
 .key.long { font-size: 15px; letter-spacing: -0.03em; }

@@ -9,6 +9,7 @@ import ./node_shape { NodeShape }
 const ruler_gap = 44.0
 const ruler_height = 34.0
 
+// With `invites_clicks`, the node under the pointer is outlined.
 pub view TreeDrawing(
   id: HtmlName,
   species: Species,
@@ -16,12 +17,12 @@ pub view TreeDrawing(
   frame: Frame,
   marks: Marks,
   progress: F64,
-  is_asking: Bool,
+  invites_clicks: Bool,
   on.pick: Int,
 ) {
   <svg
     id={id}
-    class.asking={is_asking}
+    class.inviting={invites_clicks}
     class="tree {species.name}"
     viewBox="0 0 {frame.width} {frame.bottom + ruler_gap + ruler_height}"
     role="group"
@@ -39,8 +40,8 @@ pub view TreeDrawing(
     for i, edge in picture.edges key i {
       <line
         class="edge"
-        class.in-shape={marks.cast.has(edge.link.parent) and marks.cast.has(edge.link.child)}
-        class.clash={picture.joins_two_reds(edge.link)}
+        class.in-shape={marks.cast.has(edge.branch.parent) and marks.cast.has(edge.branch.child)}
+        class.clash={picture.joins_two_reds(edge.branch)}
         x1={edge.from.x}
         y1={edge.from.y}
         x2={edge.to.x}
@@ -49,14 +50,14 @@ pub view TreeDrawing(
       />
     }
     <g opacity={1.0 - progress}>
-      <Halo kind="fault" around={marks.unbalanced} picture={picture}/>
+      <Halo kind="fault" around={marks.ringed} picture={picture}/>
       if marks.shortage is some(shortage) and Tag.of(shortage, picture, frame) is some(tag) {
         <ShortageTag tag={tag}/>
       }
     </g>
     <Halo kind="riser" around={marks.riser} picture={picture}/>
     for node in picture.nodes key node.spot.key {
-      <Disc
+      <NodeButton
         species={species}
         node={node}
         radius={picture.radius}
@@ -114,7 +115,7 @@ view Ruler(picture: Picture, frame: Frame) {
 
 // A node is drawn at one size, and scaled to fit. The Tab key skips it, since the card
 // below has a button for each likely answer.
-view Disc(species: Species, node: Node, radius: F64, on.click) {
+view NodeButton(species: Species, node: Node, radius: F64, on.click) {
   <g
     class="node"
     data-key="{node.spot.key}"
@@ -127,7 +128,7 @@ view Disc(species: Species, node: Node, radius: F64, on.click) {
     on.click={on.click()}
   >
     <circle class="reach" r="25"/>
-    <NodeShape class="disc" radius={node_radius} redness={node.redness}/>
+    <NodeShape class="body" radius={node_radius} redness={node.redness}/>
     if species == :red_black {
       <NodeShape class="red" radius={node_radius} redness={node.redness} opacity={node.redness}/>
     }

@@ -59,9 +59,9 @@ fn drawn_keys(tab: BrowserTab, tree: Str) -> List<Int> {
 // A node is square if its corners are only a little rounded.
 fn square_keys(tab: BrowserTab, tree: Str) -> List<Int> {
   drawn_keys(tab, tree).filter(key => {
-    disc = css("#{tree} .node[data-key='{key}'] .disc")
-    tab.attribute(disc, "rx")?.to_float() is some(corner)
-      and tab.attribute(disc, "width")?.to_float() is some(side)
+    body = css("#{tree} .node[data-key='{key}'] .body")
+    tab.attribute(body, "rx")?.to_float() is some(corner)
+      and tab.attribute(body, "width")?.to_float() is some(side)
       and corner < side / 6.0
   })
 }
@@ -129,7 +129,7 @@ test "in the fullest trees, nothing is cut off, and no height, tag or key is cov
     }
 
     // A height touches its own node, and no other.
-    discs = tab.bounding_boxes(css("#avl .disc"))
+    discs = tab.bounding_boxes(css("#avl .body"))
     badges = tab.bounding_boxes(css(".height circle"))
     expect badges.size == discs.size
     for i, badge in badges {
@@ -138,7 +138,7 @@ test "in the fullest trees, nothing is cut off, and no height, tag or key is cov
 
     tag = tab.bounding_box(css(".shortage rect"))
     expect tab.bounding_box(css(".shortage text")).width < tag.width
-    expect not tab.bounding_boxes(css("#red_black .disc")).any(disc => touches_disc(tag, disc))
+    expect not tab.bounding_boxes(css("#red_black .body")).any(disc => touches_disc(tag, disc))
     expect not tab.bounding_boxes(css(".red[opacity='1']")).any(square => square.overlaps(tag))
   }
 }
@@ -148,12 +148,12 @@ fn expect_keys_clear(tab: BrowserTab, tree: Str, holder: Str) {
   expect is_inside(drawing, outer)
   expect tab.bounding_boxes(css("#{tree} .tree :is(rect, text)")).all(it => is_inside(it, drawing))
 
-  (discs, keys) =
-    (tab.bounding_boxes(css("#{tree} .disc")), tab.bounding_boxes(css("#{tree} .key")))
+  (bodies, keys) =
+    (tab.bounding_boxes(css("#{tree} .body")), tab.bounding_boxes(css("#{tree} .key")))
   badges = if tree == "avl" { tab.bounding_boxes(css("#avl .height circle")) } else { [] }
   expect keys.size == 31
   for i, key in keys {
-    expect discs.filter(disc => disc.overlaps(key)) == [discs[i]] and is_inside(key, discs[i])
+    expect bodies.filter(body => body.overlaps(key)) == [bodies[i]] and is_inside(key, bodies[i])
     expect not badges.any(badge => touches_disc(key, badge))
   }
 }

@@ -24,10 +24,12 @@
 .wrong { --mark: var(--trouble); }
 .watched { --mark: var(--muted-foreground); }
 
+/* See src/views/pointer_guard.stet. */
+.guarded { pointer-events: none; user-select: none; }
+
 html, body { background: var(--paper); }
 
 .lab { display: grid; grid-template-columns: minmax(0, 1fr); gap: 0.8rem; max-width: clamp(78rem, 155dvh, 104rem); margin: 0 auto; padding: 1rem 1.5rem 3rem; }
-.uncovered { pointer-events: none; user-select: none; }
 .lab h2 { margin: 0; font: 700 1.35rem/1.3 var(--font-heading); }
 
 .masthead, .toolbar { display: flex; flex-wrap: wrap; align-items: center; justify-content: space-between; gap: 0.5rem 2rem; }

@@ -5,6 +5,7 @@ import ./views/field_guide { FieldGuide, Score }
 import ./views/history { History }
 import ./views/key_form { KeyForm }
 import ./views/panel { Panel }
+import ./views/pointer_guard
 import ./views/queue_strip { QueueStrip }
 import ./views/session_buttons { SessionButtons }
 import ./views/start_form { StartForm }
@@ -13,7 +14,7 @@ import ./views/start_form { StartForm }
 const config = site.Config { base: "./" }
 
 view Page() {
-  <main class="lab" class.uncovered={start_form.close.running}>
+  <main class="lab" class.guarded={pointer_guard.is_up(:page)}>
     <header class="masthead">
       <hgroup>
         <h1>"Balancing Search Trees"</h1>

@@ -9,7 +9,6 @@
   transition: background-color 0.3s;
 }
 
-.fresh { pointer-events: none; user-select: none; }
 .asking { background-color: light-dark(#fdf4de, #322b1e); }
 
 .caption :global(h3) { margin: 0; font: 700 1.25rem/1.3 var(--font-heading); }

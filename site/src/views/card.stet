@@ -6,25 +6,22 @@ import ../lesson/round { Lane }
 import ../lesson/wording
 import ../rules/pair { Species }
 import ./panel
+import ./pointer_guard
 import ./repair_card { RepairCard }
 
 pub view Card(species: Species, scene: Scene) {
-  var is_fresh = false
-
-  // New controls ignore the pointer for a moment, or a double click on an old one would press them.
-  task arrive {
+  // Each scene brings new controls.
+  task guard_controls {
     restart on scene
 
-    @is_fresh = true
-    await sleep(300ms)
-    @is_fresh = false
+    pointer_guard.raise(:card(species))
   }
 
   // The card takes the focus when the button that had it goes.
   <div
     id="card-{species.name}"
     class="caption"
-    class.fresh={@is_fresh}
+    class.guarded={pointer_guard.is_up(:card(species))}
     tabindex="-1"
     aria-live="polite"
     class.asking={scene == :pause and lab.session.question(species) is not none}

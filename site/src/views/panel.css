@@ -12,8 +12,6 @@
   border-radius: 14px;
 }
 
-.arriving { pointer-events: none; user-select: none; }
-
 header { display: grid; grid-template-columns: 1fr auto; align-items: baseline; align-content: start; padding: 0.8rem 1.1rem 0; }
 .figures, .rule { margin: 0; color: var(--muted-foreground); font-size: 0.85rem; }
 .figures { font-variant-numeric: tabular-nums; }

@@ -6,6 +6,7 @@ import ../lab
 import ../rules/pair { Species }
 import ./card { Card }
 import ./legend { Legend }
+import ./pointer_guard
 import ./tree_drawing { TreeDrawing }
 
 pub table title(species: Species) -> Str {
@@ -40,18 +41,14 @@ pub fn reveal_panel(species: Species) {
   for part in ["card", "tree"] { Window.scroll_into_view("{part}-{species.name}") }
 }
 
-pub action go_to_question(species: Species) {
-  restart if running
-
+pub fn go_to_question(species: Species) {
   // The panel may still be showing a repair, which hides its question.
   if lab.playheads.get(species).scene is :repair(_) { lab.resume(species) }
 
   // If the whole panel won't fit, its heading is the first thing to go, and its tree the last.
   go_to_panel(species)
   for part in ["card", "tree"] { Window.scroll_into_view("{part}-{species.name}") }
-
-  // The panels ignore the pointer meanwhile, or a double click could answer the question.
-  await sleep(300ms)
+  pointer_guard.raise(:panels)
 }
 
 pub view Panel(species: Species) {
@@ -68,7 +65,7 @@ pub view Panel(species: Species) {
 
   <section
     class="panel"
-    class.arriving={go_to_question.running}
+    class.guarded={pointer_guard.is_up(:panels)}
     id={species.name}
     aria-label={title(species)}
   >

@@ -4,6 +4,7 @@ import ../lab
 import ../lesson/draft { Draft }
 import ../rules/pair { Species }
 import ./panel
+import ./pointer_guard
 import ./preview { Preview }
 
 var is_open = false
@@ -11,12 +12,9 @@ var entered = Draft {}
 
 pub fn open() { @is_open = true }
 
-// The page ignores the pointer meanwhile, or a double click could press what was under the form.
-pub action close() {
-  restart if running
-
+fn close() {
   @is_open = false
-  await sleep(300ms)
+  pointer_guard.raise(:page)
 }
 
 pub view StartForm() {

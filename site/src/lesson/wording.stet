@@ -1,11 +1,16 @@
-// What the page says about a repair. Every key that it mentions is read from the repair's own tree.
+// What the page says about the trees. Every key that it mentions is read from the tree in question.
 import ../rules/cases { Case }
 import ../rules/neighbors { finds_the_next, is_next }
-import ../rules/pair { Operation }
+import ../rules/pair { Operation, Species }
 import ../rules/search { is_ascending, neighbor_of }
 import ../rules/trace { Repair }
 import ../rules/tree { Neighbor, Side, Tree, keys_of }
 import ./round { Answer, Lane, mark }
+
+pub table tree_name(species: Species) -> Str {
+  :avl       => "AVL tree"
+  :red_black => "Red-black tree"
+}
 
 pub fn operation_name(operation: Operation) -> Text {
   "{if operation.verb == :add { "Add" } else { "Remove" }} {operation.key}"

@@ -1,7 +1,7 @@
 import random
 import ../drawing/layout { spots }
 import ../rules/given { Given }
-import ../rules/pair { Pair, Species }
+import ../rules/pair { Pair }
 import ../rules/sketch { random_tree, toggling }
 import ./script { Script }
 import ./session { Session }

@@ -5,9 +5,9 @@ import ../lesson/playhead { Scene }
 import ../lesson/round { Lane }
 import ../lesson/wording
 import ../rules/pair { Species }
-import ./panel
 import ./pointer_guard
 import ./repair_card { RepairCard }
+import ./scrolling { show_panel }
 
 pub view Card(species: Species, scene: Scene) {
   // Each scene brings new controls.
@@ -100,9 +100,16 @@ view Finished(species: Species, lane: Lane, change: Str) {
   if lab.session.is_asking() {
     <p class="muted">"The other tree is waiting for your prediction."</p>
     <div>
-      <button on.click={panel.go_to_question(if species == :avl { :red_black } else { :avl })}>
+      <button on.click={go_to_question(if species == :avl { :red_black } else { :avl })}>
         "Go to its question"
       </button>
     </div>
   }
+}
+
+fn go_to_question(species: Species) {
+  // The panel may still be showing a repair, which hides its question.
+  if lab.playheads.get(species).scene is :repair(_) { lab.resume(species) }
+  show_panel(species, :question)
+  pointer_guard.raise(:panels)
 }

@@ -4,7 +4,7 @@ import ../lab
 import ../lesson/topics { Group, Topic }
 import ../record
 import ./glyph { Glyph }
-import ./panel { go_to_panel }
+import ./scrolling { show_panel }
 
 pub view Score() {
   <a class="score" href="#guide">
@@ -49,7 +49,7 @@ view TopicCard(topic: Topic) {
 
   fn practice() {
     lab.start_practice(topic)
-    go_to_panel(if topic.group == :avl { :avl } else { :red_black })
+    show_panel(if topic.group == :avl { :avl } else { :red_black }, :replay_or_practice)
   }
 
   <li id="topic-{topic.name}" class.solved={@tally.right > 0}>

@@ -7,7 +7,7 @@ import ../lesson/round { Mark, mark }
 import ../lesson/session { RepairId }
 import ../lesson/wording
 import ../rules/pair { Species }
-import ./panel { go_to_panel, title }
+import ./scrolling { show_panel }
 
 const page_size = 5
 
@@ -20,7 +20,9 @@ fn Entry.id(self) -> Text { @round.map(round => "{round}") else "start" }
 pub view History() {
   var query = Query { page_size }
   live columns = [data_table.column("operation", "Operation", sortable: false, width: 120)]
-    + Species.all.map(it => data_table.column(it.name, title(it), sortable: false, has_data: false))
+    + Species.all.map(
+      it => data_table.column(it.name, wording.tree_name(it), sortable: false, has_data: false)
+    )
   live entries = List
       .filled_by(lab.session.rounds.size, round => {
         Entry { round, operation: wording.operation_name(lab.session.rounds[round].operation) }
@@ -63,7 +65,7 @@ view Origin(species: Species) {
 view Repairs(species: Species, round: Int) {
   fn replay(index: Int) {
     lab.replay(species, RepairId { round, index })
-    go_to_panel(species)
+    show_panel(species, :replay_or_practice)
   }
 
   played = lab.session.rounds.get(round) else return

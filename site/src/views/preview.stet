@@ -6,8 +6,8 @@ import ../drawing/shot { fewest_levels }
 import ../lesson/draft { Verdict }
 import ../rules/pair { Species }
 import ./legend { Legend }
-import ./panel
 import ./tree_drawing { TreeDrawing }
+import ./viewport
 
 const most_levels = 10
 
@@ -19,7 +19,7 @@ pub view Preview(species: Species, verdict: Verdict, on.flip: Int) {
         "A tree of over {most_levels} levels is too tall to draw."
       </p>
       some(tree) => {
-        frame = Frame.for_panel(panel.drawing_width, F64(max(tree.height(), fewest_levels)))
+        frame = Frame.for_panel(viewport.drawing_width, F64(max(tree.height(), fewest_levels)))
         <TreeDrawing
           id="tree-preview"
           species={species}

@@ -3,9 +3,9 @@ import widgets/dialog
 import ../lab
 import ../lesson/draft { Draft }
 import ../rules/pair { Species }
-import ./panel
 import ./pointer_guard
 import ./preview { Preview }
+import ./scrolling { show_panel }
 
 var is_open = false
 var entered = Draft {}
@@ -48,7 +48,7 @@ view Form() {
     :accepted(given) = @verdict else return
     lab.start_over(given: given)
     close()
-    panel.reveal_panel(@entered.species)
+    show_panel(@entered.species, :start)
   }
 
   <form on.submit={start()}>

@@ -2,7 +2,8 @@
 // window. A test of one control or one feature goes in that one's own file.
 import test_tabs { BrowserTab, css, wait }
 import ./reading {
-  card, choose, enter, is_inside, load, node, open_at, open_with, settle, shape, window,
+  both_shapes, card, choose, enter, is_inside, load, node, open_at, open_with, settle, shape,
+  window,
 }
 
 with test_tabs
@@ -13,6 +14,34 @@ test "the first screen has a question for each tree, with different answers" {
   choose(tab, "red_black", "Just show me")
   expect card(tab, "avl") == ["Left-Left case", "Here, 30 rises."]
   expect card(tab, "red_black") == ["Right-Right line case", "Here, 15 rises."]
+}
+
+test "README.md's exercise goes as it says" {
+  tab = open_at("/?done=1_2")
+  enter(tab, "Add", "3")
+  settle()
+  expect both_shapes(tab) == ("(. 1 (. 2 3))", "(. 1 (. 2* 3*))")
+  for (tree, trouble, name) in [
+    (
+      "avl",
+      "1 is out of balance: its right side has height 2, and its left side 0.",
+      "Right-Right case",
+    ),
+    ("red_black", "3 is red, and so is its parent, 2.", "Right-Right line case"),
+  ] {
+    expect card(tab, tree) == ["Which node will rise?", trouble]
+    tab.click(node(tree, 2))
+    settle()
+    expect card(tab, tree) == [name, "Yes, 2 rises."]
+  }
+
+  expect both_shapes(tab) == ("(1 2 3)", "(1* 2 3*)")
+  expect tab.texts(css(".score")) == ["2 of 2 right · 2 of 13 cases"]
+  choose(tab, "avl", "Replay backward")
+  expect shape(tab, "avl") == "(. 1 (. 2 3))"
+  tab.click("Surprise me")
+  settle()
+  expect tab.texts(css(".panel h3")).has("Which node will rise?")
 }
 
 test "both trees take the same keys, one showing heights and the other colors" {
